@@ -1,0 +1,72 @@
+// The mine's restored areas, the undisturbed stands that they're held against, and their plots.
+
+pub type Year = u16
+
+pub table Treatment | label: Str       | description: Str {
+  fresh_topsoil     | "Fresh topsoil"  | "Spread the day it was stripped, with its seed still alive."
+  stored_topsoil    | "Stored topsoil" | "Spread after years in a stockpile, and then seeded."
+  compost           | "Compost"        | "Dug into the subsoil, and then seeded and planted."
+  ripped_only       | "Ripped only"    | "Broken up and seeded, with no soil added."
+}
+
+// A stand of bush that was never mined.
+pub table Stand | label: Str        | code: Str | plot_count: u8 {
+  ridge         | "Ridge forest"    | "RF"      | 12
+  woodland      | "Wandoo woodland" | "WW"      | 12
+  creek         | "Creek forest"    | "CF"      | 10
+}
+
+// A piece of restored ground. Its `reference` is the stand that's nearest to it.
+pub table Area | label: Str | code: Str | plot_count: u8 | treatment: Treatment | seeded: Year
+    | reference: Stand {
+  west_pit   | "West pit"     | "WP" | 14 | :fresh_topsoil  | 2015 | :ridge
+  east_pit   | "East pit"     | "EP" | 11 | :fresh_topsoil  | 2017 | :woodland
+  north_dump | "North dump"   | "ND" | 14 | :stored_topsoil | 2016 | :ridge
+  south_dump | "South dump"   | "SD" | 9  | :stored_topsoil | 2020 | :creek
+  gravel_pit | "Gravel pit"   | "GP" | 7  | :compost        | 2016 | :creek
+  ore_pad    | "Ore pad"      | "OP" | 8  | :compost        | 2016 | :woodland
+  mill_site  | "Mill site"    | "MS" | 7  | :ripped_only    | 2019 | :woodland
+  tailings   | "Tailings dam" | "TD" | 14 | :ripped_only    | 2015 | :creek
+}
+
+pub type Land = restored(Area) | undisturbed(Stand)
+
+pub fn Land.label(self) -> Str {
+  match self {
+    :restored(area) => area.label
+    :undisturbed(stand) => stand.label
+  }
+}
+
+// Plots are fixed, all of one size, and numbered from 1 on each piece of land.
+pub data Plot { land: Land, number: Int }
+
+pub fn Plot.code(self) -> Text {
+  match @land {
+    :restored(area) => "{area.code}{@number}"
+    :undisturbed(stand) => "{stand.code}{@number}"
+  }
+}
+
+pub fn Plot.area(self) -> Area? {
+  if @land is :restored(area) { area } else { none }
+}
+
+pub fn Land.plots(self) -> Set<Plot> {
+  claim every plot in result { plot.land == self }
+
+  count = match self {
+    :restored(area) => area.plot_count
+    :undisturbed(stand) => stand.plot_count
+  }
+
+  var plots = Set<Plot>()
+  for number in 1..=Int(count) { plots.add(Plot { land: self, number }) }
+  plots
+}
+
+pub fn Area.plots(self) -> Set<Plot> { Land.restored(self).plots() }
+
+pub fn Stand.plots(self) -> Set<Plot> { Land.undisturbed(self).plots() }
+
+expect Area.gravel_pit.plots().map(plot => plot.code()).join(" ") == "GP1 GP2 GP3 GP4 GP5 GP6 GP7"

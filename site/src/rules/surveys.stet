@@ -1,0 +1,40 @@
+// What was written down in the field.
+import ./flora { Origin, Species }
+import ./mine { Plot, Year }
+
+// Every share is counted in tenths of a percent, so this is 100%.
+pub const whole = 1000
+
+// How much of a plot's ground one species covers.
+pub type Cover = Int where 1 <= it <= whole
+
+// The record of one visit to one plot. An empty sheet means bare ground, which is not the same as
+// a plot that nobody visited. That has no sheet at all.
+pub data Sheet { cover: Map<Species, Cover> }
+
+pub fn Sheet.has(self, species: Species) -> Bool { @cover.has(species) }
+
+pub fn Sheet.cover_of(self, species: Species) -> Int {
+  if @cover.get(species) is some(cover) { cover } else { 0 }
+}
+
+pub fn Sheet.total(self, origin: Origin) -> Int {
+  Species.all.sum(species => if species.origin == origin { @cover_of(species) } else { 0 })
+}
+
+// A plot has at most one sheet a year, so it can't be counted twice as effort.
+pub data Surveys { sheets: Map<(Year, Plot), Sheet> }
+
+pub fn Surveys.has(self, plot: Plot, year: Year) -> Bool { @sheets.has((year, plot)) }
+
+pub fn Surveys.sheet(self, plot: Plot, year: Year) -> Sheet? { @sheets.get((year, plot)) }
+
+// Returns the sheets of those plots that were visited in this very year.
+pub fn Surveys.of(self, plots: Set<Plot>, year: Year) -> List<Sheet> {
+  claim result.size == plots.count(plot => @has(plot, year))
+  claim every sheet in result {
+    any plot in plots { @sheets.get((year, plot)) == sheet }
+  }
+
+  plots.filter_map(plot => @sheet(plot, year))
+}
