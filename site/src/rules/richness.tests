@@ -1,0 +1,54 @@
+import ./examples { holding }
+import ./flora { Species }
+import ./surveys { Sheet }
+
+// The slow, obvious way: list every choice of plots, count its natives, and take the average.
+fn average_over_every_choice(sheets: [Sheet], plots: Int) -> F64 {
+  var choices = 0, species_in_all = 0
+  for choice in 0..(1 << sheets.size) {
+    var picked = 0, seen = Set<Species>()
+    for i, sheet in sheets {
+      if (choice >> i) & 1 == 0 { continue }
+      picked += 1
+      seen.extend(sheet.cover.keys())
+    }
+
+    if picked == plots {
+      choices += 1
+      species_in_all += seen.count(species => species.origin == :native)
+    }
+  }
+
+  F64(species_in_all) / F64(choices)
+}
+
+type FewSheets = List<Sheet> where it.size <= 6
+
+test "the curve is the average over every choice of plots" (sheets: FewSheets) {
+  points = curve(Pool(sheets, :native))
+  expect points.size == sheets.size + 1
+  for plots, species in points {
+    expect (species - average_over_every_choice(sheets, plots)).abs() < 0.000001
+  }
+}
+
+test "a larger survey doesn't look richer just for being larger" {
+  // Four plots with one species each have more species in all than one plot with two.
+  restored =
+    Pool([holding([:jarrah]), holding([:marri]), holding([:balga]), holding([:zamia])], :native)
+  reference = Pool([holding([:jarrah, :sundew])], :native)
+  comparison = compare(restored, reference)
+  expect comparison == Comparison { plots: 1, restored: one, reference: 2 * one }
+  expect comparison.share() == 500
+  expect compare(reference, restored).share() == 2000
+}
+
+test "a comparison can be asked for at fewer plots, but never at more than either side has" {
+  pool = Pool([holding([:jarrah]), holding([:jarrah, :marri])], :native)
+  expect compare(pool, pool, limit: 1).restored == one * 3 / 2
+  expect compare(pool, pool, limit: 9).plots == 2
+}
+
+test "bare reference plots give no credit" {
+  expect compare(Pool([holding([:jarrah])], :native), Pool([holding([])], :native)).share() == 0
+}
