@@ -44,3 +44,31 @@ pub proof fn a_species_counts_once(sheets: [Sheet], origin: Origin, species: Spe
   prove pool.tally(species) == add_up(sheets, species, origin)
   prove (pool.tally(species).plots > 0) == is_held
 }
+
+pub spec fn differ_only_in_weeds(a: [Sheet], b: [Sheet]) -> Bool {
+  a.size == b.size and every i in 0..a.size {
+    every species: Species {
+      species.origin == :weed or a[i].cover.get(species) == b[i].cover.get(species)
+    }
+  }
+}
+
+pub proof fn natives_ignore_weeds(a: [Sheet], b: [Sheet]) {
+  require differ_only_in_weeds(a, b)
+  claim identical(Pool(a, :native), Pool(b, :native))
+
+  prove every species in Species.all {
+    add_up(a, species, :native) == add_up(b, species, :native)
+  } by {
+    tally_ignores_weeds(a, b, species)
+  }
+}
+
+proof fn tally_ignores_weeds(a: [Sheet], b: [Sheet], species: Species) {
+  require differ_only_in_weeds(a, b)
+  claim add_up(a, species, :native) == add_up(b, species, :native)
+
+  if a.size > 0 {
+    tally_ignores_weeds(a[..a.size - 1], b[..b.size - 1], species)
+  }
+}

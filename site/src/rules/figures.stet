@@ -1,0 +1,96 @@
+// The four things that restored ground is measured by, each in tenths of a percent. Every figure
+// is rounded against the restored ground, so that rounding never carries it over a target.
+import ./flora { Species }
+import ./pool { Pool }
+import ./richness
+import ./surveys { Sheet, whole }
+
+// A ceiling is a target to stay under. The others are to be reached.
+pub table Measure | label: Str       | is_ceiling: Bool {
+  richness        | "Native species" | false
+  likeness        | "Likeness"       | false
+  native_cover    | "Native cover"   | false
+  weed_cover      | "Weed cover"     | true
+}
+
+pub data Figures { richness: Int, likeness: Int, native_cover: Int, weed_cover: Int }
+
+pub fn Figures.get(self, measure: Measure) -> Int {
+  match measure {
+    :richness => @richness
+    :likeness => @likeness
+    :native_cover => @native_cover
+    :weed_cover => @weed_cover
+  }
+}
+
+// Measures restored plots against reference plots. Without a survey of both, there are no figures.
+pub fn of(restored: [Sheet], reference: [Sheet]) -> Figures? {
+  claim (result is none) == (restored.is_empty() or reference.is_empty())
+  claim if result is some(figures) {
+    figures.richness == richness.compare(Pool(restored, :native), Pool(reference, :native)).share()
+  }
+
+  if restored.is_empty() or reference.is_empty() { return none }
+  natives = Pool(restored, :native)
+  reference_natives = Pool(reference, :native)
+  Figures {
+    richness: richness.compare(natives, reference_natives).share(),
+    likeness: likeness(natives, reference_natives),
+    native_cover: mean_cover_rounded_down(natives),
+    weed_cover: mean_cover_rounded_up(Pool(restored, :weed)),
+  }
+}
+
+fn mean_cover_rounded_down(pool: Pool) -> Int {
+  require pool.plots > 0
+  claim result * pool.plots <= pool.total_cover() < (result + 1) * pool.plots
+
+  pool.total_cover() / pool.plots
+}
+
+fn mean_cover_rounded_up(pool: Pool) -> Int {
+  require pool.plots > 0
+  claim (result - 1) * pool.plots < pool.total_cover() <= result * pool.plots
+
+  pool.total_cover().ceil_div(pool.plots)
+}
+
+// The Bray-Curtis similarity of two pools: the share of their cover that they have in common,
+// species by species. It's of cover per plot, so each side's sums are multiplied by the other's
+// number of plots, which evens them out without dividing.
+fn likeness(a: Pool, b: Pool) -> Int {
+  claim 0 <= result <= whole
+
+  var shared = 0, total = 0
+  for species in Species.all {
+    invariant 0 <= 2 * shared <= total
+
+    in_a = a.tally(species).cover * b.plots
+    in_b = b.tally(species).cover * a.plots
+    shared += min(in_a, in_b)
+    total += in_a + in_b
+  }
+
+  if total == 0 { 0 } else { 2 * shared * whole / total }
+}
+
+// Add, remove or change any weeds on any sheets, and the three native figures stay as they were.
+pub proof fn weeds_never_count(
+  restored: [Sheet],
+  weeded: [Sheet],
+  reference: [Sheet],
+  weeded_reference: [Sheet],
+) {
+  require pool.differ_only_in_weeds(restored, weeded)
+  require pool.differ_only_in_weeds(reference, weeded_reference)
+
+  spec before = of(restored, reference)
+  spec after = of(weeded, weeded_reference)
+  claim before?.richness == after?.richness
+  claim before?.likeness == after?.likeness
+  claim before?.native_cover == after?.native_cover
+
+  pool.natives_ignore_weeds(restored, weeded)
+  pool.natives_ignore_weeds(reference, weeded_reference)
+}

@@ -1,0 +1,25 @@
+import ./examples { sheet }
+
+fn forest() -> List<Sheet> { [sheet([(:jarrah, 400), (:zamia, 100), (:catsear, 10)])] }
+
+test "the four figures of a small survey, worked out by hand" {
+  restored = [sheet([(:jarrah, 200), (:marri, 301), (:capeweed, 51)]), sheet([(:jarrah, 100)])]
+
+  // One plot has 1.5 natives on average, to the forest's 2. The two share 15% jarrah, and their
+  // natives cover 30.05% and 50%, so the likeness is 30 / 80.05.
+  expect of(restored, forest())
+    == Figures { richness: 750, likeness: 374, native_cover: 300, weed_cover: 26 }
+}
+
+test "a plot of nothing but weeds scores nothing, even for a weed that the forest has too" {
+  restored = [sheet([(:catsear, 600), (:capeweed, 300)])]
+  expect of(restored, forest())
+    == Figures { richness: 0, likeness: 0, native_cover: 0, weed_cover: 900 }
+}
+
+test "ground that's just like the forest scores in full, however many plots it has" {
+  expect of(forest().repeat(7), forest())
+    == Figures { richness: 1000, likeness: 1000, native_cover: 500, weed_cover: 10 }
+}
+
+test "two bare surveys aren't called alike" { expect of([sheet([])], [sheet([])])?.likeness == 0 }
