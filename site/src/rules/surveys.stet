@@ -38,3 +38,8 @@ pub fn Surveys.of(self, plots: Set<Plot>, year: Year) -> List<Sheet> {
 
   plots.filter_map(plot => @sheet(plot, year))
 }
+
+// The years in which anything was surveyed, earliest first.
+pub fn Surveys.years(self) -> List<Year> {
+  Set.of(@sheets.map((visit, _) => visit.0)).into_list().sorted()
+}

@@ -1,0 +1,57 @@
+// What the team has promised, and how far a set of figures is from it.
+import json { Json }
+import ./figures { Figures, Measure }
+
+pub type Percent = Int where 0 <= it <= 100
+
+pub data Targets {
+  richness: Percent = 70,
+  likeness: Percent = 50,
+  native_cover: Percent = 45,
+  weed_cover: Percent = 10,
+}
+
+pub Targets is Json
+
+pub fn Targets.get(self, measure: Measure) -> Percent {
+  match measure {
+    :richness => @richness
+    :likeness => @likeness
+    :native_cover => @native_cover
+    :weed_cover => @weed_cover
+  }
+}
+
+pub fn Targets.set(edit self, measure: Measure, percent: Percent) {
+  claim every other: Measure {
+    @get(other) == if other == measure { percent } else { (old self).get(other) }
+  }
+
+  match measure {
+    :richness => @richness = percent
+    :likeness => @likeness = percent
+    :native_cover => @native_cover = percent
+    :weed_cover => @weed_cover = percent
+  }
+}
+
+// How far one figure is on the wrong side of its target, in tenths of a percentage point.
+pub fn Targets.shortfall(self, figures: Figures, measure: Measure) -> Int {
+  excess = figures.get(measure) - 10 * @get(measure)
+  max(0, if measure.is_ceiling { excess } else { -excess })
+}
+
+// All four shortfalls together. Doing well on one measure never makes up for another.
+pub fn Targets.gap(self, figures: Figures) -> Int {
+  claim result >= 0
+  claim (result == 0) == @are_met_by(figures)
+
+  Measure.all.sum(measure => @shortfall(figures, measure))
+}
+
+pub spec fn Targets.are_met_by(self, figures: Figures) -> Bool {
+  figures.richness >= 10 * @richness
+    and figures.likeness >= 10 * @likeness
+    and figures.native_cover >= 10 * @native_cover
+    and figures.weed_cover <= 10 * @weed_cover
+}

@@ -1,0 +1,74 @@
+import ./examples { sheet }
+import ./mine { Plot }
+import ./surveys { Cover, Sheet }
+
+// Only native cover is asked for here, so the gap is how far that is below 50%.
+const cover_only = Targets { richness: 0, likeness: 0, native_cover: 50, weed_cover: 100 }
+
+fn visit(edit surveys: Surveys, plots: Set<Plot>, count: Int, year: Year, found: Sheet) {
+  for plot in plots.keys().first_items(count) { surveys.sheets[(year, plot)] = found }
+}
+
+// Surveys five plots of West pit and five of its reference in each year, with this much jarrah.
+fn history(covers: [(Year, Cover)]) -> Surveys {
+  var surveys = Surveys { sheets: Map() }
+  for (year, cover) in covers {
+    visit(edit surveys, Area.west_pit.plots(), 5, year, sheet([(:jarrah, cover)]))
+    visit(edit surveys, Area.west_pit.reference.plots(), 5, year, sheet([(:jarrah, 600)]))
+  }
+
+  surveys
+}
+
+fn verdict(surveys: Surveys, year: Year) -> Verdict { judge(surveys, :west_pit, year, cover_only) }
+
+test "an area passes exactly on its target, and not a tenth of a point under" {
+  expect verdict(history([(2020, 500)]), 2020) == :meets
+  expect verdict(history([(2020, 499)]), 2020) == :recovering
+}
+
+test "a pass isn't carried into a year with no survey, or over to a neighbor" {
+  surveys = history([(2020, 600), (2022, 600)])
+  expect verdict(surveys, each(2019, 2021, 2023, 9999)) == :not_surveyed
+  expect judge(surveys, :north_dump, 2020, cover_only) == :not_surveyed
+}
+
+test "four good plots aren't enough, on either side" {
+  (own, reference) = each((4, 12), (14, 4), (14, 0))
+  var surveys = Surveys { sheets: Map() }
+  visit(edit surveys, Area.west_pit.plots(), own, 2020, sheet([(:jarrah, 600)]))
+  visit(edit surveys, Area.west_pit.reference.plots(), reference, 2020, sheet([(:jarrah, 600)]))
+  expect verdict(surveys, 2020) == :too_few_plots
+}
+
+test "weeds don't make up missing native cover" {
+  var surveys = history([(2020, 300)])
+  visit(edit surveys, Area.west_pit.plots(), 5, 2020, sheet([(:jarrah, 300), (:capeweed, 600)]))
+  expect verdict(surveys, 2020) == :recovering
+}
+
+test "a gap of 40 points has to close by 6 in three years, and by 10 in five" {
+  expect verdict(history([(2020, 100), (2023, 160)]), 2023) == :recovering
+  expect verdict(history([(2020, 100), (2023, 159)]), 2023) == :stalled
+  expect verdict(history([(2020, 100), (2025, 200)]), 2025) == :recovering
+  expect verdict(history([(2020, 100), (2025, 199)]), 2025) == :stalled
+}
+
+test "two flat years are too soon to call a stall" {
+  expect verdict(history([(2020, 100), (2022, 100)]), 2022) == :recovering
+}
+
+test "early growth doesn't hide a later stall, whatever order the surveys were entered in" {
+  expect verdict(history([(2023, 400), (2020, 400), (2017, 10), (2026, 10)]), 2023) == :stalled
+}
+
+test "an area that slips back has stalled, and one that holds its targets hasn't" {
+  expect verdict(history([(2020, 600), (2023, 490)]), 2023) == :stalled
+  expect verdict(history([(2020, 600), (2023, 500)]), 2023) == :meets
+}
+
+test "progress isn't measured from a survey that was too small" {
+  var surveys = history([(2019, 100), (2020, 400), (2023, 400)])
+  surveys.sheets.retain((key, _) => key.0 != 2020 or key.1.number < 5)
+  expect baseline(surveys, :west_pit, 2023, cover_only) == Baseline { year: 2019, gap: 400 }
+}
