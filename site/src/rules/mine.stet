@@ -69,4 +69,10 @@ pub fn Area.plots(self) -> Set<Plot> { Land.restored(self).plots() }
 
 pub fn Stand.plots(self) -> Set<Plot> { Land.undisturbed(self).plots() }
 
+pub fn all_land() -> List<Land> {
+  Area.all.map(area => Land.restored(area)) + Stand.all.map(stand => Land.undisturbed(stand))
+}
+
+pub fn all_plots() -> List<Plot> { all_land().flat_map(land => land.plots().into_list()) }
+
 expect Area.gravel_pit.plots().map(plot => plot.code()).join(" ") == "GP1 GP2 GP3 GP4 GP5 GP6 GP7"
