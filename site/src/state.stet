@@ -1,0 +1,35 @@
+// What the person is looking at. Everything else on the page is worked out from this.
+import ./invented/fieldwork { first_year, last_year }
+import ./rules/mine { Area, Year }
+import ./rules/targets { Targets }
+import ./rules/verdicts { Verdict }
+
+pub live surveys = fieldwork.invent()
+pub var year: Year = last_year
+pub var is_playing = false
+
+pub live goals = Targets {}
+
+pub live judged: Map<Area, Verdict> =
+  Map.of(Area.all, area => (area, verdicts.judge(@surveys, area, @year, @goals)))
+
+pub fn show_year(chosen: Year) {
+  @is_playing = false
+  @year = chosen
+}
+
+pub fn play_or_pause() {
+  @is_playing = not @is_playing
+  if @is_playing and @year == last_year { @year = first_year }
+}
+
+task play_through_the_years {
+  run while @is_playing
+
+  while @year < last_year {
+    await sleep(1s)
+    @year += 1
+  }
+
+  @is_playing = false
+}

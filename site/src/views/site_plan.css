@@ -1,0 +1,20 @@
+.plan { position: relative; container-type: inline-size; user-select: none; }
+.plan > svg { display: block; width: 100%; border-radius: var(--radius); }
+
+.land { fill: light-dark(#e3c79f, #4d3d29); stroke: light-dark(#bd9d70, #6d593d); stroke-width: 1.5; }
+.land.undisturbed { fill: light-dark(#a7c49a, #24402c); stroke: light-dark(#7da372, #39603f); }
+.land.unseen { fill: url(#unseen); stroke: var(--input); stroke-dasharray: 5 5; }
+
+.disc { fill: var(--card); }
+.unseen .disc { fill-opacity: 0.6; stroke: var(--input); stroke-dasharray: 3 3; }
+.arc { fill: none; stroke-width: 7; transition: stroke-dasharray 0.5s; }
+.arc.bare { stroke: var(--bare); }
+.arc.weeds { stroke: var(--weed); }
+.arc.natives { stroke: var(--native); }
+
+.label { position: absolute; translate: -50% -50%; font-size: clamp(0.56rem, 1.65cqw, 0.9rem); }
+.label > * { display: flex; gap: 0.4em; align-items: center; border-radius: 2em; white-space: nowrap; }
+.area { padding: 0.2em 0.75em 0.2em 0.3em; background: var(--card); box-shadow: 0 1px 3px #0004; font-weight: 600; }
+.stand { padding: 0.2em 0.75em; background: #1f4029; color: #eef6e8; font-style: italic; }
+
+.legends { display: flex; flex-wrap: wrap; gap: 0.5rem 1.5rem; justify-content: space-between; }

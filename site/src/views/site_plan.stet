@@ -1,0 +1,94 @@
+// The site plan, with each plot's ground cover and each area's verdict in the chosen year.
+import icons { Icon }
+import ../map/plan
+import ../map/shapes { Point }
+import ../rules/mine { Land, Plot }
+import ../rules/surveys { whole }
+import ../rules/verdicts { Verdict }
+import ../state
+import ./marks { Mark }
+import ./terrain { Terrain }
+import ./words { percent }
+
+pub view SitePlan() {
+  <div class="plan">
+    <svg viewBox="0 0 {plan.width} {plan.height}" role="img" aria-label="Site plan">
+      <Terrain/>
+      for land in mine.all_land() key land.label() { <Ground land={land}/> }
+      for plot, position in plan.positions key plot.code() {
+        <PlotRing plot={plot} position={position}/>
+      }
+    </svg>
+    for land in mine.all_land() key land.label() { <Label land={land}/> }
+  </div>
+  <Legend/>
+}
+
+view Ground(land: Land) {
+  <polygon
+    class="land"
+    class.undisturbed={land is :undisturbed(_)}
+    class.unseen={not land.plots().any(plot => state.surveys.has(plot, state.year))}
+    points={shapes.svg_points(plan.outline(land))}
+  />
+}
+
+// A ring that's shared out between natives, weeds and bare ground, as the plot's ground is.
+view PlotRing(plot: Plot, position: Point) {
+  live cover =
+    state.surveys.sheet(plot, state.year).map(sheet => (sheet.total(:native), sheet.total(:weed)))
+  live reading = if @cover is some((natives, weeds)) {
+    "{percent(natives)} natives, {percent(weeds)} weeds"
+  } else {
+    "not surveyed in {state.year}"
+  }
+
+  <g
+    class="plot"
+    class.unseen={@cover is none}
+    transform="translate({position.x} {position.y}) rotate(-90)"
+    data-tip="{plot.code()}: {@reading}"
+  >
+    <circle class="disc" r="13.5"/>
+    if @cover is some((natives, weeds)) {
+      <circle class="arc bare" r="7.5"/>
+      <circle
+        class="arc weeds"
+        r="7.5"
+        pathLength={whole}
+        stroke-dasharray="{natives + weeds} {whole}"
+      />
+      <circle class="arc natives" r="7.5" pathLength={whole} stroke-dasharray="{natives} {whole}"/>
+    }
+  </g>
+}
+
+// Labels are HTML over the drawing, so that they stay readable when the plan is small.
+view Label(land: Land) {
+  live position = plan.label_position(land)
+
+  <div
+    class="label"
+    style.left="{100.0 * @position.x / plan.width}%"
+    style.top="{100.0 * @position.y / plan.height}%"
+  >
+    match land {
+      :undisturbed(stand) => <span class="stand"><Icon name={icons.trees}/>{stand.label}</span>
+      :restored(area) => <span class="area"><Mark verdict={state.judged[area]}/>{area.label}</span>
+    }
+  </div>
+}
+
+view Legend() {
+  <div class="legends">
+    <ul class="legend" aria-label="Ground cover">
+      <li><i class="swatch native"></i>"Natives"</li>
+      <li><i class="swatch weed"></i>"Weeds"</li>
+      <li><i class="swatch bare"></i>"Bare"</li>
+      <li><Icon name={icons.trees}/>"Undisturbed"</li>
+    </ul>
+    <ul class="legend" aria-label="Verdicts">
+      for verdict in Verdict.all { <li><Mark verdict={verdict}/>{verdict.label}</li> }
+    </ul>
+  </div>
+}

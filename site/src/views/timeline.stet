@@ -1,0 +1,31 @@
+import icons { Icon }
+import ../invented/fieldwork { first_year, last_year }
+import ../state
+
+pub view Timeline() {
+  <div class="timeline">
+    <button
+      class="primary"
+      aria-label={if state.is_playing { "Pause" } else { "Play the years" }}
+      on.click={state.play_or_pause()}
+    >
+      <Icon name={if state.is_playing { icons.pause } else { icons.play }}/>
+      <span class="wide-only">
+        if state.is_playing { "Pause" } else { "Play" }
+      </span>
+    </button>
+    <div class="years" role="group" aria-label="Survey year">
+      for year in first_year..=last_year {
+        <button
+          class="plain"
+          aria-label="{year}"
+          aria-pressed={year == state.year}
+          on.click={state.show_year(year)}
+        >
+          <span class="wide-only">"{year}"</span>
+          <span class="narrow-only">"’{year % 100}"</span>
+        </button>
+      }
+    </div>
+  </div>
+}
