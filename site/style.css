@@ -18,7 +18,7 @@
   scroll-padding-top: 7rem;
 }
 
-body { background: var(--paper); }
+html, body { background: var(--paper); }
 h1, h2, h3, p { margin: 0; }
 h2 { font-size: 1.5rem; }
 h3 { font: 600 0.95rem var(--font-sans); }

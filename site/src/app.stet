@@ -1,5 +1,7 @@
 import icons { Icon }
 import widgets/tooltips
+import ./views/findings { Findings }
+import ./views/treatment_picker { TreatmentPicker }
 import ./views/site_plan { SitePlan }
 import ./views/timeline { Timeline }
 
@@ -11,7 +13,11 @@ view Page() {
     </header>
     <main>
       <div class="workbench">
-        <section class="panel" aria-label="The site"><SitePlan/></section>
+        <section class="panel" aria-label="The site">
+          <TreatmentPicker/>
+          <SitePlan/>
+        </section>
+        <Findings/>
       </div>
     </main>
     <tooltips.Tooltips/>

@@ -1,17 +1,29 @@
 // What the person is looking at. Everything else on the page is worked out from this.
 import ./invented/fieldwork { first_year, last_year }
 import ./rules/mine { Area, Year }
+import ./rules/selection { Selection }
 import ./rules/targets { Targets }
 import ./rules/verdicts { Verdict }
 
 pub live surveys = fieldwork.invent()
 pub var year: Year = last_year
 pub var is_playing = false
+pub var selected = selection.everything()
 
 pub live goals = Targets {}
 
 pub live judged: Map<Area, Verdict> =
   Map.of(Area.all, area => (area, verdicts.judge(@surveys, area, @year, @goals)))
+
+pub live sample = @selected.sample(@surveys, @year)
+pub live measured = @sample.figures()
+
+pub fn pick(picked: Selection, toggles: Bool = false) {
+  next = if toggles { @selected.toggled(picked) } else { picked }
+
+  // There's always something to look at, so taking out the last plot goes back to the whole mine.
+  @selected = if next.plots.is_empty() { selection.everything() } else { next }
+}
 
 pub fn show_year(chosen: Year) {
   @is_playing = false

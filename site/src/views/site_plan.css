@@ -7,6 +7,8 @@
 
 .disc { fill: var(--card); }
 .unseen .disc { fill-opacity: 0.6; stroke: var(--input); stroke-dasharray: 3 3; }
+.narrowed .selected .disc { stroke: var(--foreground); stroke-width: 2.5; }
+.plot.faded { opacity: 0.45; }
 .arc { fill: none; stroke-width: 7; transition: stroke-dasharray 0.5s; }
 .arc.bare { stroke: var(--bare); }
 .arc.weeds { stroke: var(--weed); }
@@ -15,6 +17,8 @@
 .label { position: absolute; translate: -50% -50%; font-size: clamp(0.56rem, 1.65cqw, 0.9rem); }
 .label > * { display: flex; gap: 0.4em; align-items: center; border-radius: 2em; white-space: nowrap; }
 .area { padding: 0.2em 0.75em 0.2em 0.3em; background: var(--card); box-shadow: 0 1px 3px #0004; font-weight: 600; }
+.area:hover { background: var(--well); }
+.area[aria-pressed="true"] { box-shadow: 0 0 0 2px var(--foreground); }
 .stand { padding: 0.2em 0.75em; background: #1f4029; color: #eef6e8; font-style: italic; }
 
 .legends { display: flex; flex-wrap: wrap; gap: 0.5rem 1.5rem; justify-content: space-between; }

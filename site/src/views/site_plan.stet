@@ -2,7 +2,8 @@
 import icons { Icon }
 import ../map/plan
 import ../map/shapes { Point }
-import ../rules/mine { Land, Plot }
+import ../rules/mine { Area, Land, Plot }
+import ../rules/selection
 import ../rules/surveys { whole }
 import ../rules/verdicts { Verdict }
 import ../state
@@ -11,7 +12,7 @@ import ./terrain { Terrain }
 import ./words { percent }
 
 pub view SitePlan() {
-  <div class="plan">
+  <div class="plan" class.narrowed={state.selected != selection.everything()}>
     <svg viewBox="0 0 {plan.width} {plan.height}" role="img" aria-label="Site plan">
       <Terrain/>
       for land in mine.all_land() key land.label() { <Ground land={land}/> }
@@ -33,6 +34,11 @@ view Ground(land: Land) {
   />
 }
 
+fn is_compared(plot: Plot) -> Bool {
+  if plot.land is :undisturbed(stand) { return state.sample.stands.has(stand) }
+  state.selected.plots.has(plot)
+}
+
 // A ring that's shared out between natives, weeds and bare ground, as the plot's ground is.
 view PlotRing(plot: Plot, position: Point) {
   live cover =
@@ -46,6 +52,8 @@ view PlotRing(plot: Plot, position: Point) {
   <g
     class="plot"
     class.unseen={@cover is none}
+    class.selected={state.selected.plots.has(plot)}
+    class.faded={not is_compared(plot)}
     transform="translate({position.x} {position.y}) rotate(-90)"
     data-tip="{plot.code()}: {@reading}"
   >
@@ -74,9 +82,23 @@ view Label(land: Land) {
   >
     match land {
       :undisturbed(stand) => <span class="stand"><Icon name={icons.trees}/>{stand.label}</span>
-      :restored(area) => <span class="area"><Mark verdict={state.judged[area]}/>{area.label}</span>
+      :restored(area) => <AreaButton area={area}/>
     }
   </div>
+}
+
+view AreaButton(area: Area) {
+  live verdict = state.judged[area]
+
+  <button
+    class="plain area"
+    aria-label="{area.label}: {@verdict.label}"
+    aria-pressed={state.selected == selection.of_area(area)}
+    on.click={state.pick(selection.of_area(area), toggles: event.shift)}
+  >
+    <Mark verdict={@verdict}/>
+    {area.label}
+  </button>
 }
 
 view Legend() {

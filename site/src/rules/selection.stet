@@ -1,0 +1,52 @@
+// The restored plots that someone has picked, and the undisturbed plots that they're held against.
+import ./figures { Figures }
+import ./mine { Area, Plot, Stand, Treatment, Year }
+import ./surveys { Sheet, Surveys }
+
+pub type Selection { pub readonly plots: Set<Plot> }
+  // An undisturbed plot would flatter the restored ground, so one can never be selected.
+  claim every plot in @plots { plot.land is :restored(_) }
+
+pub fn Selection.new(plots: [Plot]) -> Selection {
+  claim every plot: Plot {
+    result.plots.has(plot) == (plots.has(plot) and plot.land is :restored(_))
+  }
+
+  Selection { plots: Set.of(plots.filter(plot => plot.area() is not none)) }
+}
+
+pub fn everything() -> Selection { Selection(mine.all_plots()) }
+
+pub fn of_area(area: Area) -> Selection { Selection { plots: area.plots() } }
+
+pub fn of_treatment(treatment: Treatment) -> Selection {
+  Selection(mine.all_plots().filter(plot => plot.area()?.treatment == treatment))
+}
+
+// Adds the picked plots, or takes them out if they're all selected already.
+pub fn Selection.toggled(self, picked: Selection) -> Selection {
+  if @plots.has_all(picked.plots) { return Selection { plots: @plots.difference(picked.plots) } }
+  Selection { plots: @plots.union(picked.plots) }
+}
+
+// The area that this is the whole of, however it was picked.
+pub fn Selection.area(self) -> Area? { Area.all.first_where(area => self == of_area(area)) }
+
+pub fn Selection.treatment(self) -> Treatment? {
+  Treatment.all.first_where(treatment => self == of_treatment(treatment))
+}
+
+// One year's sheets for a selection, and for the stands nearest to its surveyed plots.
+pub data Sample { restored: List<Sheet>, reference: List<Sheet>, stands: List<Stand> }
+
+pub fn Selection.sample(self, surveys: Surveys, year: Year) -> Sample {
+  surveyed = @plots.filter(plot => surveys.has(plot, year))
+  stands = Stand.all.filter(stand => surveyed.any(plot => plot.area()?.reference == stand))
+  Sample {
+    restored: surveys.of(@plots, year),
+    reference: stands.flat_map(stand => surveys.of(stand.plots(), year)),
+    stands,
+  }
+}
+
+pub fn Sample.figures(self) -> Figures? { figures.of(@restored, @reference) }

@@ -1,0 +1,21 @@
+import ../invented/fieldwork
+
+test "an area is recognized in any order, with repeats, and with undisturbed plots mixed in" {
+  plots = Area.ore_pad.plots().keys()
+  expect Selection(plots.reversed() + plots + Stand.ridge.plots().keys()).area() == :ore_pad
+  expect Selection(plots[1..]).area() is none
+}
+
+test "toggling adds what's partly selected, and removes what's wholly selected" {
+  compost = of_area(:ore_pad).toggled(of_treatment(:compost))
+  expect compost.treatment() == :compost
+  expect compost.toggled(of_area(:ore_pad)).area() == :gravel_pit
+}
+
+test "a stand counts once for two areas, and not at all for one that wasn't surveyed" {
+  surveys = fieldwork.invent()
+  neighbors = of_area(:west_pit).toggled(of_area(:north_dump)).sample(surveys, 2025)
+  expect (neighbors.restored.size, neighbors.reference.size) == (28, 12)
+  expect of_treatment(:fresh_topsoil).sample(surveys, 2025).stands == [:ridge, :woodland]
+  expect of_treatment(:fresh_topsoil).sample(surveys, 2026).stands == [:ridge]
+}

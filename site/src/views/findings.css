@@ -1,0 +1,2 @@
+#effort { font-size: 0.85rem; }
+.tiles { display: grid; grid-template-columns: repeat(2, minmax(0, 1fr)); gap: 0.6rem; }

@@ -1,0 +1,45 @@
+// What the surveys say about the selected plots.
+import ../rules/figures { Measure }
+import ../rules/mine { Area }
+import ../rules/selection { Selection }
+import ../state
+import ./measure_tile { MeasureTile }
+import ./words
+
+pub view Findings() {
+  <section class="panel" aria-label="Findings">
+    <header>
+      <h2 id="selected">{title(state.selected)}</h2>
+      <p id="effort" class="muted">{effort()}</p>
+    </header>
+    <div class="tiles">
+      for measure in Measure.all { <MeasureTile measure={measure}/> }
+    </div>
+  </section>
+}
+
+fn title(selected: Selection) -> Text {
+  if selected == selection.everything() { return "All restored ground" }
+  if selected.area() is some(area) { return area.label }
+  if selected.treatment() is some(treatment) { return treatment.label }
+  areas = Area.all.filter(area => selected.plots.has_any(area.plots()))
+  place = if areas.size > 2 {
+    "{areas.size} areas"
+  } else {
+    words.listed(areas.map(area => "{area.label}"))
+  }
+
+  if selected.plots.keys() is [only] {
+    "Plot {only.code()} in {place}"
+  } else {
+    "{selected.plots.size} plots in {place}"
+  }
+}
+
+fn effort() -> Text {
+  sample = state.sample
+  if sample.restored.is_empty() { return "No plots here were surveyed in {state.year}." }
+  plots = state.selected.plots.size.with_noun("plot", "plots")
+  stands = words.listed(sample.stands.map(stand => "{stand.label}"))
+  "{sample.restored.size} of {plots} surveyed in {state.year}, against {sample.reference.size} undisturbed plots in {stands}."
+}
