@@ -1,12 +1,14 @@
 import icons { Icon }
+import widgets/toasts
 import widgets/tooltips
+import ./lasso
 import ./views/findings { Findings }
 import ./views/treatment_picker { TreatmentPicker }
 import ./views/site_plan { SitePlan }
 import ./views/timeline { Timeline }
 
 view Page() {
-  <div class="page">
+  <div class="page" on.keydown={if event.key == "Escape" { lasso.escape() }}>
     <header class="masthead">
       <h1><Icon name={icons.sprout}/>"Mine Land Recovery"</h1>
       <Timeline/>
@@ -21,5 +23,6 @@ view Page() {
       </div>
     </main>
     <tooltips.Tooltips/>
+    <toasts.ToastList/>
   </div>
 }

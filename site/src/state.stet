@@ -8,21 +8,34 @@ import ./rules/verdicts { Verdict }
 pub live surveys = fieldwork.invent()
 pub var year: Year = last_year
 pub var is_playing = false
-pub var selected = selection.everything()
+var settled = selection.everything()
+var previewed: Selection? = none
 
 pub live goals = Targets {}
 
 pub live judged: Map<Area, Verdict> =
   Map.of(Area.all, area => (area, verdicts.judge(@surveys, area, @year, @goals)))
 
+pub live selected = @previewed else @settled
 pub live sample = @selected.sample(@surveys, @year)
 pub live measured = @sample.figures()
 
-pub fn pick(picked: Selection, toggles: Bool = false) {
-  next = if toggles { @selected.toggled(picked) } else { picked }
+pub fn pick(picked: Selection, toggles: Bool = false) { @settled = after_picking(picked, toggles) }
+
+pub fn preview(picked: Selection, toggles: Bool) {
+  next = if picked.plots.is_empty() { @settled } else { after_picking(picked, toggles) }
+
+  // Most moves of a lasso catch nothing new, and needn't redraw anything.
+  if next != @selected { @previewed = next }
+}
+
+pub fn end_preview() { @previewed = none }
+
+fn after_picking(picked: Selection, toggles: Bool) -> Selection {
+  next = if toggles { @settled.toggled(picked) } else { picked }
 
   // There's always something to look at, so taking out the last plot goes back to the whole mine.
-  @selected = if next.plots.is_empty() { selection.everything() } else { next }
+  if next.plots.is_empty() { selection.everything() } else { next }
 }
 
 pub fn show_year(chosen: Year) {

@@ -1,5 +1,7 @@
 .plan { position: relative; container-type: inline-size; user-select: none; }
-.plan > svg { display: block; width: 100%; border-radius: var(--radius); }
+.plan > svg { display: block; width: 100%; border-radius: var(--radius); cursor: crosshair; touch-action: none; }
+.hint { display: flex; gap: 0.4rem; align-items: center; color: var(--muted-foreground); font-size: 0.85rem; }
+.lasso { fill: #ffffff38; stroke: var(--foreground); stroke-width: 2.5; stroke-dasharray: 7 5; stroke-linejoin: round; }
 
 .land { fill: light-dark(#e3c79f, #4d3d29); stroke: light-dark(#bd9d70, #6d593d); stroke-width: 1.5; }
 .land.undisturbed { fill: light-dark(#a7c49a, #24402c); stroke: light-dark(#7da372, #39603f); }

@@ -1,5 +1,6 @@
 // The site plan, with each plot's ground cover and each area's verdict in the chosen year.
 import icons { Icon }
+import ../lasso
 import ../map/plan
 import ../map/shapes { Point }
 import ../rules/mine { Area, Land, Plot }
@@ -12,12 +13,30 @@ import ./terrain { Terrain }
 import ./words { percent }
 
 pub view SitePlan() {
+  <p class="hint">
+    <Icon name={icons.lasso}/>
+    <span>
+      "Draw a loop around any plots, or click a plot, an area or a soil treatment."
+      <span class="wide-only">" Shift adds or removes."</span>
+    </span>
+  </p>
   <div class="plan" class.narrowed={state.selected != selection.everything()}>
-    <svg viewBox="0 0 {plan.width} {plan.height}" role="img" aria-label="Site plan">
+    <svg
+      viewBox="0 0 {plan.width} {plan.height}"
+      role="img"
+      aria-label="Site plan"
+      on.pointerdown={lasso.begin(event)}
+      on.pointermove={lasso.drag(event)}
+      on.pointerup={lasso.release(event)}
+      on.pointercancel={lasso.cancel()}
+    >
       <Terrain/>
       for land in mine.all_land() key land.label() { <Ground land={land}/> }
       for plot, position in plan.positions key plot.code() {
         <PlotRing plot={plot} position={position}/>
+      }
+      if not lasso.outline.is_empty() {
+        <polygon class="lasso" points={shapes.svg_points(lasso.outline)}/>
       }
     </svg>
     for land in mine.all_land() key land.label() { <Label land={land}/> }

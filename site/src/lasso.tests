@@ -1,0 +1,91 @@
+import test_tabs { BrowserTab, css, open_tab, role }
+
+with test_tabs
+
+const drawing = role(:img, "Site plan")
+
+// This goes round WP1, WP2 and WP6.
+const three_plots = [(55.0, 322.0), (140.0, 322.0), (100.0, 400.0), (70.0, 380.0)]
+const ore_pad = [(545.0, 60.0), (740.0, 60.0), (740.0, 210.0), (545.0, 210.0)]
+
+fn start_drawing(tab: BrowserTab, points: [(F64, F64)]) {
+  for i, (x, y) in points {
+    tab.point_at(drawing, x, y)
+    if i == 0 { tab.pointer_down() }
+  }
+}
+
+fn draw(tab: BrowserTab, points: [(F64, F64)]) {
+  start_drawing(tab, points)
+  tab.pointer_up()
+}
+
+fn title(tab: BrowserTab) -> Text { tab.texts(css("#selected")).join("") }
+
+test "the figures follow a lasso while it's drawn, and stay when it's let go" {
+  tab = open_tab("/")
+  start_drawing(tab, three_plots)
+  expect title(tab) == "3 plots in West pit" and tab.count(css(".lasso")) == 1
+  tab.pointer_up()
+  tab.point_at(drawing, 430.0, 330.0)
+  expect tab.count(css(".lasso")) == 0
+  expect tab.texts(css(".tile strong")) == ["113.8%", "65.1%", "62.4%", "4.1%"]
+}
+
+test "a new lasso replaces the last, and one with Shift adds each plot once" {
+  tab = open_tab("/")
+  draw(tab, ore_pad)
+  expect title(tab) == "Ore pad"
+  draw(tab, three_plots)
+  tab.key_down("shift")
+  draw(tab, [(55.0, 322.0), (255.0, 322.0), (255.0, 355.0), (55.0, 355.0)])
+  expect title(tab) == "6 plots in West pit"
+}
+
+test "Escape drops a lasso that's half drawn, and then the selection" {
+  tab = open_tab("/")
+  tab.click("Compost")
+  start_drawing(tab, three_plots)
+  tab.press("escape")
+  tab.pointer_up()
+  expect title(tab) == "Compost" and tab.count(css(".lasso")) == 0
+  tab.press("escape")
+  expect title(tab) == "All restored ground"
+}
+
+test "a shaky click picks one plot, and a click between plots picks the area" {
+  tab = open_tab("/")
+  draw(tab, [(79.0, 339.0), (82.0, 341.0)])
+  expect title(tab) == "Plot WP1 in West pit"
+  draw(tab, [(150.0, 445.0)])
+  expect title(tab) == "West pit"
+}
+
+test "undisturbed plots are left out of a lasso" {
+  tab = open_tab("/")
+  draw(tab, [(545.0, 60.0), (990.0, 60.0), (990.0, 210.0), (545.0, 210.0)])
+  expect title(tab) == "Ore pad"
+}
+
+test "a lasso with no restored plots says why, and keeps the selection" {
+  tab = open_tab("/")
+  tab.click("Compost")
+  draw(tab, [(20.0, 80.0), (240.0, 80.0), (240.0, 200.0), (20.0, 200.0)])
+  expect tab.has_text(css(".toasts"), "Undisturbed plots are the yardstick.")
+  draw(tab, [(380.0, 280.0), (480.0, 280.0), (430.0, 350.0)])
+  expect tab.has_text(css(".toasts"), "The lasso caught no plots.")
+  expect title(tab) == "Compost"
+}
+
+test "a second finger doesn't disturb the first one's lasso" {
+  tab = open_tab("/")
+  tab.finger_down(drawing, 545.0, 40.0)
+  tab.finger_move(drawing, 740.0, 40.0)
+  tab.finger_down(drawing, 150.0, 445.0, finger: 2)
+  tab.finger_move(drawing, 30.0, 300.0, finger: 2)
+  tab.finger_up(finger: 2)
+  tab.finger_move(drawing, 740.0, 210.0)
+  tab.finger_move(drawing, 545.0, 210.0)
+  tab.finger_up()
+  expect title(tab) == "Ore pad"
+}
