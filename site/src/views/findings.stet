@@ -4,6 +4,7 @@ import ../rules/mine { Area }
 import ../rules/selection { Selection }
 import ../state
 import ./measure_tile { MeasureTile }
+import ./species_curve { SpeciesCurve }
 import ./words
 
 pub view Findings() {
@@ -12,6 +13,7 @@ pub view Findings() {
       <h2 id="selected">{title(state.selected)}</h2>
       <p id="effort" class="muted">{effort()}</p>
     </header>
+    <SpeciesCurve/>
     <div class="tiles">
       for measure in Measure.all { <MeasureTile measure={measure}/> }
     </div>

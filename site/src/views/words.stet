@@ -1,10 +1,13 @@
 // How figures and lists are written.
 import ../rules/figures { Measure }
+import ../rules/richness
 import ../rules/targets { Targets }
 
 pub fn percent(tenths: Int) -> Text { "{points(tenths)}%" }
 
 pub fn points(tenths: Int) -> Text { (F64(tenths) / 10.0).to_fixed(1) }
+
+pub fn species(billionths: Int) -> Text { richness.as_species(billionths).to_fixed(1) }
 
 pub fn target(measure: Measure, goals: Targets) -> Text {
   sign = if measure.is_ceiling { "≤" } else { "≥" }
