@@ -50,3 +50,18 @@ pub fn Selection.sample(self, surveys: Surveys, year: Year) -> Sample {
 }
 
 pub fn Sample.figures(self) -> Figures? { figures.of(@restored, @reference) }
+
+// `is_partial` says that some of the selected plots weren't visited that year.
+pub data Reading { year: Year, figures: Figures, is_partial: Bool }
+
+// There's a reading for each year in which any of the plots were surveyed.
+pub fn Selection.history(self, surveys: Surveys) -> List<Reading> {
+  surveys.years().filter_map(year => {
+    sample = @sample(surveys, year)
+    some(Reading {
+      year,
+      figures: try sample.figures(),
+      is_partial: sample.restored.size < @plots.size,
+    })
+  })
+}

@@ -17,6 +17,9 @@ pub view Findings() {
     <div class="tiles">
       for measure in Measure.all { <MeasureTile measure={measure}/> }
     </div>
+    <small class="muted">
+      "Shading is on target. A hollow dot is a year when only some plots were surveyed."
+    </small>
   </section>
 }
 

@@ -1,6 +1,7 @@
 // One measure of the selection, against its target.
 import ../rules/figures { Measure }
 import ../state
+import ./trend { Trend }
 import ./words
 
 table meaning(measure: Measure) -> Str {
@@ -25,6 +26,7 @@ pub view MeasureTile(measure: Measure) {
       }
     </p>
     <small class="muted">{meaning(measure)}</small>
+    <Trend measure={measure}/>
   </article>
 }
 

@@ -1,0 +1,9 @@
+svg { width: 100%; margin-top: 0.3rem; overflow: visible; }
+text { font-size: 10px; fill: var(--muted-foreground); }
+
+.on-target { fill: var(--meets); opacity: 0.1; }
+.goal { stroke: var(--meets); stroke-dasharray: 2 3; }
+.floor { stroke: var(--input); opacity: 0.5; }
+.step, circle { stroke: var(--line); stroke-width: 1.75; }
+circle { fill: var(--line); }
+circle.partial { fill: var(--card); }

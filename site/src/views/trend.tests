@@ -1,0 +1,23 @@
+import test_tabs { BrowserTab, css, open_tab }
+
+with test_tabs
+
+fn number(tab: BrowserTab, part: Str, attribute: Str) -> F64 {
+  text = tab.attribute(css("#tile-weed_cover {part}"), attribute) else ""
+  text.to_float() else panic("that isn't a number")
+}
+
+test "West pit's weed line skips the year with no survey, and marks the partial one" {
+  tab = open_tab("/")
+  tab.click("West pit: Meets targets")
+  expect tab.attribute(css("#tile-weed_cover svg"), "aria-label")
+    == "Weed cover: 10.1% in 2017; 8.5% in 2018; 6.3% in 2019; 5.4% in 2020, from some of the plots; "
+      + "4.6% in 2021; 3.7% in 2022; 3.3% in 2023; 2.5% in 2025; 2.2% in 2026"
+  expect tab.count(css("#tile-weed_cover .step")) == 7
+  expect tab.count(css("#tile-weed_cover .partial")) == 1
+
+  // The scale runs from 0% at 54 to 30% at 6, and the shaded side of the target is below it.
+  expect number(tab, ".goal", "y1") == 38.0 and number(tab, ".on-target", "y") == 38.0
+  expect number(tab, "[data-tip$='2025']", "cy") == 50.0
+  expect number(tab, "[data-tip$='2023']", "cx") == 158.0
+}
