@@ -4,8 +4,9 @@
 .lasso { fill: #ffffff38; stroke: var(--foreground); stroke-width: 2.5; stroke-dasharray: 7 5; stroke-linejoin: round; }
 
 .land { fill: light-dark(#e3c79f, #4d3d29); stroke: light-dark(#bd9d70, #6d593d); stroke-width: 1.5; }
-.land.undisturbed { fill: light-dark(#a7c49a, #24402c); stroke: light-dark(#7da372, #39603f); }
+.land.undisturbed { fill: light-dark(#6f9d7c, #14281c); stroke: light-dark(#7da372, #39603f); }
 .land.unseen { fill: url(#unseen); stroke: var(--input); stroke-dasharray: 5 5; }
+.greening { fill: light-dark(#a2cd86, #2a5230); transition: opacity 0.6s; }
 
 .disc { fill: var(--card); }
 .unseen .disc { fill-opacity: 0.6; stroke: var(--input); stroke-dasharray: 3 3; }

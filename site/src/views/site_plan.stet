@@ -10,6 +10,7 @@ import ../rules/verdicts { Verdict }
 import ../state
 import ./marks { Mark }
 import ./terrain { Terrain }
+import ./vegetation { Vegetation }
 import ./words { percent }
 
 pub view SitePlan() {
@@ -32,6 +33,7 @@ pub view SitePlan() {
     >
       <Terrain/>
       for land in mine.all_land() key land.label() { <Ground land={land}/> }
+      <Vegetation/>
       for plot, position in plan.positions key plot.code() {
         <PlotRing plot={plot} position={position}/>
       }
@@ -44,13 +46,19 @@ pub view SitePlan() {
   <Legend/>
 }
 
+// The ground turns from ochre to green as its plots' native cover grows.
 view Ground(land: Land) {
+  live edge = shapes.svg_points(plan.outline(land))
+  live sheets = state.surveys.of(land.plots(), state.year)
+  live natives = @sheets.sum(sheet => sheet.total(:native)) / max(1, @sheets.size)
+
   <polygon
     class="land"
     class.undisturbed={land is :undisturbed(_)}
-    class.unseen={not land.plots().any(plot => state.surveys.has(plot, state.year))}
-    points={shapes.svg_points(plan.outline(land))}
+    class.unseen={@sheets.is_empty()}
+    points={@edge}
   />
+  <polygon class="greening" points={@edge} opacity={F64(@natives) / F64(whole)}/>
 }
 
 fn is_compared(plot: Plot) -> Bool {

@@ -1,0 +1,4 @@
+circle { transition: r 0.6s; }
+.bush-native { fill: light-dark(#6b9f4f99, #5c9a5588); }
+.bush-weed { fill: light-dark(#b8569f70, #c873b466); }
+.undisturbed .bush-native { fill: light-dark(#33693c88, #3f7d4c88); }
