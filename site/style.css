@@ -20,7 +20,7 @@
 
 html, body { background: var(--paper); }
 h1, h2, h3, p { margin: 0; }
-h2 { font-size: 1.5rem; }
+h2 { font: 600 1.4rem / 1.25 var(--font-heading); }
 h3 { font: 600 0.95rem var(--font-sans); }
 
 .masthead, main { padding-inline: max(1.25rem, 50% - 46rem); }
@@ -43,6 +43,8 @@ h3 { font: 600 0.95rem var(--font-sans); }
 .masthead h1 svg { color: var(--native); }
 
 main { display: grid; grid-template-columns: minmax(0, 1fr); gap: 1rem; padding-block: 1rem 2rem; }
+.opening { display: flex; flex-wrap: wrap; gap: 0.6rem 1rem; align-items: center; }
+.opening hgroup { flex: 1 1 46rem; }
 .workbench { display: grid; grid-template-columns: minmax(0, 4fr) minmax(0, 3fr); gap: 1rem; }
 
 .panel {

@@ -5,6 +5,7 @@ import ./lasso
 import ./views/findings { Findings }
 import ./views/treatment_picker { TreatmentPicker }
 import ./views/site_plan { SitePlan }
+import ./views/summary { Headline }
 import ./views/timeline { Timeline }
 
 view Page() {
@@ -14,6 +15,9 @@ view Page() {
       <Timeline/>
     </header>
     <main>
+      <header class="opening">
+        <Headline/>
+      </header>
       <div class="workbench">
         <section class="panel" aria-label="The site">
           <TreatmentPicker/>

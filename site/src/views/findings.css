@@ -1,3 +1,3 @@
-#effort { font-size: 0.85rem; }
+#effort { min-height: 2lh; font-size: 0.85rem; }
 .tiles { display: grid; grid-template-columns: repeat(2, minmax(0, 1fr)); gap: 0.6rem; }
 small { font-size: 0.75rem; }

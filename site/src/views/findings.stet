@@ -5,6 +5,7 @@ import ../rules/selection { Selection }
 import ../state
 import ./measure_tile { MeasureTile }
 import ./species_curve { SpeciesCurve }
+import ./summary { Explanation }
 import ./words
 
 pub view Findings() {
@@ -13,6 +14,7 @@ pub view Findings() {
       <h2 id="selected">{title(state.selected)}</h2>
       <p id="effort" class="muted">{effort()}</p>
     </header>
+    <Explanation/>
     <SpeciesCurve/>
     <div class="tiles">
       for measure in Measure.all { <MeasureTile measure={measure}/> }

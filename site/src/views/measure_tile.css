@@ -7,3 +7,4 @@ small, .target, .standing { font-size: 0.75rem; }
 .target { color: var(--muted-foreground); }
 .standing { color: var(--meets); font-weight: 600; }
 .standing.missed { color: var(--stalled); }
+.standing.unsure { color: var(--muted-foreground); }

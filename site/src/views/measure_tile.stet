@@ -1,5 +1,6 @@
 // One measure of the selection, against its target.
 import ../rules/figures { Measure }
+import ../rules/verdicts
 import ../state
 import ./trend { Trend }
 import ./words
@@ -20,7 +21,11 @@ pub view MeasureTile(measure: Measure) {
       if state.measured is some(found) {
         shortfall = state.goals.shortfall(found, measure)
         <strong>{words.percent(found.get(measure))}</strong>
-        <span class="standing" class.missed={shortfall > 0}>{standing(measure, shortfall)}</span>
+        if state.sample.restored.size < verdicts.fewest_plots {
+          <span class="standing unsure">"too few plots"</span>
+        } else {
+          <span class="standing" class.missed={shortfall > 0}>{standing(measure, shortfall)}</span>
+        }
       } else {
         <strong class="muted">"–"</strong>
       }

@@ -1,0 +1,79 @@
+// Says in sentences how the mine is doing, and why an area has the verdict that it has.
+import ../rules/figures { Figures, Measure }
+import ../rules/mine { Area }
+import ../rules/verdicts { Verdict }
+import ../state
+import ./marks { Mark }
+import ./words
+
+pub view Headline() {
+  <hgroup>
+    <h2 id="headline" aria-live="polite">{headline()}</h2>
+    <p class="muted">
+      "Karrak Hill is a closed mine with invented surveys. Is its restored ground becoming like the bush next door?"
+    </p>
+  </hgroup>
+}
+
+fn areas_that(verdict: Verdict) -> List<Text> {
+  Area.all.filter(area => state.judged[area] == verdict).map(area => "{area.label}")
+}
+
+fn headline() -> Text {
+  passing = areas_that(:meets).size
+  stalled = areas_that(:stalled)
+  meet = if passing == 1 { "meets" } else { "meet" }
+  opening = "In {state.year}, {passing} of {Area.all.size} areas {meet} every target."
+  match stalled.size {
+    0 => opening
+    1 => "{opening} {stalled[0]} has stalled."
+    2 => "{opening} {words.listed(stalled)} have stalled."
+    else => "{opening} {stalled.size} have stalled."
+  }
+}
+
+// Only a whole area has a verdict, so nobody can pass one by lassoing its best plots.
+pub view Explanation() {
+  <p id="explanation">
+    if state.selected.area() is some(area) {
+      verdict = state.judged[area]
+      <Mark verdict={verdict}/>
+      <span><b>"{verdict.label}."</b>" {reason(area, verdict)}"</span>
+    } else {
+      <span class="muted">
+        "These figures pool the selected plots. Only a whole area passes or stalls, so pick one on the plan to see its verdict."
+      </span>
+    }
+  </p>
+}
+
+fn reason(area: Area, verdict: Verdict) -> Text {
+  found = state.measured else return without_survey(area)
+  match verdict {
+    :meets =>
+      "All four are met, {Int(state.year - area.seeded).with_noun("year", "years")} after seeding."
+    :recovering | :stalled => "It misses on {words.listed(missed(found))}. {progress(area, found)}"
+    else => "A verdict needs at least {verdicts.fewest_plots} surveyed plots on each side."
+  }
+}
+
+fn without_survey(area: Area) -> Text {
+  if state.year <= area.seeded {
+    return "Surveys here begin the year after it's seeded, in {area.seeded + 1}."
+  }
+
+  "Nobody visited in {state.year}, so it can't pass that year, however it did before."
+}
+
+fn missed(found: Figures) -> List<Text> {
+  Measure.all
+    .filter(measure => state.goals.shortfall(found, measure) > 0)
+    .map(measure => measure.label.lower_ascii())
+}
+
+fn progress(area: Area, found: Figures) -> Text {
+  earlier = verdicts.baseline(state.surveys, area, state.year, state.goals)
+    else return "It's too soon to tell whether it has stalled."
+  gap = words.points(state.goals.gap(found))
+  "Its gap to the targets was {words.points(earlier.gap)} points in {earlier.year}, and is now {gap}."
+}

@@ -1,0 +1,44 @@
+import test_tabs { BrowserTab, css, open_tab }
+
+with test_tabs
+
+fn explanation(tab: BrowserTab, area: Str) -> Text {
+  tab.click(area)
+  tab.texts(css("#explanation")).join("")
+}
+
+test "the headline counts the passes and names the stalls" {
+  tab = open_tab("/")
+  expect tab.is_visible(
+    "In 2026, 2 of 8 areas meet every target. Ore pad and Tailings dam have stalled."
+  )
+  tab.click("2021")
+  expect tab.is_visible("In 2021, 1 of 8 areas meets every target. Tailings dam has stalled.")
+  tab.click("2017")
+  expect tab.is_visible("In 2017, 0 of 8 areas meet every target.")
+}
+
+test "each verdict is explained" {
+  tab = open_tab("/")
+  expect explanation(tab, "West pit: Meets targets")
+    == "Meets targets. All four are met, 11 years after seeding."
+  expect explanation(tab, "Ore pad: Stalled")
+    == "Stalled. It misses on likeness, native cover and weed cover. "
+      + "Its gap to the targets was 18.2 points in 2023, and is now 40.6."
+  expect explanation(tab, "North dump: Recovering")
+    == "Recovering. It misses on native cover and weed cover. "
+      + "Its gap to the targets was 21.9 points in 2023, and is now 2.2."
+  expect explanation(tab, "East pit: Not surveyed").contains("Nobody visited in 2026")
+  tab.click("2017")
+  expect explanation(tab, "South dump: Not surveyed").ends_with("seeded, in 2021.")
+  expect explanation(tab, "West pit: Recovering")
+    .ends_with("too soon to tell whether it has stalled.")
+}
+
+test "three plots have figures, but none of them is called on target" {
+  tab = open_tab("/")
+  tab.click("2023")
+  expect explanation(tab, "Mill site: Too few plots").contains("at least 5 surveyed plots")
+  expect tab.texts(css(".tile strong")) == ["36.6%", "14.2%", "5.3%", "7.7%"]
+  expect tab.texts(css("#tile-weed_cover .standing")) == ["too few plots"]
+}
