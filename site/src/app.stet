@@ -4,6 +4,7 @@ import widgets/tooltips
 import ./lasso
 import ./views/findings { Findings }
 import ./views/treatment_picker { TreatmentPicker }
+import ./views/scorecard { Scorecard }
 import ./views/site_plan { SitePlan }
 import ./views/summary { Headline }
 import ./views/timeline { Timeline }
@@ -25,6 +26,7 @@ view Page() {
         </section>
         <Findings/>
       </div>
+      <section class="panel" aria-label="Tables"><Scorecard/></section>
     </main>
     <tooltips.Tooltips/>
     <toasts.ToastList/>

@@ -1,0 +1,26 @@
+import test_tabs { BrowserTab, css, open_tab }
+
+with test_tabs
+
+fn record_of(tab: BrowserTab, area: Str) -> List<Text> {
+  List.filled_by(4, i => {
+    prefix = "{area} in {2023 + i}: "
+    label = tab.attribute(css("[aria-label^='{prefix}']"), "aria-label") else ""
+    label.replace(prefix, "")
+  })
+}
+
+test "a missed year breaks a run of passes" {
+  tab = open_tab("/")
+  expect record_of(tab, "West pit")
+    == ["Meets targets", "Not surveyed", "Meets targets", "Meets targets"]
+  expect record_of(tab, "Ore pad") == ["Recovering", "Stalled", "Stalled", "Stalled"]
+  expect tab.count(css(".year-mark .is-meets")) == 10
+  expect tab.count(css(".year-mark .is-stalled")) == 9
+}
+
+test "a mark opens its area and its year" {
+  tab = open_tab("/")
+  tab.click("Ore pad in 2023: Recovering")
+  expect tab.texts(css(".tile strong")) == ["78.9%", "56.3%", "34.3%", "17.5%"]
+}
