@@ -4,9 +4,9 @@ import widgets/tooltips
 import ./lasso
 import ./views/findings { Findings }
 import ./views/treatment_picker { TreatmentPicker }
-import ./views/scorecard { Scorecard }
 import ./views/site_plan { SitePlan }
 import ./views/summary { Headline }
+import ./views/tables { Tables }
 import ./views/timeline { Timeline }
 
 view Page() {
@@ -26,7 +26,7 @@ view Page() {
         </section>
         <Findings/>
       </div>
-      <section class="panel" aria-label="Tables"><Scorecard/></section>
+      <Tables/>
     </main>
     <tooltips.Tooltips/>
     <toasts.ToastList/>

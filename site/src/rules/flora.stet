@@ -51,3 +51,5 @@ pub table Species  | label: Str            | latin: Str                  | form:
   veldt_grass      | "Veldt grass"         | "Ehrharta calycina"         | :grass     | :weed
   cottonbush       | "Cottonbush"          | "Gomphocarpus fruticosus"   | :shrub     | :weed
 }
+
+pub const native_count = Species.all.count(species => species.origin == :native)

@@ -62,6 +62,17 @@ pub fn compare(restored: Pool, reference: Pool, limit: Size? = none) -> Comparis
   Comparison { plots, restored: expected(restored, plots), reference: expected(reference, plots) }
 }
 
+// Compares several pairs of restored and reference pools, all at the size of the smallest pool.
+pub fn compare_all(pairs: [(Pool, Pool)]) -> List<Comparison> {
+  claim result.size == pairs.size
+  claim every a in result {
+    every b in result { a.plots == b.plots }
+  }
+
+  fewest = pairs.map(((a, b)) => min(a.plots, b.plots)).min() else return []
+  pairs.map(((restored, reference)) => compare(restored, reference, limit: fewest))
+}
+
 // The restored count as a share of the reference's, rounded down. A reference that has no species
 // shows nothing, and so earns nothing.
 pub fn Comparison.share(self) -> Int {

@@ -1,0 +1,30 @@
+import widgets/tabs
+import ./scorecard { Scorecard }
+import ./treatment_table { TreatmentTable }
+
+table Tab    | label: Str {
+  scorecard  | "Scorecard"
+  treatments | "Treatments"
+}
+
+pub view Tables() {
+  var open = Tab.scorecard
+
+  <section class="panel" aria-label="Tables">
+    <tabs.Tabs
+      id="tables"
+      aria-label="Table to show"
+      items={Tab.all}
+      selected={@open}
+      on.select={@open = value}
+    >
+      view label(tab) { {tab.label} }
+    </tabs.Tabs>
+    <tabs.Panel id="tables" class="stack">
+      match @open {
+        :scorecard => <Scorecard/>
+        :treatments => <TreatmentTable/>
+      }
+    </tabs.Panel>
+  </section>
+}
