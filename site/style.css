@@ -45,9 +45,10 @@ h3 { font: 600 0.95rem var(--font-sans); }
 main { display: grid; grid-template-columns: minmax(0, 1fr); gap: 1rem; padding-block: 1rem 2rem; }
 .opening { display: flex; flex-wrap: wrap; gap: 0.6rem 1rem; align-items: center; }
 .opening hgroup { flex: 1 1 46rem; }
-.workbench { display: grid; grid-template-columns: minmax(0, 4fr) minmax(0, 3fr); gap: 1rem; }
+.workbench { display: grid; grid-template-columns: minmax(0, 3fr) minmax(0, 2fr); gap: 1rem; }
 
 .panel {
+  --background: var(--card);
   display: flex;
   flex-direction: column;
   gap: 0.75rem;

@@ -20,7 +20,7 @@ view Page() {
         <Headline/>
       </header>
       <div class="workbench">
-        <section class="panel" aria-label="The site">
+        <section id="site" class="panel" aria-label="The site">
           <TreatmentPicker/>
           <SitePlan/>
         </section>

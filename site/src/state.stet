@@ -1,5 +1,6 @@
 // What the person is looking at. Everything else on the page is worked out from this.
 import ./invented/fieldwork { first_year, last_year }
+import ./rules/flora { Species }
 import ./rules/mine { Area, Year }
 import ./rules/selection { Selection }
 import ./rules/targets { Targets }
@@ -8,6 +9,7 @@ import ./rules/verdicts { Verdict }
 pub live surveys = fieldwork.invent()
 pub var year: Year = last_year
 pub var is_playing = false
+pub var spotlight: Species? = none
 var settled = selection.everything()
 var previewed: Selection? = none
 
@@ -38,6 +40,8 @@ fn after_picking(picked: Selection, toggles: Bool) -> Selection {
   // There's always something to look at, so taking out the last plot goes back to the whole mine.
   if next.plots.is_empty() { selection.everything() } else { next }
 }
+
+pub fn spotlight_on(species: Species?) { @spotlight = species }
 
 pub fn show_year(chosen: Year) {
   @is_playing = false

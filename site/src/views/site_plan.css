@@ -1,21 +1,14 @@
 .plan { position: relative; container-type: inline-size; user-select: none; }
 .plan > svg { display: block; width: 100%; border-radius: var(--radius); cursor: crosshair; touch-action: none; }
 .hint { display: flex; gap: 0.4rem; align-items: center; color: var(--muted-foreground); font-size: 0.85rem; }
+.hint b { color: var(--foreground); }
+.hint button { margin-inline-start: auto; }
 .lasso { fill: #ffffff38; stroke: var(--foreground); stroke-width: 2.5; stroke-dasharray: 7 5; stroke-linejoin: round; }
 
 .land { fill: light-dark(#e3c79f, #4d3d29); stroke: light-dark(#bd9d70, #6d593d); stroke-width: 1.5; }
 .land.undisturbed { fill: light-dark(#6f9d7c, #14281c); stroke: light-dark(#7da372, #39603f); }
 .land.unseen { fill: url(#unseen); stroke: var(--input); stroke-dasharray: 5 5; }
 .greening { fill: light-dark(#a2cd86, #2a5230); transition: opacity 0.6s; }
-
-.disc { fill: var(--card); }
-.unseen .disc { fill-opacity: 0.6; stroke: var(--input); stroke-dasharray: 3 3; }
-.narrowed .selected .disc { stroke: var(--foreground); stroke-width: 2.5; }
-.plot.faded { opacity: 0.45; }
-.arc { fill: none; stroke-width: 7; transition: stroke-dasharray 0.5s; }
-.arc.bare { stroke: var(--bare); }
-.arc.weeds { stroke: var(--weed); }
-.arc.natives { stroke: var(--native); }
 
 .label { position: absolute; translate: -50% -50%; font-size: clamp(0.56rem, 1.65cqw, 0.9rem); }
 .label > * { display: flex; gap: 0.4em; align-items: center; border-radius: 2em; white-space: nowrap; }

@@ -2,25 +2,19 @@
 import icons { Icon }
 import ../lasso
 import ../map/plan
-import ../map/shapes { Point }
-import ../rules/mine { Area, Land, Plot }
+import ../map/shapes
+import ../rules/mine { Area, Land }
 import ../rules/selection
 import ../rules/surveys { whole }
 import ../rules/verdicts { Verdict }
 import ../state
 import ./marks { Mark }
+import ./plot_ring { PlotRing }
 import ./terrain { Terrain }
 import ./vegetation { Vegetation }
-import ./words { percent }
 
 pub view SitePlan() {
-  <p class="hint">
-    <Icon name={icons.lasso}/>
-    <span>
-      "Draw a loop around any plots, or click a plot, an area or a soil treatment."
-      <span class="wide-only">" Shift adds or removes."</span>
-    </span>
-  </p>
+  <Hint/>
   <div class="plan" class.narrowed={state.selected != selection.everything()}>
     <svg
       viewBox="0 0 {plan.width} {plan.height}"
@@ -33,7 +27,7 @@ pub view SitePlan() {
     >
       <Terrain/>
       for land in mine.all_land() key land.label() { <Ground land={land}/> }
-      <Vegetation/>
+      if state.spotlight is none { <Vegetation/> }
       for plot, position in plan.positions key plot.code() {
         <PlotRing plot={plot} position={position}/>
       }
@@ -44,6 +38,22 @@ pub view SitePlan() {
     for land in mine.all_land() key land.label() { <Label land={land}/> }
   </div>
   <Legend/>
+}
+
+view Hint() {
+  <p class="hint">
+    if state.spotlight is some(species) {
+      <Icon name={icons.map_pin}/>
+      <span><b>{species.label}</b>" is in the dotted plots. A larger dot is more cover."</span>
+      <button class="link end" on.click={state.spotlight_on(none)}>"Show ground cover"</button>
+    } else {
+      <Icon name={icons.lasso}/>
+      <span>
+        "Draw a loop around any plots, or click a plot, an area or a soil treatment."
+        <span class="wide-only">" Shift adds or removes."</span>
+      </span>
+    }
+  </p>
 }
 
 // The ground turns from ochre to green as its plots' native cover grows.
@@ -59,43 +69,6 @@ view Ground(land: Land) {
     points={@edge}
   />
   <polygon class="greening" points={@edge} opacity={F64(@natives) / F64(whole)}/>
-}
-
-fn is_compared(plot: Plot) -> Bool {
-  if plot.land is :undisturbed(stand) { return state.sample.stands.has(stand) }
-  state.selected.plots.has(plot)
-}
-
-// A ring that's shared out between natives, weeds and bare ground, as the plot's ground is.
-view PlotRing(plot: Plot, position: Point) {
-  live cover =
-    state.surveys.sheet(plot, state.year).map(sheet => (sheet.total(:native), sheet.total(:weed)))
-  live reading = if @cover is some((natives, weeds)) {
-    "{percent(natives)} natives, {percent(weeds)} weeds"
-  } else {
-    "not surveyed in {state.year}"
-  }
-
-  <g
-    class="plot"
-    class.unseen={@cover is none}
-    class.selected={state.selected.plots.has(plot)}
-    class.faded={not is_compared(plot)}
-    transform="translate({position.x} {position.y}) rotate(-90)"
-    data-tip="{plot.code()}: {@reading}"
-  >
-    <circle class="disc" r="13.5"/>
-    if @cover is some((natives, weeds)) {
-      <circle class="arc bare" r="7.5"/>
-      <circle
-        class="arc weeds"
-        r="7.5"
-        pathLength={whole}
-        stroke-dasharray="{natives + weeds} {whole}"
-      />
-      <circle class="arc natives" r="7.5" pathLength={whole} stroke-dasharray="{natives} {whole}"/>
-    }
-  </g>
 }
 
 // Labels are HTML over the drawing, so that they stay readable when the plan is small.

@@ -1,16 +1,19 @@
 import widgets/tabs
 import ./scorecard { Scorecard }
+import ./species_table { SpeciesTable }
 import ./treatment_table { TreatmentTable }
 
 table Tab    | label: Str {
   scorecard  | "Scorecard"
   treatments | "Treatments"
+  species    | "Species"
 }
 
 pub view Tables() {
   var open = Tab.scorecard
 
-  <section class="panel" aria-label="Tables">
+  // Escape here clears a search or closes a filter, and mustn't drop the selection too.
+  <section class="panel" aria-label="Tables" on.keydown.escape={event.stop_propagation()}>
     <tabs.Tabs
       id="tables"
       aria-label="Table to show"
@@ -24,6 +27,7 @@ pub view Tables() {
       match @open {
         :scorecard => <Scorecard/>
         :treatments => <TreatmentTable/>
+        :species => <SpeciesTable/>
       }
     </tabs.Panel>
   </section>

@@ -1,0 +1,114 @@
+// Each species in the selection or its reference, once, with how often it turns up in each.
+import fields
+import icons { Icon }
+import extra/data_table
+import ../rules/flora { Origin, Species }
+import ../rules/pool { Pool }
+import ../rules/selection { Sample }
+import ../state
+import ./bar { Bar }
+
+data Row {
+  species: Species,
+  name: Text,
+  latin: Text,
+  form: Text,
+  standing: Text,
+  here: Int,
+  nearby: Int,
+}
+
+Row is fields.Fields
+
+fn rows_for(sample: Sample, origin: Origin) -> List<Row> {
+  restored = Pool(sample.restored, origin)
+  reference = Pool(sample.reference, origin)
+  restored.species().union(reference.species()).map(species => {
+    here = restored.tally(species).plots
+    Row {
+      species,
+      name: species.label,
+      latin: species.latin,
+      form: species.form.name,
+      standing: standing(origin, here > 0),
+      here,
+      nearby: reference.tally(species).plots,
+    }
+  })
+}
+
+table standing(origin: Origin, is_here: Bool) -> Str {
+  :weed   | _     => "Weed"
+  :native | true  => "Returned"
+  :native | false => "Not found"
+}
+
+pub view SpeciesTable() {
+  live rows = Origin.all.flat_map(origin => rows_for(state.sample, origin))
+  live columns = [
+    data_table.column("name", "Species"),
+    data_table.column("latin", "Botanical name"),
+    data_table.column("form", "Form", filter: true),
+    data_table.column("standing", "Standing", filter: true),
+    data_table.column("here", "Selected plots", searchable: false),
+    data_table.column("nearby", "Undisturbed plots", searchable: false),
+  ]
+  live table = data_table.table(@rows, row => row.name, @columns, default_sort: "-here,name")
+
+  fn found(origin: Origin) -> Int {
+    @rows.count(row => row.species.origin == origin and row.here > 0)
+  }
+
+  if not state.sample.restored.is_empty() {
+    <p class="muted">
+      <span id="species-found">
+        "The selected plots held {found(:native).with_noun("native", "natives")} and "
+        "{found(:weed).with_noun("weed", "weeds")} in {state.year}."
+      </span>
+      " A larger selection will tend to hold more. Click a name to find it on the plan."
+    </p>
+  }
+  <data_table.Toolbar table={@table}/>
+  <data_table.Table
+    table={@table}
+    label="Species found"
+    empty="None of the selected plots were surveyed in {state.year}."
+  >
+    view cell(row, field) {
+      match field {
+        "name" => <FindButton species={row.species}/>
+        "latin" => <i>{row.latin}</i>
+        "here" => <Frequency
+          holding={row.here}
+          plots={state.sample.restored.size}
+          tone={if row.species.origin == :weed { :weed } else { :native }}
+        />
+        "nearby" => <Frequency
+          holding={row.nearby}
+          plots={state.sample.reference.size}
+          tone={:reference}
+        />
+        else => "{@table.cell_text(row, field)}"
+      }
+    }
+  </data_table.Table>
+  <data_table.Footer table={@table}/>
+}
+
+view Frequency(holding: Int, plots: Int, tone: bar.Tone) {
+  <Bar share={F64(holding) / F64(plots)} label="{holding} of {plots}" tone={tone}/>
+}
+
+view FindButton(species: Species) {
+  <button
+    class="link"
+    aria-label="Find {species.label}"
+    on.click={
+      state.spotlight_on(species)
+      Window.scroll_to("site")
+    }
+  >
+    <Icon name={icons.map_pin}/>
+    {species.label}
+  </button>
+}
