@@ -3,13 +3,16 @@ import widgets/toasts
 import widgets/tooltips
 import ./lasso
 import ./views/findings { Findings }
-import ./views/treatment_picker { TreatmentPicker }
 import ./views/site_plan { SitePlan }
 import ./views/summary { Headline }
 import ./views/tables { Tables }
+import ./views/target_sliders { TargetSliders }
 import ./views/timeline { Timeline }
+import ./views/treatment_picker { TreatmentPicker }
 
 view Page() {
+  var shows_targets = false
+
   <div class="page" on.keydown={if event.key == "Escape" { lasso.escape() }}>
     <header class="masthead">
       <h1><Icon name={icons.sprout}/>"Mine Land Recovery"</h1>
@@ -18,7 +21,18 @@ view Page() {
     <main>
       <header class="opening">
         <Headline/>
+        <div class="row">
+          <button
+            class="ghost"
+            aria-expanded={@shows_targets}
+            on.click={@shows_targets = not @shows_targets}
+          >
+            <Icon name={icons.sliders_horizontal}/>
+            "Targets"
+          </button>
+        </div>
       </header>
+      if @shows_targets { <TargetSliders/> }
       <div class="workbench">
         <section id="site" class="panel" aria-label="The site">
           <TreatmentPicker/>

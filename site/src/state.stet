@@ -1,9 +1,11 @@
 // What the person is looking at. Everything else on the page is worked out from this.
+import storage
 import ./invented/fieldwork { first_year, last_year }
+import ./rules/figures { Measure }
 import ./rules/flora { Species }
 import ./rules/mine { Area, Year }
 import ./rules/selection { Selection }
-import ./rules/targets { Targets }
+import ./rules/targets { Percent, Targets }
 import ./rules/verdicts { Verdict }
 
 pub live surveys = fieldwork.invent()
@@ -13,7 +15,9 @@ pub var spotlight: Species? = none
 var settled = selection.everything()
 var previewed: Selection? = none
 
-pub live goals = Targets {}
+live saved_goals = storage.slot("targets", Targets {})
+pub live goals = @saved_goals.value
+pub live has_own_goals = @goals != Targets {}
 
 pub live judged: Map<Area, Verdict> =
   Map.of(Area.all, area => (area, verdicts.judge(@surveys, area, @year, @goals)))
@@ -40,6 +44,12 @@ fn after_picking(picked: Selection, toggles: Bool) -> Selection {
   // There's always something to look at, so taking out the last plot goes back to the whole mine.
   if next.plots.is_empty() { selection.everything() } else { next }
 }
+
+pub fn set_goal(measure: Measure, percent: Percent) {
+  @saved_goals.change(saved => saved.set(measure, percent))
+}
+
+pub fn reset_goals() { @saved_goals.set(Targets {}) }
 
 pub fn spotlight_on(species: Species?) { @spotlight = species }
 

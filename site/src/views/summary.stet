@@ -10,7 +10,14 @@ pub view Headline() {
   <hgroup>
     <h2 id="headline" aria-live="polite">{headline()}</h2>
     <p class="muted">
-      "Karrak Hill is a closed mine with invented surveys. Is its restored ground becoming like the bush next door?"
+      // Changed targets outlast a reload, so the page has to say that they aren't the team's.
+      if state.has_own_goals {
+        "That's by targets that you've changed. "
+        <button class="link" on.click={state.reset_goals()}>"Use the team's targets"</button>
+      } else {
+        "Karrak Hill is an invented mine, now closed. "
+        "Is its restored ground becoming like the bush next door?"
+      }
     </p>
   </hgroup>
 }
