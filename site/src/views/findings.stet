@@ -1,6 +1,9 @@
 // What the surveys say about the selected plots.
+import browser
+import icons { Icon }
 import ../rules/figures { Measure }
 import ../rules/mine { Area }
+import ../rules/records
 import ../rules/selection { Selection }
 import ../state
 import ./measure_tile { MeasureTile }
@@ -12,6 +15,15 @@ pub view Findings() {
   <section class="panel" aria-label="Findings">
     <header>
       <h2 id="selected">{title(state.selected)}</h2>
+      <button
+        class="ghost small"
+        data-tip="Download the sheets behind these figures, as CSV"
+        disabled={state.measured is none}
+        on.click={download_sheets()}
+      >
+        <Icon name={icons.download}/>
+        "Field sheets"
+      </button>
       <p id="effort" class="muted">{effort()}</p>
     </header>
     <Explanation/>
@@ -23,6 +35,11 @@ pub view Findings() {
       "Shading is on target. A hollow dot is a year when only some plots were surveyed."
     </small>
   </section>
+}
+
+fn download_sheets() {
+  text = records.as_csv(state.surveys, state.selected, state.year)
+  Files.download(File([text], "karrak-hill-{state.year}.csv"))
 }
 
 fn title(selected: Selection) -> Text {

@@ -52,3 +52,14 @@ test "Shift adds and removes areas, and removing the last goes back to the whole
   tab.click("Tailings dam: Stalled")
   expect tab.texts(css("#selected")) == ["All restored ground"]
 }
+
+test "the download is of the selection and the year on show" {
+  tab = open_tab("/")
+  tab.click("East pit: Not surveyed")
+  expect tab.is_disabled("Field sheets")
+  tab.click("2025")
+  tab.click("Field sheets")
+  file = tab.downloads()[0]
+  expect file.name == "karrak-hill-2025.csv"
+  expect file.text().lines()[1].starts_with("2025,East pit,Fresh topsoil,EP1,")
+}
