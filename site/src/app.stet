@@ -3,6 +3,7 @@ import widgets/toasts
 import widgets/tooltips
 import ./lasso
 import ./views/findings { Findings }
+import ./views/method { MethodButton }
 import ./views/site_plan { SitePlan }
 import ./views/summary { Headline }
 import ./views/tables { Tables }
@@ -30,6 +31,7 @@ view Page() {
             <Icon name={icons.sliders_horizontal}/>
             "Targets"
           </button>
+          <MethodButton/>
         </div>
       </header>
       if @shows_targets { <TargetSliders/> }

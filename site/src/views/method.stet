@@ -1,0 +1,56 @@
+import icons { Icon }
+import widgets/dialog
+import ../rules/verdicts { fewest_plots, slowest_pace, stall_years }
+
+pub view MethodButton() {
+  var is_open = false
+
+  <button class="ghost" on.click={@is_open = true}><Icon name={icons.book_open}/>"Method"</button>
+  if @is_open {
+    <dialog.Sheet side={:right} aria-label="How recovery is measured" on.close={@is_open = false}>
+      <header>
+        <h2>"How recovery is measured"</h2>
+        <button class="ghost icon" aria-label="Close" on.click={@is_open = false}>
+          <Icon name={icons.x}/>
+        </button>
+      </header>
+      <Method/>
+    </dialog.Sheet>
+  }
+}
+
+view Method() {
+  <dl>
+    <dt>"The surveys"</dt>
+    <dd>
+      "Each spring, a crew lists the plants in fixed 10 m plots, and how much ground each covers. "
+      "An area is held against the nearest undisturbed stand, in the same year. "
+      "The species are real, but the mine and its surveys are invented."
+    </dd>
+    <dt>"Native species"</dt>
+    <dd>
+      "More plots turn up more species, so the larger survey is cut down to the smaller's size. "
+      "The curve is the average count over every way of picking that many plots, which is called "
+      "rarefaction. A species counts once, however many plots hold it."
+    </dd>
+    <dt>"Likeness"</dt>
+    <dd>
+      "The share of native cover that the two sides have in common, species by species "
+      "(Bray–Curtis similarity). It uses the average plot, and tends to read low for just a few."
+    </dd>
+    <dt>"Native cover and weed cover"</dt>
+    <dd>"The average over the surveyed plots. Weeds count toward weed cover, and nothing else."</dd>
+    <dt>"Meets targets"</dt>
+    <dd>
+      "All four targets are met in that year's own survey, with at least {fewest_plots} plots on "
+      "each side. Figures are rounded against the area."
+    </dd>
+    <dt>"Stalled"</dt>
+    <dd>
+      "An area's gap is the percentage points by which it misses its targets, added up. "
+      "It has stalled if it has closed less than {slowest_pace}% of that gap a year, since the "
+      "latest survey that's at least {stall_years} years old and large enough to judge. "
+      "Slipping backward counts too."
+    </dd>
+  </dl>
+}
