@@ -48,7 +48,6 @@ main { display: grid; grid-template-columns: minmax(0, 1fr); gap: 1rem; padding-
 .workbench { display: grid; grid-template-columns: minmax(0, 3fr) minmax(0, 2fr); gap: 1rem; }
 
 .panel {
-  --background: var(--card);
   display: flex;
   flex-direction: column;
   gap: 0.75rem;
@@ -57,6 +56,9 @@ main { display: grid; grid-template-columns: minmax(0, 1fr); gap: 1rem; padding-
   border-radius: 14px;
   background: var(--card);
 }
+
+.panel tr { --row-background: var(--card); }
+.panel thead th { background: var(--card); }
 
 .legend {
   display: flex;
@@ -72,14 +74,11 @@ main { display: grid; grid-template-columns: minmax(0, 1fr); gap: 1rem; padding-
 .swatch { width: 0.7rem; height: 0.7rem; border-radius: 50%; }
 .swatch.native { background: var(--native); }
 .swatch.weed { background: var(--weed); }
+.swatch.bush { width: 1.3rem; border-radius: 1rem; background: #1f4029; }
 .swatch.bare { background: var(--bare); }
 
 @media (max-width: 1000px) {
   .masthead, main { padding-inline: 0.6rem; }
   .workbench { grid-template-columns: minmax(0, 1fr); }
   .panel { padding: 0.7rem; }
-}
-
-@media (prefers-reduced-motion: reduce) {
-  * { transition: none !important; }
 }

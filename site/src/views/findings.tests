@@ -24,7 +24,7 @@ test "clicking a treatment redraws the figures, and it stays selected in another
   tab.click("Compost")
   expect readings(tab) == ["88.2%", "63.2%", "41.2%", "24.0%"]
   expect tab.count(css(".plot.selected")) == 15
-  expect tab.count(css(".plot:not(.faded)")) == 15 + 22
+  expect tab.count(css(".plot:not(.aside)")) == 15 + 22
   tab.click("2021")
   expect readings(tab) == ["79.8%", "52.1%", "35.8%", "16.4%"]
   tab.click("Whole mine")

@@ -13,10 +13,7 @@ table meaning(measure: Measure) -> Str {
 
 pub view MeasureTile(measure: Measure) {
   <article class="tile" id="tile-{measure.name}">
-    <header>
-      <h3>{measure.label}</h3>
-      <span class="target">"Target {words.target(measure, state.goals)}"</span>
-    </header>
+    <h3>{measure.label}</h3>
     <p class="reading">
       if state.measured is some(found) {
         shortfall = state.goals.shortfall(found, measure)

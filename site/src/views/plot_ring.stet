@@ -13,7 +13,7 @@ pub view PlotRing(plot: Plot, position: Point) {
     class="plot"
     class.unseen={@sheet is none}
     class.selected={state.selected.plots.has(plot)}
-    class.faded={state.spotlight is none and not is_compared(plot)}
+    class.aside={state.spotlight is none and not is_compared(plot)}
     transform="translate({position.x} {position.y}) rotate(-90)"
     data-tip="{plot.code()}: {reading(@sheet)}"
   >

@@ -15,12 +15,12 @@ fn row_for(area: Area) -> Row {
 }
 
 pub view Scorecard() {
-  live columns = [
-    data_table.column("name", "Area"),
+  live years = state.surveys.years()
+    .map(year => data_table.column("{year}", "{year}", width: 72, has_data: false))
+  live columns = [data_table.column("name", "Area")].list() + @years + [
     data_table.column("treatment", "Soil treatment"),
     data_table.column("reference", "Held against"),
-  ].list()
-    + state.surveys.years().map(year => data_table.column("{year}", "{year}", has_data: false))
+  ]
   live table = data_table.table(Area.all.map(row_for), row => row.name, @columns)
 
   <p class="muted">"Each area is judged afresh on each year's survey. Click a mark to see why."</p>

@@ -107,7 +107,7 @@ view Legend() {
       <li><i class="swatch native"></i>"Natives"</li>
       <li><i class="swatch weed"></i>"Weeds"</li>
       <li><i class="swatch bare"></i>"Bare"</li>
-      <li><Icon name={icons.trees}/>"Undisturbed"</li>
+      <li><i class="swatch bush"></i>"Undisturbed"</li>
     </ul>
     <ul class="legend" aria-label="Verdicts">
       for verdict in Verdict.all { <li><Mark verdict={verdict}/>{verdict.label}</li> }

@@ -27,6 +27,7 @@ pub view SpeciesCurve() {
         <input
           type="range"
           aria-label="Plots to compare at"
+          data-tip="Drag to compare at fewer plots"
           min="1"
           max={@in_both}
           disabled={@in_both == 1}

@@ -1,5 +1,11 @@
 svg { width: 100%; margin-top: 0.3rem; overflow: visible; }
-text { font-size: 10px; fill: var(--muted-foreground); }
+footer {
+  display: flex;
+  justify-content: space-between;
+  color: var(--muted-foreground);
+  font-size: 0.7rem;
+}
+.target { font-weight: 600; }
 
 .on-target { fill: var(--meets); opacity: 0.1; }
 .goal { stroke: var(--meets); stroke-dasharray: 2 3; }

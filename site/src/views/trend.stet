@@ -28,15 +28,13 @@ pub view Trend(measure: Measure) {
   }
 
   <svg
-    viewBox="0 0 240 68"
+    viewBox="0 0 240 57"
     role="img"
     aria-label="{measure.label}: {state.history.map(reading => describe(reading, measure)).join("; ")}"
   >
     <rect class="on-target" y={@on_target.0} width="240" height={@on_target.1 - @on_target.0}/>
     <line class="goal" x2="240" y1={@goal_y} y2={@goal_y}/>
     <line class="floor" x2="240" y1={@axes.bottom} y2={@axes.bottom}/>
-    <text y="66">"{first_year}"</text>
-    <text x="240" y="66" text-anchor="end">"{last_year}"</text>
     for reading in state.history key reading.year {
       next = state.history.first_where(other => other.year == reading.year + 1) else continue
       <line
@@ -57,6 +55,11 @@ pub view Trend(measure: Measure) {
       />
     }
   </svg>
+  <footer>
+    <span>"{first_year}"</span>
+    <span class="target">"Target {words.target(measure, state.goals)}"</span>
+    <span>"{last_year}"</span>
+  </footer>
 }
 
 fn describe(reading: Reading, measure: Measure) -> Text {
