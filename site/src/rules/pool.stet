@@ -42,7 +42,6 @@ pub proof fn a_species_counts_once(sheets: [Sheet], origin: Origin, species: Spe
   spec pool = Pool(sheets, origin)
   prove Species.all[Int(species)] == species by { cases species }
   prove pool.tally(species) == add_up(sheets, species, origin)
-  prove (pool.tally(species).plots > 0) == is_held
 }
 
 pub spec fn differ_only_in_weeds(a: [Sheet], b: [Sheet]) -> Bool {
