@@ -65,5 +65,6 @@ fn effort() -> Text {
   if sample.restored.is_empty() { return "No plots here were surveyed in {state.year}." }
   plots = state.selected.plots.size.with_noun("plot", "plots")
   stands = words.listed(sample.stands.map(stand => "{stand.label}"))
-  "{sample.restored.size} of {plots} surveyed in {state.year}, against {sample.reference.size} undisturbed plots in {stands}."
+  "{sample.restored.size} of {plots} surveyed in {state.year}, "
+    + "against {sample.reference.size} undisturbed plots in {stands}."
 }

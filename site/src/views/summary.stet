@@ -48,7 +48,8 @@ pub view Explanation() {
       <span><b>"{verdict.label}."</b>" {reason(area, verdict)}"</span>
     } else {
       <span class="muted">
-        "These figures pool the selected plots. Only a whole area passes or stalls, so pick one on the plan to see its verdict."
+        "These figures pool the selected plots. Only a whole area passes or stalls, "
+        "so pick one on the plan to see its verdict."
       </span>
     }
   </p>

@@ -68,7 +68,8 @@ pub view TreatmentTable() {
   live table = data_table.table(@rows, row => row.name, @columns, default_sort: "-species")
 
   <p class="muted">
-    "These treatments were surveyed in {state.year}. To be fair to all, species are counted in {@plots} plots of each. "
+    "These treatments were surveyed in {state.year}. "
+    "To be fair to all, species are counted in {@plots} plots of each. "
     "Older ground has had longer to recover."
   </p>
   <data_table.Table table={@table} label="Soil treatments compared">
