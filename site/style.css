@@ -15,7 +15,7 @@
   --recovering: light-dark(#235f94, #9cc8f0);
   --recovering-soft: light-dark(#d8e8f6, #22394e);
   --stalled: light-dark(#b8451a, #f29468);
-  scroll-padding-top: 7rem;
+  scroll-padding-top: 4.5rem;
 }
 
 html, body { background: var(--paper); }
@@ -78,6 +78,7 @@ main { display: grid; grid-template-columns: minmax(0, 1fr); gap: 1rem; padding-
 .swatch.bare { background: var(--bare); }
 
 @media (max-width: 1000px) {
+  :root { scroll-padding-top: 7rem; }
   .masthead, main { padding-inline: 0.6rem; }
   .workbench { grid-template-columns: minmax(0, 1fr); }
   .panel { padding: 0.7rem; }

@@ -44,7 +44,7 @@ view Hint() {
   <p class="hint">
     if state.spotlight is some(species) {
       <Icon name={icons.map_pin}/>
-      <span><b>{species.label}</b>" is in the dotted plots. A larger dot is more cover."</span>
+      <span><b>{species.label}</b>" is in each plot with a dot. A larger dot is more cover."</span>
       <button class="link end" on.click={state.spotlight_on(none)}>"Show ground cover"</button>
     } else {
       <Icon name={icons.lasso}/>
