@@ -1,4 +1,4 @@
-import ./examples { sheet }
+import ./examples { holding, sheet }
 
 fn forest() -> List<Sheet> { [sheet([(:jarrah, 400), (:zamia, 100), (:catsear, 10)])] }
 
@@ -23,3 +23,13 @@ test "ground that's just like the forest scores in full, however many plots it h
 }
 
 test "two bare surveys aren't called alike" { expect of([sheet([])], [sheet([])])?.likeness == 0 }
+
+test "a share of species that's short of a tenth by a hair goes down, however large the survey" {
+  (plots, reference_plots) = each((84, 34), (400, 200))
+  (jarrah, bare) = ([holding([:jarrah])], [holding([])])
+
+  // Just one way of picking the restored plots finds no jarrah, out of more than 10^23.
+  restored = jarrah.repeat(plots - reference_plots) + bare.repeat(reference_plots)
+  expect of(restored, jarrah.repeat(reference_plots))?.richness == 999
+  expect of(jarrah.repeat(reference_plots), restored)?.richness == 1000
+}

@@ -63,3 +63,24 @@ test "the download is of the selection and the year on show" {
   expect file.name == "karrak-hill-2025.csv"
   expect file.text().lines()[1].starts_with("2025,East pit,Fresh topsoil,EP1,")
 }
+
+test "26 species against 32.5 is 80.0%, in the figure and in its trend" {
+  tab = open_tab("/")
+  tab.click("2024")
+  tab.click(each("East pit: Meets targets", "Fresh topsoil"))
+  expect tab.texts(css("#compared")) == ["At 11 plots each: 26.0 restored, 32.5 undisturbed"]
+  expect readings(tab) == ["80.0%", "67.8%", "47.6%", "5.9%"]
+  expect tab.count(css("#tile-richness [data-tip^='80.0% in 2024']")) == 1
+}
+
+test "a share of species that's between two tenths goes down, however near the next it is" {
+  (year, selection, reading) = each(
+    ("2022", "Stored topsoil", "76.3%"),         // 76.3975%
+    ("2023", "Tailings dam: Stalled", "57.5%"),  // 57.5969%
+    ("2025", "Whole mine", "93.1%"),             // The largest selection, of 84 plots against 34.
+  )
+  tab = open_tab("/")
+  tab.click(year)
+  tab.click(selection)
+  expect readings(tab)[0] == reading
+}

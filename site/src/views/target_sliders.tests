@@ -1,4 +1,4 @@
-import test_tabs { css, open_tab }
+import test_tabs { BrowserTab, css, open_tab }
 
 with test_tabs
 
@@ -39,4 +39,38 @@ test "two tabs can each change a target without undoing the other's" {
   first.type("Likeness target", "60")
   second.type("Weed cover target", "5")
   expect first.value("Likeness target") == "60" and first.value("Weed cover target") == "5"
+}
+
+// East pit has exactly 80% of its reference's species in both 2023 and 2024.
+fn open_east_pit(year: Int, species_target: Int) -> BrowserTab {
+  tab = open_tab("/")
+  tab.click("Targets")
+  tab.type("Native species target", "{species_target}")
+  tab.click(css("[aria-label^='East pit in {year}']"))
+  tab
+}
+
+test "an area that's exactly on its species target meets it" {
+  tab = open_east_pit(2024, 80)
+  expect tab.texts(css("#tile-richness .standing")) == ["on target"]
+  expect tab.is_visible("East pit: Meets targets")
+  expect tab.is_visible("East pit in 2024: Meets targets")
+  expect tab.texts(css("#headline"))
+    == ["In 2024, 1 of 8 areas meets every target. Ore pad and Tailings dam have stalled."]
+}
+
+test "an area that's exactly a point under its species target is a point short" {
+  tab = open_east_pit(2024, 81)
+  expect tab.texts(css("#tile-richness .standing")) == ["1.0 short"]
+  expect tab.texts(css("#explanation")).join("")
+    == "Recovering. It misses on native species. "
+      + "Its gap to the targets was 18.4 points in 2021, and is now 1.0."
+}
+
+test "a species target that's exactly met adds nothing to the gap" {
+  tab = open_east_pit(2023, 80)
+  expect tab.texts(css("#tile-richness strong")) == ["80.0%"]
+  expect tab.texts(css("#explanation")).join("")
+    == "Recovering. It misses on native cover. "
+      + "Its gap to the targets was 31.1 points in 2020, and is now 3.3."
 }
