@@ -1,6 +1,7 @@
 // The four things that restored ground is measured by, each in tenths of a percent. Every figure
 // is rounded against the restored ground, so that rounding never carries it over a target.
 import ./flora { Species }
+import ./picks { share_reaches }
 import ./pool { Pool }
 import ./richness
 import ./surveys { Sheet, whole }
@@ -29,6 +30,12 @@ pub fn of(restored: [Sheet], reference: [Sheet]) -> Figures? {
   claim (result is none) == (restored.is_empty() or reference.is_empty())
   claim if result is some(figures) {
     figures.richness == richness.compare(Pool(restored, :native), Pool(reference, :native)).share()
+  }
+
+  // The true share of species reaches the figure, and doesn't reach the tenth above it.
+  claim if result is some(figures) {
+    share_reaches(restored, reference, figures.richness, whole)
+      and not share_reaches(restored, reference, figures.richness + 1, whole)
   }
 
   if restored.is_empty() or reference.is_empty() { return none }

@@ -2,8 +2,9 @@ import ./examples { holding }
 import ./flora { Species }
 import ./surveys { Sheet }
 
-// The slow, obvious way: list every choice of plots, count its natives, and take the average.
-fn average_over_every_choice(sheets: [Sheet], plots: Int) -> F64 {
+// The slow, obvious way: list every choice of plots, and count its natives. The average is the
+// first number over the second.
+fn average_over_every_choice(sheets: [Sheet], plots: Int) -> (Int, Int) {
   var choices = 0, species_in_all = 0
   for choice in 0..(1 << sheets.size) {
     var picked = 0, seen = Set<Species>()
@@ -19,7 +20,7 @@ fn average_over_every_choice(sheets: [Sheet], plots: Int) -> F64 {
     }
   }
 
-  F64(species_in_all) / F64(choices)
+  (species_in_all, choices)
 }
 
 type FewSheets = List<Sheet> where it.size <= 6
@@ -28,8 +29,20 @@ test "the curve is the average over every choice of plots" (sheets: FewSheets) {
   points = curve(Pool(sheets, :native))
   expect points.size == sheets.size + 1
   for plots, species in points {
-    expect (species - average_over_every_choice(sheets, plots)).abs() < 0.000001
+    (species_in_all, choices) = average_over_every_choice(sheets, plots)
+    expect (species - F64(species_in_all) / F64(choices)).abs() < 0.000001
   }
+}
+
+test "the share is that of the true averages, rounded down" (
+  restored: FewSheets,
+  reference: FewSheets,
+) {
+  plots = min(restored.size, reference.size)
+  (ours, our_choices) = average_over_every_choice(restored, plots)
+  (theirs, their_choices) = average_over_every_choice(reference, plots)
+  tenths = if theirs == 0 { 0 } else { 1000 * ours * their_choices / (theirs * our_choices) }
+  expect compare(Pool(restored, :native), Pool(reference, :native)).share() == tenths
 }
 
 test "a larger survey doesn't look richer just for being larger" {

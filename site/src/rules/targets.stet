@@ -1,6 +1,8 @@
 // What the team has promised, and how far a set of figures is from it.
 import json { Json }
 import ./figures { Figures, Measure }
+import ./picks { share_reaches }
+import ./surveys { Sheet }
 
 pub type Percent = Int where 0 <= it <= 100
 
@@ -54,4 +56,16 @@ pub spec fn Targets.are_met_by(self, figures: Figures) -> Bool {
     and figures.likeness >= 10 * @likeness
     and figures.native_cover >= 10 * @native_cover
     and figures.weed_cover <= 10 * @weed_cover
+}
+
+// Ground that's exactly on its species target meets it, and ground that's at all below it doesn't.
+pub proof fn rounding_never_decides_the_species_target(
+  restored: [Sheet],
+  reference: [Sheet],
+  targets: Targets,
+) {
+  claim if figures.of(restored, reference) is some(found) {
+    (targets.shortfall(found, :richness) == 0)
+      == share_reaches(restored, reference, targets.richness, 100)
+  }
 }
