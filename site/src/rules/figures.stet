@@ -29,7 +29,7 @@ pub fn Figures.get(self, measure: Measure) -> Int {
 pub fn of(restored: [Sheet], reference: [Sheet]) -> Figures? {
   claim (result is none) == (restored.is_empty() or reference.is_empty())
   claim if result is some(figures) {
-    figures.richness == richness.compare(Pool(restored, :native), Pool(reference, :native)).share()
+    figures.richness == richness.share(Pool(restored, :native), Pool(reference, :native))
   }
 
   // The true share of species reaches the figure, and doesn't reach the tenth above it.
@@ -41,8 +41,10 @@ pub fn of(restored: [Sheet], reference: [Sheet]) -> Figures? {
   if restored.is_empty() or reference.is_empty() { return none }
   natives = Pool(restored, :native)
   reference_natives = Pool(reference, :native)
+  proof picks.a_pool_counts_the_picks(restored, min(restored.size, reference.size))
+  proof picks.a_pool_counts_the_picks(reference, min(restored.size, reference.size))
   Figures {
-    richness: richness.compare(natives, reference_natives).share(),
+    richness: richness.share(natives, reference_natives),
     likeness: likeness(natives, reference_natives),
     native_cover: mean_cover_rounded_down(natives),
     weed_cover: mean_cover_rounded_up(Pool(restored, :weed)),
@@ -92,11 +94,11 @@ pub proof fn weeds_never_count(
   require pool.differ_only_in_weeds(restored, weeded)
   require pool.differ_only_in_weeds(reference, weeded_reference)
 
-  spec before = of(restored, reference)
-  spec after = of(weeded, weeded_reference)
-  claim before?.richness == after?.richness
-  claim before?.likeness == after?.likeness
-  claim before?.native_cover == after?.native_cover
+  claim if of(restored, reference) returns before and of(weeded, weeded_reference) returns after {
+    before?.richness == after?.richness
+      and before?.likeness == after?.likeness
+      and before?.native_cover == after?.native_cover
+  }
 
   pool.natives_ignore_weeds(restored, weeded)
   pool.natives_ignore_weeds(reference, weeded_reference)

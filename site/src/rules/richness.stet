@@ -1,10 +1,13 @@
 // More plots turn up more species, so two raw counts can't be compared. This works out how many
 // species a smaller survey would have found on average, which ecologists call sample-based
 // rarefaction, and compares two pools at one number of plots.
+import big { Integer }
+import ./picks { choose, species_in_all }
 import ./pool { Pool }
 import ./surveys { whole }
 
-// Chances and average counts are in billionths, since whole numbers can be reasoned about exactly.
+// The counts that are drawn and printed are in billionths, which is quick enough to follow a lasso.
+// They can be a hair too high, so `share`, which verdicts rest on, doesn't use them.
 pub const one = 1_000_000_000
 
 // The chance that `drawn` plots, picked at random from `total`, miss all `holding` of a species.
@@ -73,8 +76,62 @@ pub fn compare_all(pairs: [(Pool, Pool)]) -> List<Comparison> {
   pairs.map(((restored, reference)) => compare(restored, reference, limit: fewest))
 }
 
-// The restored count as a share of the reference's, rounded down. A reference that has no species
-// shows nothing, and so earns nothing.
-pub fn Comparison.share(self) -> Int {
-  if @reference == 0 { 0 } else { @restored * whole / @reference }
+// The restored average as a share of the reference's, at as many plots as both have, rounded down.
+// A reference that has no species shows nothing, and so earns nothing.
+pub fn share(restored: Pool, reference: Pool) -> Int {
+  spec in_both = min(restored.plots, reference.plots)
+  spec above = species_in_all(restored, in_both) * choose(reference.plots, in_both)
+  spec below = species_in_all(reference, in_both) * choose(restored.plots, in_both)
+  claim if below == 0 { result == 0 }
+  claim if below > 0 { below * result <= above * whole < below * (result + 1) }
+
+  plots = min(restored.plots, reference.plots)
+  (ours, theirs) = (exact_average(restored, plots), exact_average(reference, plots))
+  (numerator, denominator) = (ours.species.mul(theirs.picks), theirs.species.mul(ours.picks))
+  tenths = numerator.mul_int(whole).div_rem_floor(denominator) else return 0
+  tenths.quotient.to_int() else panic("no survey is large enough for such a share")
+}
+
+// An average as a fraction: the species in every way of picking the plots, over the number of ways.
+// The whole mine already has more ways than an Int can count.
+data Average { species: Integer, picks: Integer }
+
+fn exact_average(pool: Pool, plots: Size) -> Average {
+  require plots <= pool.plots
+  claim result.species.value() == species_in_all(pool, plots)
+  claim result.picks.value() == choose(pool.plots, plots)
+
+  ways = ways_to_pick(plots, pool.plots)
+  var species = Integer.from_int(0)
+  for at, tally in pool.tallies {
+    invariant species.value()
+      == pool.tallies[..at].sum(done => picks.picks_holding(pool.plots, done.plots, plots))
+
+    // A species is in every pick but those that are made from the plots without it.
+    species = species.add(ways[pool.plots].sub(ways[pool.plots - tally.plots]))
+  }
+
+  Average { species, picks: ways[pool.plots] }
+}
+
+// The number of ways to pick `plots` plots out of none, out of one, and so on up to `most`.
+fn ways_to_pick(plots: Size, most: Size) -> List<Integer> {
+  require plots <= most
+  claim result.size == most + 1
+  claim every total in 0..result.size { result[total].value() == choose(total, plots) }
+
+  var ways = List.filled(plots, Integer.from_int(0))
+  ways.push(Integer.from_int(1))
+  for total in plots + 1..=most {
+    invariant ways.size == total
+    invariant every fewer in 0..total { ways[fewer].value() == choose(fewer, plots) }
+
+    proof picks.choose_from_one_more(total, plots)
+    next = ways[total - 1].mul_int(total).div_rem_floor(Integer.from_int(total - plots))
+      else panic("total is more than plots")
+    prove next.quotient.value() == choose(total, plots)
+    ways.push(next.quotient)
+  }
+
+  ways
 }

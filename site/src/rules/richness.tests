@@ -42,7 +42,7 @@ test "the share is that of the true averages, rounded down" (
   (ours, our_choices) = average_over_every_choice(restored, plots)
   (theirs, their_choices) = average_over_every_choice(reference, plots)
   tenths = if theirs == 0 { 0 } else { 1000 * ours * their_choices / (theirs * our_choices) }
-  expect compare(Pool(restored, :native), Pool(reference, :native)).share() == tenths
+  expect share(Pool(restored, :native), Pool(reference, :native)) == tenths
 }
 
 test "a larger survey doesn't look richer just for being larger" {
@@ -52,8 +52,8 @@ test "a larger survey doesn't look richer just for being larger" {
   reference = Pool([holding([:jarrah, :sundew])], :native)
   comparison = compare(restored, reference)
   expect comparison == Comparison { plots: 1, restored: one, reference: 2 * one }
-  expect comparison.share() == 500
-  expect compare(reference, restored).share() == 2000
+  expect share(restored, reference) == 500
+  expect share(reference, restored) == 2000
 }
 
 test "a comparison can be asked for at fewer plots, but never at more than either side has" {
@@ -63,5 +63,5 @@ test "a comparison can be asked for at fewer plots, but never at more than eithe
 }
 
 test "bare reference plots give no credit" {
-  expect compare(Pool([holding([:jarrah])], :native), Pool([holding([])], :native)).share() == 0
+  expect share(Pool([holding([:jarrah])], :native), Pool([holding([])], :native)) == 0
 }
