@@ -66,7 +66,6 @@ pub proof fn a_pool_counts_the_picks(sheets: [Sheet], plots: Int) {
 
   spec pool = Pool(sheets, :native)
   spec picks = every_pick(sheets, plots)
-  count_picks(sheets, plots)
   prove every species in Species.all {
     picks.count(pick => finds(pick, species))
       == picks_holding(sheets.size, plots_holding(sheets, species), plots)
@@ -74,6 +73,7 @@ pub proof fn a_pool_counts_the_picks(sheets: [Sheet], plots: Int) {
     count_picks_that_find(sheets, plots, species)
   }
 
+  // Counting each pick's species comes to the same as counting each species' picks.
   sum_by_rows_or_columns(
     picks,
     Species.all,
@@ -81,6 +81,8 @@ pub proof fn a_pool_counts_the_picks(sheets: [Sheet], plots: Int) {
     natives_in,
     species => picks.count(pick => finds(pick, species)),
   )
+
+  // The pool has a tally for each of those species, in the same order.
   prove every i in 0..Species.all.size {
     pool.tallies[i].plots == plots_holding(sheets, Species.all[i])
   }

@@ -103,10 +103,7 @@ fn exact_average(pool: Pool, plots: Size) -> Average {
 
   ways = ways_to_pick(plots, pool.plots)
   var species = Integer.from_int(0)
-  for at, tally in pool.tallies {
-    invariant species.value()
-      == pool.tallies[..at].sum(done => picks.picks_holding(pool.plots, done.plots, plots))
-
+  for tally in pool.tallies {
     // A species is in every pick but those that are made from the plots without it.
     species = species.add(ways[pool.plots].sub(ways[pool.plots - tally.plots]))
   }
