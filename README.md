@@ -34,6 +34,11 @@ These are proved for any surveys and any targets, not just the ones on the page.
   and with all of the plots it's exactly that.
 - **Richness is compared only at equal numbers of plots.** Both sides are counted at the smaller
   side's number, or at fewer if you ask. The treatments are all counted at one number.
+- **The Native species figure is the true share, rounded down to a tenth of a point.** That's the
+  share of the two average counts, over every way of picking as many plots as both sides have. It's
+  0% if the reference has no natives.
+- **An area exactly on its species target meets that target,** and one below it, by however little,
+  doesn't.
 - **An area never passes on a year it wasn't surveyed.** It passes just when that year's sheets meet
   all four targets, with at least five of its own plots and five of its reference's.
 - **Weeds never count toward native targets.** Adding, removing or changing weeds on any sheet leaves
@@ -42,8 +47,8 @@ These are proved for any surveys and any targets, not just the ones on the page.
 
 These are only tested:
 
-- That the points along the species curve are the right averages. They're compared with a slow model
-  that tries every choice of plots.
+- That the points along the species curve, and the counts that are printed, are the right averages.
+  They're compared with a slow model that tries every choice of plots.
 - The value of likeness, which is proved only to be from 0% to 100%.
 - When an area has stalled, which stand is nearest, and which plots a lasso catches.
 - All that the page draws, and that it gives the rules the right sheets. Page tests read back the
@@ -57,7 +62,8 @@ The brief leaves these open, and a real team would want to set its own.
 
 - **The targets** are 70% of the reference's native species, 50% likeness (Bray–Curtis, on mean
   native cover), 45% native cover, and at most 10% weed cover. Figures are rounded against the area,
-  to a tenth of a point. Rarefaction is worked out to nine decimal places first.
+  to a tenth of a point. Each is exact until then. The curve and the printed counts of species are
+  worked out to nine decimal places, and no figure or verdict rests on them.
 - **An area has stalled** if it closes less than 5% of its gap to the targets a year, measured from
   the latest survey that's at least three years old and large enough to judge.
 - **Only a whole area gets a verdict,** so nobody can pass one by lassoing its best plots. A partial
