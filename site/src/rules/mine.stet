@@ -52,8 +52,17 @@ pub fn Plot.area(self) -> Area? {
   if @land is :restored(area) { area } else { none }
 }
 
+// Whether the tables above have such a plot.
+pub spec fn Plot.exists(self) -> Bool {
+  match @land {
+    :restored(area) => 1 <= @number <= area.plot_count
+    :undisturbed(stand) => 1 <= @number <= stand.plot_count
+  }
+}
+
 pub fn Land.plots(self) -> Set<Plot> {
   claim every plot in result { plot.land == self }
+  claim every plot: Plot { result.has(plot) == (plot.land == self and plot.exists()) }
 
   count = match self {
     :restored(area) => area.plot_count
@@ -65,14 +74,26 @@ pub fn Land.plots(self) -> Set<Plot> {
   plots
 }
 
-pub fn Area.plots(self) -> Set<Plot> { Land.restored(self).plots() }
+pub fn Area.plots(self) -> Set<Plot> {
+  claim every plot: Plot { result.has(plot) == (plot.land == :restored(self) and plot.exists()) }
 
-pub fn Stand.plots(self) -> Set<Plot> { Land.undisturbed(self).plots() }
+  Land.restored(self).plots()
+}
+
+pub fn Stand.plots(self) -> Set<Plot> {
+  claim every plot: Plot { result.has(plot) == (plot.land == :undisturbed(self) and plot.exists()) }
+
+  Land.undisturbed(self).plots()
+}
 
 pub fn all_land() -> List<Land> {
   Area.all.map(area => Land.restored(area)) + Stand.all.map(stand => Land.undisturbed(stand))
 }
 
-pub fn all_plots() -> List<Plot> { all_land().flat_map(land => land.plots().into_list()) }
+pub fn all_plots() -> List<Plot> {
+  claim every plot: Plot { result.has(plot) == plot.exists() }
+
+  all_land().flat_map(land => land.plots().into_list())
+}
 
 expect Area.gravel_pit.plots().map(plot => plot.code()).join(" ") == "GP1 GP2 GP3 GP4 GP5 GP6 GP7"

@@ -29,8 +29,14 @@ pub fn Surveys.has(self, plot: Plot, year: Year) -> Bool { @sheets.has((year, pl
 
 pub fn Surveys.sheet(self, plot: Plot, year: Year) -> Sheet? { @sheets.get((year, plot)) }
 
+// Each plot's own sheet for the year, once, and nothing for a plot that has none.
+pub spec fn Surveys.filed_for(self, plots: [Plot], year: Year) -> [Sheet] {
+  plots.filter_map(plot => @sheets.get((year, plot)))
+}
+
 // Returns the sheets of those plots that were visited in this very year.
 pub fn Surveys.of(self, plots: Set<Plot>, year: Year) -> List<Sheet> {
+  claim identical(result, @filed_for(plots.keys(), year))
   claim result.size == plots.count(plot => @has(plot, year))
   claim every sheet in result {
     any plot in plots { @sheets.get((year, plot)) == sheet }
@@ -41,5 +47,14 @@ pub fn Surveys.of(self, plots: Set<Plot>, year: Year) -> List<Sheet> {
 
 // The years in which anything was surveyed, earliest first.
 pub fn Surveys.years(self) -> List<Year> {
+  claim every visit, _ in @sheets { result.has(visit.0) }
+  claim every year in result {
+    any visit, _ in @sheets { visit.0 == year }
+  }
+
+  claim every later in 0..result.size {
+    every earlier in 0..later { result[earlier] < result[later] }
+  }
+
   Set.of(@sheets.map((visit, _) => visit.0)).into_list().sorted()
 }
