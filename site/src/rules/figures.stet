@@ -1,5 +1,6 @@
 // The four things that restored ground is measured by, each in tenths of a percent. Every figure
 // is rounded against the restored ground, so that rounding never carries it over a target.
+import ./cover { likeness_reaches }
 import ./flora { Species }
 import ./picks { share_reaches }
 import ./pool { Pool }
@@ -38,11 +39,29 @@ pub fn of(restored: [Sheet], reference: [Sheet]) -> Figures? {
       and not share_reaches(restored, reference, figures.richness + 1, whole)
   }
 
+  // So does the true likeness.
+  claim if result is some(figures) {
+    likeness_reaches(restored, reference, figures.likeness, whole)
+      and not likeness_reaches(restored, reference, figures.likeness + 1, whole)
+  }
+
+  // Native cover is the mean of the restored sheets rounded down, and weed cover is rounded up.
+  claim if result is some(figures) {
+    0 <= cover.on_sheets(restored, :native) - figures.native_cover * restored.size < restored.size
+  }
+
+  claim if result is some(figures) {
+    0 <= figures.weed_cover * restored.size - cover.on_sheets(restored, :weed) < restored.size
+  }
+
   if restored.is_empty() or reference.is_empty() { return none }
   natives = Pool(restored, :native)
   reference_natives = Pool(reference, :native)
   proof picks.a_pool_counts_the_picks(restored, min(restored.size, reference.size))
   proof picks.a_pool_counts_the_picks(reference, min(restored.size, reference.size))
+  proof cover.a_pool_adds_up_the_sheets(restored, :native)
+  proof cover.a_pool_adds_up_the_sheets(restored, :weed)
+  proof cover.pools_give_the_likeness(restored, reference)
   Figures {
     richness: richness.share(natives, reference_natives),
     likeness: likeness(natives, reference_natives),
@@ -69,11 +88,20 @@ fn mean_cover_rounded_up(pool: Pool) -> Int {
 // species by species. It's of cover per plot, so each side's sums are multiplied by the other's
 // number of plots, which evens them out without dividing.
 fn likeness(a: Pool, b: Pool) -> Int {
+  spec above = 2 * cover.tallied_in_common(a, b, Species.all)
+  spec below = cover.tallied_together(a, b, Species.all)
   claim 0 <= result <= whole
+  claim if below == 0 {
+    result == 0
+  } else {
+    below * result <= above * whole < below * (result + 1)
+  }
 
   var shared = 0, total = 0
-  for species in Species.all {
+  for done, species in Species.all {
     invariant 0 <= 2 * shared <= total
+    invariant shared == cover.tallied_in_common(a, b, Species.all[..done])
+    invariant total == cover.tallied_together(a, b, Species.all[..done])
 
     in_a = a.tally(species).cover * b.plots
     in_b = b.tally(species).cover * a.plots

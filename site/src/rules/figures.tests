@@ -33,3 +33,15 @@ test "a share of species that's short of a tenth by a hair goes down, however la
   expect of(restored, jarrah.repeat(reference_plots))?.richness == 999
   expect of(jarrah.repeat(reference_plots), restored)?.richness == 1000
 }
+
+test "a trace of weed is never rounded away, and a trace of native is never rounded up" {
+  restored = [sheet([(:jarrah, 13), (:capeweed, 1)])] + [sheet([])].repeat(13)
+  expect of(restored, forest()) is some(Figures { native_cover: 0, weed_cover: 1, .. })
+}
+
+test "likeness is of the average plots, whichever side has more of them" {
+  // The means are 30% jarrah and 10% marri, to the forest's 40% jarrah and 10% zamia: 60 / 90.
+  patchy = [sheet([(:jarrah, 600)]), sheet([(:marri, 200)])]
+  expect of(patchy, forest().repeat(each(1, 5)))?.likeness == 666
+  expect of(forest(), patchy)?.likeness == 666
+}

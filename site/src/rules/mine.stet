@@ -75,13 +75,17 @@ pub fn Land.plots(self) -> Set<Plot> {
 }
 
 pub fn Area.plots(self) -> Set<Plot> {
-  claim every plot: Plot { result.has(plot) == (plot.land == :restored(self) and plot.exists()) }
+  claim every plot: Plot {
+    result.has(plot) == (plot.land == :restored(self) and plot.exists())
+  }
 
   Land.restored(self).plots()
 }
 
 pub fn Stand.plots(self) -> Set<Plot> {
-  claim every plot: Plot { result.has(plot) == (plot.land == :undisturbed(self) and plot.exists()) }
+  claim every plot: Plot {
+    result.has(plot) == (plot.land == :undisturbed(self) and plot.exists())
+  }
 
   Land.undisturbed(self).plots()
 }

@@ -1,4 +1,5 @@
 // What was written down in the field.
+import ./cover { on_sheet }
 import ./flora { Origin, Species }
 import ./mine { Plot, Year }
 
@@ -19,6 +20,8 @@ pub fn Sheet.cover_of(self, species: Species) -> Int {
 }
 
 pub fn Sheet.total(self, origin: Origin) -> Int {
+  claim result == on_sheet(self, origin)
+
   Species.all.sum(species => if species.origin == origin { @cover_of(species) } else { 0 })
 }
 

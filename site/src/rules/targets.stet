@@ -1,5 +1,6 @@
 // What the team has promised, and how far a set of figures is from it.
 import json { Json }
+import ./cover { likeness_reaches }
 import ./figures { Figures, Measure }
 import ./picks { share_reaches }
 import ./surveys { Sheet }
@@ -67,5 +68,27 @@ pub proof fn rounding_never_decides_the_species_target(
   claim if figures.of(restored, reference) is some(found) {
     (targets.shortfall(found, :richness) == 0)
       == share_reaches(restored, reference, targets.richness, 100)
+  }
+}
+
+// The same goes for likeness and the two covers. Sheets are in tenths, and targets in percent.
+pub proof fn rounding_never_decides_the_other_targets(
+  restored: [Sheet],
+  reference: [Sheet],
+  targets: Targets,
+) {
+  claim if figures.of(restored, reference) is some(found) {
+    (targets.shortfall(found, :likeness) == 0)
+      == likeness_reaches(restored, reference, targets.likeness, 100)
+  }
+
+  claim if figures.of(restored, reference) is some(found) {
+    (targets.shortfall(found, :native_cover) == 0)
+      == (cover.on_sheets(restored, :native) >= 10 * targets.native_cover * restored.size)
+  }
+
+  claim if figures.of(restored, reference) is some(found) {
+    (targets.shortfall(found, :weed_cover) == 0)
+      == (cover.on_sheets(restored, :weed) <= 10 * targets.weed_cover * restored.size)
   }
 }
