@@ -131,3 +131,13 @@ pub proof fn weeds_never_count(
   pool.natives_ignore_weeds(restored, weeded)
   pool.natives_ignore_weeds(reference, weeded_reference)
 }
+
+pub proof fn order_never_counts(restored: [Sheet], shuffled: [Sheet], reference: [Sheet]) {
+  require is_permutation(restored, shuffled)
+  claim if of(restored, reference) returns before and of(shuffled, reference) returns after {
+    before == after
+  }
+
+  pool.order_is_ignored(restored, shuffled, :native)
+  pool.order_is_ignored(restored, shuffled, :weed)
+}

@@ -71,3 +71,10 @@ proof fn tally_ignores_weeds(a: [Sheet], b: [Sheet], species: Species) {
     tally_ignores_weeds(a[..a.size - 1], b[..b.size - 1], species)
   }
 }
+
+pub proof fn order_is_ignored(a: [Sheet], b: [Sheet], origin: Origin) {
+  require is_permutation(a, b)
+  claim identical(Pool(a, origin), Pool(b, origin))
+
+  prove every species in Species.all { add_up(a, species, origin) == add_up(b, species, origin) }
+}

@@ -1,7 +1,7 @@
 // The restored plots that someone has picked, and the undisturbed plots that they're held against.
 import ./figures { Figures }
 import ./mine { Area, Plot, Stand, Treatment, Year }
-import ./surveys { Sheet, Surveys }
+import ./surveys { Sheet, Surveys, the_same_plots_have_the_same_sheets }
 
 pub type Selection { pub readonly plots: Set<Plot> }
   // An undisturbed plot would flatter the restored ground, so one can never be selected.
@@ -75,6 +75,23 @@ pub fn Selection.treatment(self) -> Treatment? {
 pub data Sample { restored: List<Sheet>, reference: List<Sheet>, stands: List<Stand> }
 
 pub fn Selection.sample(self, surveys: Surveys, year: Year) -> Sample {
+  claim identical(result.restored, surveys.filed_for(@plots.keys(), year))
+  claim (result.restored.size < @plots.size)
+    == any plot in @plots { not surveys.sheets.has((year, plot)) }
+
+  // A stand is used just when it's the reference of a plot that was surveyed, and then only once.
+  claim every stand: Stand {
+    result.stands.has(stand) == any plot in @plots {
+      surveys.sheets.has((year, plot)) and plot.land is :restored(area) and area.reference == stand
+    }
+  }
+
+  claim result.stands.all_distinct(stand => stand)
+  claim identical(
+    result.reference,
+    result.stands.flat_map(stand => surveys.filed_for(stand.plots().keys(), year)),
+  )
+
   surveyed = @plots.filter(plot => surveys.has(plot, year))
   stands = Stand.all.filter(stand => surveyed.any(plot => plot.area()?.reference == stand))
   Sample {
@@ -91,6 +108,17 @@ pub data Reading { year: Year, figures: Figures, is_partial: Bool }
 
 // There's a reading for each year in which any of the plots were surveyed.
 pub fn Selection.history(self, surveys: Surveys) -> List<Reading> {
+  claim every reading in result { @sample(surveys, reading.year).figures() == reading.figures }
+  claim every reading in result {
+    reading.is_partial == any plot in @plots { not surveys.sheets.has((reading.year, plot)) }
+  }
+
+  claim every year in surveys.years() {
+    @sample(surveys, year).figures() is none or any reading in result { reading.year == year }
+  }
+
+  claim every i in 1..result.size { result[i - 1].year < result[i].year }
+
   surveys.years().filter_map(year => {
     sample = @sample(surveys, year)
     some(Reading {
@@ -99,4 +127,30 @@ pub fn Selection.history(self, surveys: Surveys) -> List<Reading> {
       is_partial: sample.restored.size < @plots.size,
     })
   })
+}
+
+// However an area's plots were picked, and in whatever order, its figures are those of its own
+// sheets against its own stand's, which are the ones that `verdicts.judge` goes by.
+pub proof fn a_whole_area_has_its_own_figures(
+  selected: Selection,
+  area: Area,
+  surveys: Surveys,
+  year: Year,
+) {
+  require selected.is_all_of(area)
+
+  spec sample = selected.sample(surveys, year)
+  spec own = surveys.of(area.plots(), year)
+  spec reference = surveys.of(area.reference.plots(), year)
+  claim sample.figures() == figures.of(own, reference)
+
+  the_same_plots_have_the_same_sheets(surveys, selected.plots, area.plots(), year)
+  if own.size > 0 {
+    prove sample.stands.has(area.reference)
+    prove every stand in sample.stands { stand == area.reference }
+    prove sample.stands.size == 1
+    prove sample.stands == [area.reference]
+    prove identical(sample.reference, reference)
+    figures.order_never_counts(sample.restored, own, reference)
+  }
 }

@@ -61,3 +61,42 @@ pub fn Surveys.years(self) -> List<Year> {
 
   Set.of(@sheets.map((visit, _) => visit.0)).into_list().sorted()
 }
+
+pub proof fn the_same_plots_have_the_same_sheets(
+  surveys: Surveys,
+  a: Set<Plot>,
+  b: Set<Plot>,
+  year: Year,
+) {
+  require every plot: Plot { a.has(plot) == b.has(plot) }
+  claim is_permutation(surveys.filed_for(a.keys(), year), surveys.filed_for(b.keys(), year))
+
+  prove every plot in a.keys() + b.keys() {
+    a.keys().count_of(plot) == b.keys().count_of(plot)
+  } by {
+    listed_once(a.keys(), plot)
+    listed_once(b.keys(), plot)
+  }
+
+  prove is_permutation(a.keys(), b.keys())
+
+  spec from_a = surveys.filed_for(a.keys(), year)
+  spec from_b = surveys.filed_for(b.keys(), year)
+  prove every sheet in from_a + from_b { from_a.count_of(sheet) == from_b.count_of(sheet) } by {
+    count_by_plot(surveys, a.keys(), year, sheet)
+    count_by_plot(surveys, b.keys(), year, sheet)
+  }
+}
+
+// A sheet turns up just as often as there are plots that have it, so none stands in for another.
+proof fn count_by_plot(surveys: Surveys, plots: [Plot], year: Year, sheet: Sheet) {
+  claim surveys.filed_for(plots, year).count_of(sheet)
+    == plots.count(plot => identical(surveys.sheets.get((year, plot)), some(sheet)))
+
+  if plots.size > 0 { count_by_plot(surveys, plots[..plots.size - 1], year, sheet) }
+}
+
+proof fn listed_once(plots: [Plot], plot: Plot) {
+  require plots.all_distinct(one => one)
+  claim plots.count_of(plot) == if plots.has(plot) { 1 } else { 0 }
+}
