@@ -72,6 +72,19 @@ pub fn compare_all(pairs: [(Pool, Pool)]) -> List<Comparison> {
     every b in result { a.plots == b.plots }
   }
 
+  // That number is the smallest pool's: every pool has as many, and one has no more.
+  claim every i, pair in pairs { result[i].plots <= min(pair.0.plots, pair.1.plots) }
+  claim every compared in result {
+    any pair in pairs {
+      compared.plots == pair.0.plots or compared.plots == pair.1.plots
+    }
+  }
+
+  claim every i, pair in pairs {
+    result[i].restored == expected(pair.0, result[i].plots)
+      and result[i].reference == expected(pair.1, result[i].plots)
+  }
+
   fewest = pairs.map(((a, b)) => min(a.plots, b.plots)).min() else return []
   pairs.map(((restored, reference)) => compare(restored, reference, limit: fewest))
 }

@@ -65,3 +65,18 @@ test "a comparison can be asked for at fewer plots, but never at more than eithe
 test "bare reference plots give no credit" {
   expect share(Pool([holding([:jarrah])], :native), Pool([holding([])], :native)) == 0
 }
+
+test "each pair keeps its own counts, at the size of the smallest pool on either side" {
+  (jarrah, mixed) = (holding([:jarrah]), holding([:jarrah, :marri, :balga]))
+  poor = Pool([jarrah].repeat(4), :native)
+
+  // Half of its pairs of plots have all three.
+  patchy = Pool([jarrah, jarrah, jarrah, mixed], :native)
+  smallest = Pool([mixed, mixed], :native)
+  expect compare_all([(poor, patchy), (patchy, smallest)]) == [
+    Comparison { plots: 2, restored: one, reference: 2 * one },
+    Comparison { plots: 2, restored: 2 * one, reference: 3 * one },
+  ]
+  expect compare_all([(smallest, poor), (poor, patchy)]).map(compared => compared.plots) == [2, 2]
+  expect compare_all([]).is_empty()
+}
