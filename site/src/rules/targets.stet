@@ -48,8 +48,16 @@ pub fn Targets.shortfall(self, figures: Figures, measure: Measure) -> Int {
 pub fn Targets.gap(self, figures: Figures) -> Int {
   claim result >= 0
   claim (result == 0) == @are_met_by(figures)
+  claim result == @missed_by(figures)
 
   Measure.all.sum(measure => @shortfall(figures, measure))
+}
+
+pub spec fn Targets.missed_by(self, figures: Figures) -> Int {
+  max(0, 10 * @richness - figures.richness)
+    + max(0, 10 * @likeness - figures.likeness)
+    + max(0, 10 * @native_cover - figures.native_cover)
+    + max(0, figures.weed_cover - 10 * @weed_cover)
 }
 
 pub spec fn Targets.are_met_by(self, figures: Figures) -> Bool {

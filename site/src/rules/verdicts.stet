@@ -24,6 +24,18 @@ pub table Verdict | label: Str {
 // The gap to the targets, as it was at an earlier survey.
 pub data Baseline { year: Year, gap: Int }
 
+// The claims spell out their numbers, so that changing a constant above can't go unnoticed.
+spec fn can_judge(surveys: Surveys, area: Area, year: Year) -> Bool {
+  area.plots().count(plot => surveys.sheets.has((year, plot))) >= 5
+    and area.reference.plots().count(plot => surveys.sheets.has((year, plot))) >= 5
+}
+
+spec fn gap_in(surveys: Surveys, area: Area, year: Year, targets: Targets) -> Int? {
+  own = surveys.of(area.plots(), year)
+  reference = surveys.of(area.reference.plots(), year)
+  targets.missed_by(try figures.of(own, reference))
+}
+
 pub fn judge(surveys: Surveys, area: Area, year: Year, targets: Targets) -> Verdict {
   spec own = surveys.of(area.plots(), year)
   spec reference = surveys.of(area.reference.plots(), year)
@@ -40,6 +52,22 @@ pub fn judge(surveys: Surveys, area: Area, year: Year, targets: Targets) -> Verd
     }
   }
 
+  spec was_visited = any plot in area.plots() { surveys.sheets.has((year, plot)) }
+  claim (result == :not_surveyed) == not was_visited
+  claim (result == :too_few_plots) == (was_visited and not can_judge(surveys, area, year))
+
+  // An area that misses its targets has stalled if it has closed less than a twentieth of its
+  // baseline's gap for each year since. Otherwise, or with no baseline yet, it's recovering.
+  spec gap_now = gap_in(surveys, area, year, targets) else 0
+  spec misses = can_judge(surveys, area, year) and gap_now > 0
+  spec since = baseline(surveys, area, year, targets)
+  spec is_slow = since is some(then) and 20 * (then.gap - gap_now) < (year - then.year) * then.gap
+  claim (result == :stalled) == (misses and is_slow)
+  claim (result == :recovering) == (misses and not is_slow)
+
+  // Whatever the pace, ground that has stood still or slipped back is never said to be recovering.
+  claim if result == :recovering and since is some(then) { gap_now < then.gap }
+
   if surveys.of(area.plots(), year).is_empty() { return :not_surveyed }
   gap = targets.gap(figures_to_judge(surveys, area, year) else return :too_few_plots)
   if gap == 0 { return :meets }
@@ -53,6 +81,8 @@ pub fn judge(surveys: Surveys, area: Area, year: Year, targets: Targets) -> Verd
 }
 
 fn figures_to_judge(surveys: Surveys, area: Area, year: Year) -> Figures? {
+  claim (result is not none) == can_judge(surveys, area, year)
+
   own = surveys.of(area.plots(), year)
   reference = surveys.of(area.reference.plots(), year)
   if min(own.size, reference.size) < fewest_plots { return none }
@@ -61,7 +91,31 @@ fn figures_to_judge(surveys: Surveys, area: Area, year: Year) -> Figures? {
 
 // Finds the latest survey that's old enough, and large enough, to measure progress from.
 pub fn baseline(surveys: Surveys, area: Area, year: Year, targets: Targets) -> Baseline? {
-  for earlier in reverse surveys.years() {
+  claim if result is some(then) {
+    then.year + 3 <= year
+      and can_judge(surveys, area, then.year)
+      and gap_in(surveys, area, then.year, targets) == then.gap
+  }
+
+  // No such survey is passed over, whether for an older one or for none.
+  claim every other: Year {
+    if other + 3 <= year and can_judge(surveys, area, other) {
+      result is some(then) and other <= then.year
+    }
+  }
+
+  years = surveys.years()
+  prove every other: Year {
+    if can_judge(surveys, area, other) { years.has(other) }
+  } by {
+    prove any plot in area.plots() { surveys.sheets.has((other, plot)) }
+  }
+
+  for at, earlier in reverse years {
+    invariant every i in at..years.size {
+      years[i] + 3 > year or not can_judge(surveys, area, years[i])
+    }
+
     if Int(earlier) + stall_years > year { continue }
     found = figures_to_judge(surveys, area, earlier) else continue
     return Baseline { year: earlier, gap: targets.gap(found) }

@@ -72,3 +72,28 @@ test "progress isn't measured from a survey that was too small" {
   surveys.sheets.retain((key, _) => key.0 != 2020 or key.1.number < 5)
   expect baseline(surveys, :west_pit, 2023, cover_only) == Baseline { year: 2019, gap: 400 }
 }
+
+test "one bare plot is a survey, though too small a one, and a visit to the reference alone isn't" {
+  var surveys = Surveys { sheets: Map() }
+  visit(edit surveys, Area.west_pit.reference.plots(), 12, 2020, sheet([(:jarrah, 600)]))
+  expect verdict(surveys, 2020) == :not_surveyed
+  visit(edit surveys, Area.west_pit.plots(), 1, 2020, sheet([]))
+  expect verdict(surveys, 2020) == :too_few_plots
+}
+
+test "progress isn't measured from a year when only the reference was too small" {
+  var surveys = history([(2019, 100), (2020, 400), (2023, 400)])
+  _ = surveys.sheets.swap_remove((2020, Plot { land: :undisturbed(:ridge), number: 5 }))
+  expect verdict(surveys, 2023) == :recovering
+}
+
+test "the first and last years that there can be are judged like any others" {
+  surveys = history([(0, 100), (3, 100), (65532, 100), (65535, 160)])
+  expect verdict(surveys, 0) == :recovering and verdict(surveys, 3) == :stalled
+  expect verdict(surveys, 65532) == :stalled and verdict(surveys, 65535) == :recovering
+}
+
+test "twenty years after its baseline, an area has to have closed all of its gap" {
+  expect verdict(history([(2000, 100), (2019, 499)]), 2019) == :recovering
+  expect verdict(history([(2000, 100), (2020, 499)]), 2020) == :stalled
+}
