@@ -1,8 +1,12 @@
 // Decides which areas meet the targets in a year, and which have stalled.
+import ./cover { likeness_reaches }
 import ./figures { Figures }
 import ./mine { Area, Year }
+import ./picks { share_reaches }
 import ./surveys { Surveys }
-import ./targets { Targets }
+import ./targets {
+  Targets, rounding_never_decides_the_other_targets, rounding_never_decides_the_species_target,
+}
 
 // An area isn't judged on fewer plots than this, of its own or of its reference.
 pub const fewest_plots = 5
@@ -122,4 +126,28 @@ pub fn baseline(surveys: Surveys, area: Area, year: Year, targets: Targets) -> B
   }
 
   none
+}
+
+// From the field sheets to the verdict, with no figure in between: an area passes just when that
+// year's sheets reach all four targets, unrounded.
+pub proof fn a_pass_is_earned_on_the_sheets(
+  surveys: Surveys,
+  area: Area,
+  year: Year,
+  targets: Targets,
+) {
+  spec own = surveys.filed_for(area.plots().keys(), year)
+  spec reference = surveys.filed_for(area.reference.plots().keys(), year)
+  spec is_earned = own.size >= 5
+    and reference.size >= 5
+    and share_reaches(own, reference, targets.richness, 100)
+    and likeness_reaches(own, reference, targets.likeness, 100)
+    and cover.on_sheets(own, :native) >= 10 * targets.native_cover * own.size
+    and cover.on_sheets(own, :weed) <= 10 * targets.weed_cover * own.size
+  claim if judge(surveys, area, year, targets) returns verdict { (verdict == :meets) == is_earned }
+
+  spec ours = surveys.of(area.plots(), year)
+  spec theirs = surveys.of(area.reference.plots(), year)
+  rounding_never_decides_the_species_target(ours, theirs, targets)
+  rounding_never_decides_the_other_targets(ours, theirs, targets)
 }
