@@ -15,7 +15,7 @@ spec fn finds(pick: [Sheet], species: Species) -> Bool {
   species.origin == :native and pick.any(sheet => sheet.has(species))
 }
 
-spec fn natives_in(pick: [Sheet]) -> Int { Species.all.count(species => finds(pick, species)) }
+pub spec fn natives_in(pick: [Sheet]) -> Int { Species.all.count(species => finds(pick, species)) }
 
 // Whether the restored plots average at least `parts` in `out_of` of the reference's natives, at as
 // many plots as both have. It's multiplied out, so nothing is rounded. A reference that has no
@@ -48,6 +48,13 @@ pub proof fn choose_from_one_more(total: Int, plots: Int) {
     choose_from_one_more(total - 1, plots)
     choose_from_one_more(total - 1, plots - 1)
   }
+}
+
+pub proof fn choose_one_more(total: Int, plots: Int) {
+  require total >= 0 and plots >= 0
+  claim choose(total, plots + 1) * (plots + 1) == choose(total, plots) * (total - plots)
+
+  choose_from_one_more(total + 1, plots + 1)
 }
 
 // A species is in every pick but those that are made from the plots without it.
@@ -92,6 +99,21 @@ pub proof fn a_pool_counts_the_picks(sheets: [Sheet], plots: Int) {
   prove by_species == by_tally
   prove by_species.sum() == picks.sum(natives_in)
   prove by_tally.sum() == species_in_all(pool, plots)
+}
+
+pub proof fn a_pool_counts_each_native_once(sheets: [Sheet]) {
+  spec pool = Pool(sheets, :native)
+  claim pool.tallies.count(tally => tally.plots > 0) == natives_in(sheets)
+
+  prove every i in 0..Species.all.size {
+    (pool.tallies[i].plots > 0) == finds(sheets, Species.all[i])
+  }
+
+  spec by_species = Species.all.map(species => finds(sheets, species))
+  spec by_tally = pool.tallies.map(tally => tally.plots > 0)
+  prove by_species == by_tally
+  prove by_species.count(is_found => is_found) == natives_in(sheets)
+  prove by_tally.count(is_found => is_found) == pool.tallies.count(tally => tally.plots > 0)
 }
 
 spec fn plots_holding(sheets: [Sheet], species: Species) -> Int {

@@ -2,9 +2,12 @@
 // species a smaller survey would have found on average, which ecologists call sample-based
 // rarefaction, and compares two pools at one number of plots.
 import big { Integer }
-import ./picks { choose, species_in_all }
-import ./pool { Pool }
-import ./surveys { whole }
+import ./flora { Species }
+import ./picks { choose, every_pick, natives_in, species_in_all }
+import ./pool { Pool, Tally }
+import ./surveys { Sheet, whole }
+
+part proofs/richness
 
 // The counts that are drawn and printed are in billionths, which is quick enough to follow a lasso.
 // They can be a hair too high, so `share`, which verdicts rest on, doesn't use them.
@@ -16,15 +19,24 @@ fn chance_of_missing(total: Size, holding: Size, drawn: Size) -> Int {
   claim 0 <= result <= one
   claim if holding == 0 or drawn == 0 { result == one }
   claim if drawn > total - holding { result == 0 }
+  claim is_just_under(result, choose(total - holding, drawn), choose(total, drawn), drawn)
 
   if drawn > total - holding { return 0 }
   if holding == 0 { return one }
   var chance = one
   for taken in 0..drawn {
+    invariant is_just_under(chance, choose(total - holding, taken), choose(total, taken), taken)
+
+    proof each_draw_loses_a_billionth_at_most(chance, total - holding, total, taken)
     chance = chance * (total - holding - taken) / (total - taken)
   }
 
   chance
+}
+
+// Whether so many billionths are the fraction `above / below`, or at most `slack` under it.
+spec fn is_just_under(billionths: Int, above: Int, below: Int, slack: Int) -> Bool {
+  billionths * below <= above * one <= (billionths + slack) * below
 }
 
 // The average number of species in `plots` of the pool's plots, over every way of picking them.
@@ -36,7 +48,32 @@ pub fn expected(pool: Pool, plots: Size) -> Int {
   claim 0 <= result <= found * one
   claim if plots == pool.plots { result == found * one }
 
-  pool.tallies.sum(tally => one - chance_of_missing(pool.plots, tally.plots, plots))
+  // It's the true average, or over it by at most a billionth for each species and plot.
+  spec exact = species_in_all(pool, plots) * one
+  spec ways = choose(pool.plots, plots)
+  claim exact <= result * ways <= exact + pool.tallies.size * plots * ways
+
+  count = pool.tallies.sum(tally => one - chance_of_missing(pool.plots, tally.plots, plots))
+  proof errors_add_up(pool.tallies, pool.plots, plots)
+  count
+}
+
+// The same, in terms of the field sheets alone.
+pub proof fn a_count_is_the_average_over_every_pick(sheets: [Sheet], plots: Size) {
+  require plots <= sheets.size
+
+  spec exact = every_pick(sheets, plots).sum(natives_in) * one
+  spec ways = every_pick(sheets, plots).size
+  claim if expected(Pool(sheets, :native), plots) returns count {
+    exact <= count * ways <= exact + Species.all.size * plots * ways
+  }
+
+  claim if expected(Pool(sheets, :native), plots) returns count {
+    count <= natives_in(sheets) * one and (plots < sheets.size or count == natives_in(sheets) * one)
+  }
+
+  picks.a_pool_counts_the_picks(sheets, plots)
+  picks.a_pool_counts_each_native_once(sheets)
 }
 
 pub fn as_species(billionths: Int) -> F64 { F64(billionths) / F64(one) }
