@@ -102,3 +102,26 @@ test "a single plot's share of species is exact" {
     expect tab.texts(css("#selected, #tile-richness strong")) == [name, reading]
   }
 }
+
+test "five plots can be on target and four can't, and neither gets a verdict" {
+  tab = open_tab("/")
+  draw(tab, [(55.0, 322.0), (255.0, 322.0), (255.0, 355.0), (55.0, 355.0)])
+  expect title(tab) == "5 plots in West pit"
+  expect tab.texts(css(".tile strong")) == ["104.6%", "72.2%", "65.4%", "2.1%"]
+  expect tab.count(css(".standing", text: "on target")) == 4
+  expect tab.count(css("#explanation .mark")) == 0
+  tab.key_down("shift")
+  draw(tab, [(79.0, 339.0)])
+  expect tab.texts(css(".tile strong")) == ["105.2%", "73.6%", "64.6%", "1.3%"]
+  expect tab.count(css(".standing", text: "too few plots")) == 4
+}
+
+test "an area that's lassoed in two goes has its own figures and verdict, even before letting go" {
+  tab = open_tab("/")
+  draw(tab, [(545.0, 120.0), (740.0, 120.0), (740.0, 210.0), (545.0, 210.0)])
+  expect title(tab) == "5 plots in Ore pad"
+  tab.key_down("shift")
+  start_drawing(tab, [(545.0, 86.0), (740.0, 86.0), (740.0, 120.0), (545.0, 120.0)])
+  expect tab.texts(css(".tile strong")) == ["78.7%", "49.8%", "32.1%", "37.5%"]
+  expect tab.count(css("#explanation .mark.is-stalled")) == 1
+}

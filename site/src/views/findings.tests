@@ -17,6 +17,7 @@ test "the page opens on the whole mine in the latest year" {
   expect tab.texts(css(".target"))
     == ["Target ≥ 70%", "Target ≥ 50%", "Target ≥ 45%", "Target ≤ 10%"]
   expect tab.texts(css(".standing")) == ["on target", "on target", "8.3 short", "1.4 over"]
+  expect tab.texts(css(".standing.missed")) == ["8.3 short", "1.4 over"]
 }
 
 test "clicking a treatment redraws the figures, and it stays selected in another year" {

@@ -24,3 +24,16 @@ test "a mark opens its area and its year" {
   tab.click("Ore pad in 2023: Recovering")
   expect tab.texts(css(".tile strong")) == ["78.9%", "56.3%", "34.3%", "17.5%"]
 }
+
+test "each row names its area's treatment and reference" {
+  expect open_tab("/").texts(css("tbody tr")) == [
+    "West pit Fresh topsoil Ridge forest",
+    "East pit seeded Fresh topsoil Wandoo woodland",
+    "North dump Stored topsoil Ridge forest",
+    "South dump seeded Stored topsoil Creek forest",
+    "Gravel pit Compost Creek forest",
+    "Ore pad Compost Wandoo woodland",
+    "Mill site seeded Ripped only Wandoo woodland",
+    "Tailings dam Ripped only Creek forest",
+  ]
+}

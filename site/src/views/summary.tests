@@ -42,3 +42,10 @@ test "three plots have figures, but none of them is called on target" {
   expect tab.texts(css(".tile strong")) == ["36.6%", "14.2%", "5.3%", "7.7%"]
   expect tab.texts(css("#tile-weed_cover .standing")) == ["too few plots"]
 }
+
+test "three stalls are counted and not named" {
+  tab = open_tab("/")
+  tab.click("Targets")
+  tab.type("Native species target", "100")
+  expect tab.is_visible("In 2026, 0 of 8 areas meet every target. 3 have stalled.")
+}

@@ -74,3 +74,22 @@ test "a species target that's exactly met adds nothing to the gap" {
     == "Recovering. It misses on native cover. "
       + "Its gap to the targets was 31.1 points in 2020, and is now 3.3."
 }
+
+test "saved targets that are damaged or out of range give way to the team's" {
+  tab = open_tab("/")
+  tab.store(:local, "targets", `{"richness":0,"likeness":0,"native_cover":0,"weed_cover":100}`)
+  expect tab.is_visible("Ore pad: Meets targets")
+  tab.store(
+    :local,
+    "targets",
+    each(
+      `{"richness":0,"likeness":0,"native_cover":0,"weed_cover":101}`,
+      `{"richness":-1,"likeness":0,"native_cover":0,"weed_cover":100}`,
+      `{"richness":0,"like`,
+    ),
+  )
+  tab.reload()
+  expect tab.is_visible("Ore pad: Stalled")
+  expect tab.texts(css(".target"))
+    == ["Target ≥ 70%", "Target ≥ 50%", "Target ≥ 45%", "Target ≤ 10%"]
+}
