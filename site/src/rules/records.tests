@@ -1,4 +1,6 @@
+import ../invented/fieldwork
 import ./examples { sheet }
+import ./flora { Species }
 
 test "the records have that year's selected plots, bare ones too, and then their reference" {
   var surveys = Surveys { sheets: Map() }
@@ -13,4 +15,33 @@ test "the records have that year's selected plots, bare ones too, and then their
     "2020,West pit,Fresh topsoil,WP2,,,0.0",
     "2020,Ridge forest,Undisturbed,RF1,Eucalyptus marginata,native,30.5",
   ]
+}
+
+// Reads each plot's rows back into a sheet, the restored plots' or else the undisturbed ones'.
+fn read_back(text: Str, year: Year, is_reference: Bool) -> List<Sheet> {
+  var sheets = Map<Text, Sheet>()
+  for line in text.lines()[1..] {
+    [written_year, _, treatment, plot, latin, origin, percent] =
+      line.split(',').list() else panic("a row has seven cells")
+    expect written_year == "{year}"
+    if (treatment == "Undisturbed") != is_reference { continue }
+    edit found = sheets.get_or_insert(plot, sheet([]))
+    species = Species.all.first_where(one => one.latin == latin) else continue
+    expect origin == species.origin.name and not found.has(species)
+    found.cover[species] = percent.replace(".", "").to_int() else panic("that isn't a percentage")
+  }
+
+  sheets.values()
+}
+
+test "the records read back as the very sheets that the figures come from" {
+  invented = fieldwork.invent()
+  for year in invented.years() {
+    for selected in mine.Treatment.all.map(selection.of_treatment) + [selection.everything()] {
+      text = as_csv(invented, selected, year)
+      sample = selected.sample(invented, year)
+      expect read_back(text, year, false) == sample.restored
+      expect read_back(text, year, true) == sample.reference
+    }
+  }
 }

@@ -1,4 +1,6 @@
-import test_tabs { css, open_tab }
+import test_tabs { BrowserTab, css, open_tab }
+import ../map/bushes
+import ../rules/flora { Origin }
 
 with test_tabs
 
@@ -17,4 +19,25 @@ test "plots and areas that weren't visited are drawn empty" {
   expect tab.attribute(css(".plot[data-tip^='ND12:']"), "data-tip") == "ND12: not surveyed in 2026"
   tab.click("2025")
   expect tab.count(css(".unseen")) == 0
+}
+
+fn number(tab: BrowserTab, part: Str, attribute: Str) -> F64 {
+  (tab.attribute(css(part), attribute) else "").to_float() else panic("that isn't a number")
+}
+
+test "natives green the plan, and weeds don't" {
+  tab = open_tab("/")
+
+  // Ore pad has 32.1% natives and 37.5% weeds.
+  edge = shapes.svg_points(plan.outline(:restored(:ore_pad)))
+  expect number(tab, ".greening[points='{edge}']", "opacity") == 0.321
+
+  // WP1 has 68.7% natives and 5.4% weeds, and a bush's size goes by cover to the power of 0.8.
+  nearby = bushes.by_plot[mine.Plot { land: :restored(:west_pit), number: 1 }]
+  for (origin, scale) in [(Origin.native, "0.741"), (Origin.weed, "0.097")] {
+    bush = nearby.first_where(one => one.origin == origin) else panic("WP1 has both kinds")
+    drawn =
+      ".bush-{origin.name}[cx='{bush.position.x.to_fixed(0)}'][cy='{bush.position.y.to_fixed(0)}']"
+    expect (number(tab, drawn, "r") / bush.size).to_fixed(3) == scale
+  }
 }

@@ -46,3 +46,13 @@ test "there's no curve for ground that wasn't surveyed" {
   expect tab.count(css(".curve")) == 0
   expect tab.is_visible("There's no curve without a survey. Try another year.")
 }
+
+test "the slider never moves the figure, and once it's back at the top it stays there" {
+  tab = open_tab("/")
+  tab.click("Ore pad: Stalled")
+  tab.type("Plots to compare at", "1")
+  expect tab.texts(css("#tile-richness strong")) == ["78.7%"]
+  tab.type("Plots to compare at", "8")
+  tab.click("Whole mine")
+  expect tab.value("Plots to compare at") == "34"
+}

@@ -23,6 +23,8 @@ test "a species can be followed on the plan through the years" {
   tab.type(css("input[type=search]"), "zamia")
   tab.click("Find Zamia")
   expect tab.count(css(".plot .sighting")) == 27 and tab.count(css(".plot .arc")) == 0
+  expect tab.attribute(css(".plot[data-tip^='RF1:']"), "data-tip") == "RF1: 4.1% Zamia"
+  expect tab.attribute(css(".plot[data-tip^='RF3:']"), "data-tip") == "RF3: no Zamia"
   tab.click("2017")
   expect tab.count(css(".plot .sighting")) == 23
   tab.click("Show ground cover")

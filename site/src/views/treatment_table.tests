@@ -20,4 +20,9 @@ test "a treatment that wasn't surveyed is left out, and doesn't bring the others
   tab.click("2020")
   expect tab.has_text(css("thead"), "Native species in 6 plots")
   expect tab.count(css("tbody tr")) == 3
+  expect tab.texts(css("tbody tr")) == [
+    "Fresh topsoil 2015 and 2017 12 23.3 30.0 49.8% 39.1% 10.0%",
+    "Compost 2016 6 22.0 29.0 42.3% 26.1% 16.5%",
+    "Ripped only 2019 6 9.0 29.0 3.7% 1.6% 10.6%",
+  ]
 }

@@ -21,3 +21,14 @@ test "West pit's weed line skips the year with no survey, and marks the partial 
   expect number(tab, "[data-tip$='2025']", "cy") == 50.0
   expect number(tab, "[data-tip$='2023']", "cx") == 158.0
 }
+
+test "a native target is shaded above its line, and the large dot is the year on show" {
+  tab = open_tab("/")
+  tab.click("West pit: Meets targets")
+  tab.click("2023")
+  shading = css("#tile-native_cover .on-target")
+  expect tab.attribute(shading, "y") == "0"
+  expect tab.attribute(shading, "height") == tab.attribute(css("#tile-native_cover .goal"), "y1")
+  expect number(tab, "[data-tip$='2023']", "r") == 4.5
+  expect number(tab, "[data-tip$='2026']", "r") == 2.25
+}
