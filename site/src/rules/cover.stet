@@ -64,7 +64,6 @@ pub proof fn a_pool_adds_up_the_sheets(sheets: [Sheet], origin: Origin) {
   spec by_tally = pool.tallies.map(tally => tally.cover)
   prove by_species == by_tally
   prove by_species.sum() == on_sheets(sheets, origin)
-  prove by_tally.sum() == pool.tallies.sum(tally => tally.cover)
 }
 
 proof fn a_tally_adds_up_the_sheets(sheets: [Sheet], i: Int, origin: Origin) {

@@ -60,7 +60,7 @@ pub fn of(restored: [Sheet], reference: [Sheet]) -> Figures? {
   proof picks.a_pool_counts_the_picks(restored, min(restored.size, reference.size))
   proof picks.a_pool_counts_the_picks(reference, min(restored.size, reference.size))
   proof cover.a_pool_adds_up_the_sheets(restored, :native)
-  proof cover.a_pool_adds_up_the_sheets(restored, :weed)
+  proof cover.a_pool_adds_up_the_sheets(restored, :weed)  // The weeds have a pool of their own.
   proof cover.pools_give_the_likeness(restored, reference)
   Figures {
     richness: richness.share(natives, reference_natives),
@@ -98,10 +98,8 @@ fn likeness(a: Pool, b: Pool) -> Int {
   }
 
   var shared = 0, total = 0
-  for done, species in Species.all {
+  for species in Species.all {
     invariant 0 <= 2 * shared <= total
-    invariant shared == cover.tallied_in_common(a, b, Species.all[..done])
-    invariant total == cover.tallied_together(a, b, Species.all[..done])
 
     in_a = a.tally(species).cover * b.plots
     in_b = b.tally(species).cover * a.plots

@@ -53,8 +53,6 @@ pub proof fn choose_from_one_more(total: Int, plots: Int) {
 pub proof fn choose_one_more(total: Int, plots: Int) {
   require total >= 0 and plots >= 0
   claim choose(total, plots + 1) * (plots + 1) == choose(total, plots) * (total - plots)
-
-  choose_from_one_more(total + 1, plots + 1)
 }
 
 // A species is in every pick but those that are made from the plots without it.
@@ -110,10 +108,7 @@ pub proof fn a_pool_counts_each_native_once(sheets: [Sheet]) {
   }
 
   spec by_species = Species.all.map(species => finds(sheets, species))
-  spec by_tally = pool.tallies.map(tally => tally.plots > 0)
-  prove by_species == by_tally
   prove by_species.count(is_found => is_found) == natives_in(sheets)
-  prove by_tally.count(is_found => is_found) == pool.tallies.count(tally => tally.plots > 0)
 }
 
 spec fn plots_holding(sheets: [Sheet], species: Species) -> Int {

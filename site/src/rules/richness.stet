@@ -25,6 +25,7 @@ fn chance_of_missing(total: Size, holding: Size, drawn: Size) -> Int {
   if holding == 0 { return one }
   var chance = one
   for taken in 0..drawn {
+    // Each draw rounds down, and so can leave the chance one more billionth too low.
     invariant is_just_under(chance, choose(total - holding, taken), choose(total, taken), taken)
 
     proof each_draw_loses_a_billionth_at_most(chance, total - holding, total, taken)

@@ -71,6 +71,7 @@ pub proof fn the_same_plots_have_the_same_sheets(
   require every plot: Plot { a.has(plot) == b.has(plot) }
   claim is_permutation(surveys.filed_for(a.keys(), year), surveys.filed_for(b.keys(), year))
 
+  // A set lists each of its plots once, so the two lists differ only in their order.
   prove every plot in a.keys() + b.keys() {
     a.keys().count_of(plot) == b.keys().count_of(plot)
   } by {
@@ -82,6 +83,8 @@ pub proof fn the_same_plots_have_the_same_sheets(
 
   spec from_a = surveys.filed_for(a.keys(), year)
   spec from_b = surveys.filed_for(b.keys(), year)
+
+  // Then each sheet belongs to as many plots in one list as in the other.
   prove every sheet in from_a + from_b { from_a.count_of(sheet) == from_b.count_of(sheet) } by {
     count_by_plot(surveys, a.keys(), year, sheet)
     count_by_plot(surveys, b.keys(), year, sheet)

@@ -111,15 +111,9 @@ pub fn baseline(surveys: Surveys, area: Area, year: Year, targets: Targets) -> B
   years = surveys.years()
   prove every other: Year {
     if can_judge(surveys, area, other) { years.has(other) }
-  } by {
-    prove any plot in area.plots() { surveys.sheets.has((other, plot)) }
   }
 
-  for at, earlier in reverse years {
-    invariant every i in at..years.size {
-      years[i] + 3 > year or not can_judge(surveys, area, years[i])
-    }
-
+  for earlier in reverse years {
     if Int(earlier) + stall_years > year { continue }
     found = figures_to_judge(surveys, area, earlier) else continue
     return Baseline { year: earlier, gap: targets.gap(found) }

@@ -8,20 +8,19 @@ proof fn each_draw_loses_a_billionth_at_most(chance: Int, without: Int, total: I
   spec next = chance * (without - taken) / (total - taken)
   claim is_just_under(next, choose(without, taken + 1), choose(total, taken + 1), taken + 1)
 
-  picks.choose_one_more(without, taken)
   picks.choose_one_more(total, taken)
   spec above = choose(without, taken) * (without - taken)
   spec below = choose(total, taken) * (total - taken)
-  prove next * (total - taken) <= chance * (without - taken)
-  prove (chance + taken) * (without - taken) <= (next + taken + 1) * (total - taken)
   spec ways = choose(total, taken)
+
+  // Rounding down keeps it under the true chance.
   prove next * (total - taken) * ways <= chance * (without - taken) * ways
-  prove chance * ways * (without - taken) <= choose(without, taken) * one * (without - taken)
   prove next * below <= above * one
+
+  // What was lost before only shrinks, and this draw loses less than one more.
   prove choose(without, taken) * one * (without - taken)
     <= (chance + taken) * ways * (without - taken)
   prove (chance + taken) * (without - taken) * ways <= (next + taken + 1) * (total - taken) * ways
-  prove above * one <= (next + taken + 1) * below
 }
 
 proof fn errors_add_up(tallies: [Tally], total: Size, plots: Size) {
