@@ -103,18 +103,24 @@ pub fn Selection.sample(self, surveys: Surveys, year: Year) -> Sample {
 
 pub fn Sample.figures(self) -> Figures? { figures.of(@restored, @reference) }
 
+// The claims below use this and not `Sample.figures`, so that they check that too.
+spec fn figures_of(sample: Sample) -> Figures? { figures.of(sample.restored, sample.reference) }
+
 // `is_partial` says that some of the selected plots weren't visited that year.
 pub data Reading { year: Year, figures: Figures, is_partial: Bool }
 
 // There's a reading for each year in which any of the plots were surveyed.
 pub fn Selection.history(self, surveys: Surveys) -> List<Reading> {
-  claim every reading in result { @sample(surveys, reading.year).figures() == reading.figures }
+  claim every reading in result {
+    figures_of(@sample(surveys, reading.year)) == reading.figures
+  }
+
   claim every reading in result {
     reading.is_partial == any plot in @plots { not surveys.sheets.has((reading.year, plot)) }
   }
 
   claim every year in surveys.years() {
-    @sample(surveys, year).figures() is none or any reading in result { reading.year == year }
+    figures_of(@sample(surveys, year)) is none or any reading in result { reading.year == year }
   }
 
   claim every i in 1..result.size { result[i - 1].year < result[i].year }

@@ -13,7 +13,11 @@ pub type Cover = Int where 1 <= it <= whole
 // a plot that nobody visited. That has no sheet at all.
 pub data Sheet { cover: Map<Species, Cover> }
 
-pub fn Sheet.has(self, species: Species) -> Bool { @cover.has(species) }
+pub fn Sheet.has(self, species: Species) -> Bool {
+  claim result == (@cover_of(species) > 0)  // The least trace of a species counts.
+
+  @cover.has(species)
+}
 
 pub fn Sheet.cover_of(self, species: Species) -> Int {
   if @cover.get(species) is some(cover) { cover } else { 0 }
