@@ -29,32 +29,71 @@ The keyboard can select areas and treatments. Single plots need a pointer.
 
 These are proved for any surveys and any targets, not just the ones on the page.
 
+**Which sheets count**
+
+- **A selection has that year's sheet for each of its surveyed plots, once,** and no others. It's
+  held against that year's sheets from those plots' reference stands, each stand once.
+- Selecting an area, a treatment or the whole mine gives just its plots, and adding or removing
+  plots leaves the rest alone. An undisturbed plot can never be selected as restored ground.
+- **A whole area has the figures that it's judged on,** in whatever order its plots were picked. A
+  selection counts as an area just when it has all of that area's plots and no others.
+- A selection's history has each year that has figures, once and in order, and marks the years
+  when a plot was missed.
+
+**The figures**
+
 - **A species counts once in a selection.** It's in the selection's set of species just when some
-  plot holds it. The count at any number of plots is never more than the number of species found,
+  plot holds it. The count of natives at any number of plots is never more than the number found,
   and with all of the plots it's exactly that.
+- That count is the average over every way of picking so many plots. It's never under the true
+  average, and is over by at most 45 billionths of a species for each plot.
 - **Richness is compared only at equal numbers of plots.** Both sides are counted at the smaller
-  side's number, or at fewer if you ask. The treatments are all counted at one number.
-- **The Native species figure is the true share, rounded down to a tenth of a point.** That's the
-  share of the two average counts, over every way of picking as many plots as both sides have. It's
-  0% if the reference has no natives.
-- **An area exactly on its species target meets that target,** and one below it, by however little,
-  doesn't.
-- **An area never passes on a year it wasn't surveyed.** It passes just when that year's sheets meet
-  all four targets, with at least five of its own plots and five of its reference's.
+  side's number, or at fewer if you ask. Several pairs, such as the treatments and their references,
+  are all counted at the smallest side of any, each from its own plots.
+- **Native species is the true share** of the two average counts, at as many plots as both sides
+  have, rounded down to a tenth of a point. It's 0% if the reference has no natives.
+- **Likeness is the true Bray–Curtis similarity** of the two sides' mean native cover, rounded down.
+  It's 0% if neither side has natives.
+- **Native cover and weed cover are the means of the restored sheets.** Native cover is rounded
+  down, and weed cover up.
 - **Weeds never count toward native targets.** Adding, removing or changing weeds on any sheet leaves
   native richness, likeness and native cover as they were.
-- An undisturbed plot can never be selected as restored ground.
+
+**The verdicts**
+
+- **An area never passes on a year it wasn't surveyed.** It passes just when that year's sheets meet
+  all four targets, with at least five of its own plots and five of its reference's.
+- **An area exactly on a target meets that target,** and one that misses it, by however little,
+  doesn't.
+- It's *Not surveyed* just when none of its plots has a sheet that year. It has *Too few plots* just
+  when some have, but either side has fewer than five.
+- Its *gap* is the points by which its four rounded figures miss their targets, added up. Its
+  *baseline* is the latest year, at least three years back, that has five plots on each side.
+- **An area that misses has *Stalled*** just when it has closed less than 5% of its baseline's gap for
+  each year since. Otherwise, or with no baseline yet, it's *Recovering*. So one whose gap hasn't
+  shrunk since its baseline is never called Recovering.
+
+### Where the proofs stop
+
+They run from the field sheets to the figures and verdicts, in site/src/rules, and cover only the
+calls that return. Overflow is checked as the page runs, and would panic and not give a wrong
+figure. Saved targets are checked as they're read, and the team's are used if one isn't from 0% to
+100%.
 
 These are only tested:
 
-- That the points along the species curve, and the counts that are printed, are the right averages.
-  They're compared with a slow model that tries every choice of plots.
-- The value of likeness, which is proved only to be from 0% to 100%.
-- When an area has stalled, which stand is nearest, and which plots a lasso catches.
-- All that the page draws, and that it gives the rules the right sheets. Page tests read back the
-  figures, curves, bars and tables, against answers from a separate calculation in exact fractions.
+- All that the page draws, and that it gives the rules the right selection, year and targets. That
+  includes putting each treatment's counts in its row, and the tiles' own "too few plots". Page tests
+  read back figures, curves, bars, tables and every area's mark in every year, against answers from
+  a separate calculation in exact fractions.
+- Turning the proved counts into the curve's points. They're compared with a slow model that tries
+  every choice of plots.
+- That the Field sheets download reads back as the sheets behind the figures.
+- Which plots a lasso or a click catches, and that each area's reference is its nearest stand.
+- That every stand has at least five sheets in every invented year. The verdicts don't rely on that,
+  but the tiles, the explanation and the treatment table do.
 
-Which species are weeds is a table, and is taken on trust.
+Which species are weeds, and which treatment each area had, are tables, and are taken on trust.
 
 ## What was decided here
 
@@ -65,7 +104,8 @@ The brief leaves these open, and a real team would want to set its own.
   to a tenth of a point. Each is exact until then. The curve and the printed counts of species are
   worked out to nine decimal places, and no figure or verdict rests on them.
 - **An area has stalled** if it closes less than 5% of its gap to the targets a year, measured from
-  the latest survey that's at least three years old and large enough to judge.
+  the latest survey that's at least three years old and large enough to judge. After a break of
+  twenty years, any gap that's left would count as a stall.
 - **Only a whole area gets a verdict,** so nobody can pass one by lassoing its best plots. A partial
   survey counts if it has five plots.
 - **A selection that spans areas** is held against the nearest stands of those that were surveyed,
@@ -73,7 +113,8 @@ The brief leaves these open, and a real team would want to set its own.
 
 ## The code
 
-In site/src, rules/ has the measures, the verdicts and their claims, with no vars or views.
+In site/src, rules/ has the measures, the verdicts and their claims, with no vars or views. There,
+picks.stet and cover.stet define the figures from the sheets alone, for the claims to be stated in.
 invented/ makes the surveys from a fixed seed, map/ has the plan's geometry, state.stet and
 lasso.stet have the state, and views/ draws it.
 
