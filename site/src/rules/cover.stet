@@ -96,6 +96,8 @@ proof fn a_tally_is_the_mean(side: [Sheet], other: [Sheet], species: Species) {
     == scaled_mean(side, other, species)
 
   prove Species.all[Int(species)] == species by { cases species }
+
+  a_tally_adds_up_the_sheets(side, Int(species), :native)  // This saves a long search.
   prove Pool(side, :native).tally(species).cover
     == side.sum(sheet => written(sheet, species, :native))
 }

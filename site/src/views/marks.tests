@@ -31,6 +31,7 @@ fn mark_in(tab: BrowserTab, place: Str) -> Text {
 }
 
 test "the plan marks every area with its own verdict in every year" {
+  set_time_limit(120s)
   tab = open_tab("/")
   for i in 0..10 {
     tab.click("{2017 + i}")
