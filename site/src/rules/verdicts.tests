@@ -1,4 +1,5 @@
-import ./examples { sheet }
+import ./examples { holding, sheet }
+import ./flora { Species }
 import ./mine { Plot }
 import ./surveys { Cover, Sheet }
 
@@ -96,4 +97,40 @@ test "the first and last years that there can be are judged like any others" {
 test "twenty years after its baseline, an area has to have closed all of its gap" {
   expect verdict(history([(2000, 100), (2019, 499)]), 2019) == :recovering
   expect verdict(history([(2000, 100), (2020, 499)]), 2020) == :stalled
+}
+
+const species_only = Targets { richness: 100, likeness: 0, native_cover: 0, weed_cover: 100 }
+
+// Each entry has a year, West pit's sheets and its reference's.
+fn filed(years: [(Year, List<Sheet>, List<Sheet>)]) -> Surveys {
+  var surveys = Surveys { sheets: Map() }
+  for (year, own, reference) in years {
+    for i, found in own {
+      surveys.sheets[(year, Area.west_pit.plots().keys()[i])] = found
+    }
+
+    for i, found in reference {
+      surveys.sheets[(year, mine.Stand.ridge.plots().keys()[i])] = found
+    }
+  }
+
+  surveys
+}
+
+// Plots that have no species in common, so that the count keeps rising with every plot.
+fn patchy(plots: Size, species_each: Size) -> List<Sheet> {
+  List.filled_by(plots, i => holding(Species.all[i * species_each..(i + 1) * species_each]))
+}
+
+// Plots that each hold every species, so that the count doesn't.
+fn forest(plots: Size) -> List<Sheet> { List.filled(plots, holding(Species.all)) }
+
+test "surveying more of the forest doesn't make unchanged ground recover" {
+  surveys = filed([(2020, patchy(12, 2), forest(5)), (2023, patchy(12, 2), forest(12))])
+  expect judge(surveys, :west_pit, 2023, species_only) == :stalled
+}
+
+test "surveying less of the forest doesn't stall ground whose species have doubled" {
+  surveys = filed([(2020, patchy(12, 1), forest(12)), (2023, patchy(12, 2), forest(5))])
+  expect judge(surveys, :west_pit, 2023, species_only) == :recovering
 }

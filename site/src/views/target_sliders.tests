@@ -93,3 +93,14 @@ test "saved targets that are damaged or out of range give way to the team's" {
   expect tab.texts(css(".target"))
     == ["Target ≥ 70%", "Target ≥ 50%", "Target ≥ 45%", "Target ≤ 10%"]
 }
+
+test "Ore pad's six plots in 2020 and eight in 2023 are both counted at six" {
+  tab = open_tab("/")
+  tab.click("Targets")
+  tab.type("Native species target", "85")
+  tab.type("Likeness target", "40")
+  tab.type("Native cover target", "25")
+
+  // Its gap went from 15.7 to 13.1, which is fast enough. Counted at eight, it would be 13.6.
+  expect tab.is_visible("Ore pad in 2023: Recovering")
+}

@@ -32,3 +32,9 @@ test "a native target is shaded above its line, and the large dot is the year on
   expect number(tab, "[data-tip$='2023']", "r") == 4.5
   expect number(tab, "[data-tip$='2026']", "r") == 2.25
 }
+
+test "West pit's species line doesn't join 2020's six plots to the twelve before and after" {
+  tab = open_tab("/")
+  tab.click("West pit: Meets targets")
+  expect tab.count(css("#tile-richness .step")) == 5
+}
