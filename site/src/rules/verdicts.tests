@@ -134,3 +134,23 @@ test "surveying less of the forest doesn't stall ground whose species have doubl
   surveys = filed([(2020, patchy(12, 1), forest(12)), (2023, patchy(12, 2), forest(5))])
   expect judge(surveys, :west_pit, 2023, species_only) == :recovering
 }
+
+type EnoughPlots = Int where 5 <= it <= 12
+
+// One side's plots are all alike, so visiting more or fewer of them can show nothing new.
+test "ground that hasn't changed is never recovering, however many plots are visited" (
+  varied: [Sheet; 12],
+  alike: Sheet,
+  before: EnoughPlots,
+  after: EnoughPlots,
+  drawn: Targets,
+) {
+  (same, goals) = (each(alike, holding([:jarrah]), holding(Species.all)), each(drawn, species_only))
+  (first, second) = (List.filled(before, same), List.filled(after, same))
+  for surveys in [
+    filed([(2020, varied.list(), first), (2023, varied.list(), second)]),
+    filed([(2020, first, varied.list()), (2023, second, varied.list())]),
+  ] {
+    expect judge(surveys, :west_pit, 2023, goals) is :stalled | :meets
+  }
+}

@@ -1,4 +1,5 @@
 import test_tabs { BrowserTab, css, open_tab }
+import ../rules/mine { Area }
 
 with test_tabs
 
@@ -37,4 +38,24 @@ test "West pit's species line doesn't join 2020's six plots to the twelve before
   tab = open_tab("/")
   tab.click("West pit: Meets targets")
   expect tab.count(css("#tile-richness .step")) == 5
+}
+
+test "every area's species line joins just the years that were counted at one number of plots" {
+  (tab, surveys) = (open_tab("/"), fieldwork.invent())
+  for area in Area.all {
+    tab.click(css(".area[aria-label^='{area.label}:']"))
+    counts = surveys.years().map(
+      year => min(
+        area.plots().count(plot => surveys.has(plot, year)),
+        area.reference.plots().count(plot => surveys.has(plot, year)),
+      )
+    )
+    for i in 1..counts.size {
+      dot = css("#tile-richness [data-tip*='in {2017 + i}']")
+      if counts[i] == 0 { continue }
+      x = tab.attribute(dot, "cx") else panic("a dot has a place")
+      is_joined = tab.count(css("#tile-richness .step[x2='{x}']")) == 1
+      expect is_joined == (counts[i - 1] == counts[i])
+    }
+  }
 }
