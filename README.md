@@ -69,9 +69,11 @@ These are proved for any surveys and any targets, not just the ones on the page.
   when some have, but either side has fewer than five.
 - Its *gap* is the points by which its four rounded figures miss their targets, added up. Its
   *baseline* is the latest year, at least three years back, that has five plots on each side.
-- **An area that misses has *Stalled*** just when it has closed less than 5% of its baseline's gap for
-  each year since. Otherwise, or with no baseline yet, it's *Recovering*. So one whose gap hasn't
-  shrunk since its baseline is never called Recovering.
+- **Progress is measured at equal numbers of plots.** In the two gaps that are compared, species are
+  counted at the smallest side of either year.
+- **An area that misses has *Stalled*** just when it has closed none of its baseline's gap, or less
+  than 5% for each year since. Otherwise, or with no baseline yet, it's *Recovering*. So one whose
+  gap hasn't shrunk since its baseline is never called Recovering.
 
 ### Where the proofs stop
 
@@ -86,6 +88,7 @@ These are only tested:
   includes putting each treatment's counts in its row, and the tiles' own "too few plots". Page tests
   read back figures, curves, bars, tables and every area's mark in every year, against answers from
   a separate calculation in exact fractions.
+- That the species trend joins two years only if they were counted at the same number of plots.
 - Turning the proved counts into the curve's points. They're compared with a slow model that tries
   every choice of plots.
 - That the Field sheets download reads back as the sheets behind the figures.

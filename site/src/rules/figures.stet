@@ -27,16 +27,18 @@ pub fn Figures.get(self, measure: Measure) -> Int {
 }
 
 // Measures restored plots against reference plots. Without a survey of both, there are no figures.
-pub fn of(restored: [Sheet], reference: [Sheet]) -> Figures? {
+// Species are counted at as many plots as both have, or at `limit` if that's fewer.
+pub fn of(restored: [Sheet], reference: [Sheet], limit: Size? = none) -> Figures? {
   claim (result is none) == (restored.is_empty() or reference.is_empty())
   claim if result is some(figures) {
-    figures.richness == richness.share(Pool(restored, :native), Pool(reference, :native))
+    figures.richness
+      == richness.share(Pool(restored, :native), Pool(reference, :native), limit: limit)
   }
 
   // The true share of species reaches the figure, and doesn't reach the tenth above it.
   claim if result is some(figures) {
-    share_reaches(restored, reference, figures.richness, whole)
-      and not share_reaches(restored, reference, figures.richness + 1, whole)
+    share_reaches(restored, reference, limit, figures.richness, whole)
+      and not share_reaches(restored, reference, limit, figures.richness + 1, whole)
   }
 
   // So does the true likeness.
@@ -57,13 +59,14 @@ pub fn of(restored: [Sheet], reference: [Sheet]) -> Figures? {
   if restored.is_empty() or reference.is_empty() { return none }
   natives = Pool(restored, :native)
   reference_natives = Pool(reference, :native)
-  proof picks.a_pool_counts_the_picks(restored, min(restored.size, reference.size))
-  proof picks.a_pool_counts_the_picks(reference, min(restored.size, reference.size))
+  spec counted = min(min(restored.size, reference.size), limit else restored.size)
+  proof picks.a_pool_counts_the_picks(restored, counted)
+  proof picks.a_pool_counts_the_picks(reference, counted)
   proof cover.a_pool_adds_up_the_sheets(restored, :native)
   proof cover.a_pool_adds_up_the_sheets(restored, :weed)  // The weeds have a pool of their own.
   proof cover.pools_give_the_likeness(restored, reference)
   Figures {
-    richness: richness.share(natives, reference_natives),
+    richness: richness.share(natives, reference_natives, limit: limit),
     likeness: likeness(natives, reference_natives),
     native_cover: mean_cover_rounded_down(natives),
     weed_cover: mean_cover_rounded_up(Pool(restored, :weed)),
@@ -116,11 +119,13 @@ pub proof fn weeds_never_count(
   weeded: [Sheet],
   reference: [Sheet],
   weeded_reference: [Sheet],
+  limit: Size?,
 ) {
   require pool.differ_only_in_weeds(restored, weeded)
   require pool.differ_only_in_weeds(reference, weeded_reference)
 
-  claim if of(restored, reference) returns before and of(weeded, weeded_reference) returns after {
+  claim if of(restored, reference, limit: limit) returns before
+      and of(weeded, weeded_reference, limit: limit) returns after {
     before?.richness == after?.richness
       and before?.likeness == after?.likeness
       and before?.native_cover == after?.native_cover

@@ -18,10 +18,17 @@ spec fn finds(pick: [Sheet], species: Species) -> Bool {
 pub spec fn natives_in(pick: [Sheet]) -> Int { Species.all.count(species => finds(pick, species)) }
 
 // Whether the restored plots average at least `parts` in `out_of` of the reference's natives, at as
-// many plots as both have. It's multiplied out, so nothing is rounded. A reference that has no
-// natives shows nothing, and so earns nothing.
-pub spec fn share_reaches(restored: [Sheet], reference: [Sheet], parts: Int, out_of: Int) -> Bool {
-  plots = min(restored.size, reference.size)
+// many plots as both have, or at `limit` if that's fewer. It's multiplied out, so nothing is
+// rounded. A reference that has no natives shows nothing, and so earns nothing.
+pub spec fn share_reaches(
+  restored: [Sheet],
+  reference: [Sheet],
+  limit: Size?,
+  parts: Int,
+  out_of: Int,
+) -> Bool {
+  in_both = min(restored.size, reference.size)
+  plots = min(in_both, limit else in_both)
   (ours, theirs) = (every_pick(restored, plots), every_pick(reference, plots))
   if theirs.sum(natives_in) == 0 { return parts <= 0 }
   ours.sum(natives_in) * theirs.size * out_of >= theirs.sum(natives_in) * ours.size * parts

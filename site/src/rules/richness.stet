@@ -127,16 +127,17 @@ pub fn compare_all(pairs: [(Pool, Pool)]) -> List<Comparison> {
   pairs.map(((restored, reference)) => compare(restored, reference, limit: fewest))
 }
 
-// The restored average as a share of the reference's, at as many plots as both have, rounded down.
-// A reference that has no species shows nothing, and so earns nothing.
-pub fn share(restored: Pool, reference: Pool) -> Int {
+// The restored average as a share of the reference's, rounded down. It's at as many plots as both
+// have, or at `limit` if that's fewer. A reference that has no species earns nothing.
+pub fn share(restored: Pool, reference: Pool, limit: Size? = none) -> Int {
   spec in_both = min(restored.plots, reference.plots)
-  spec above = species_in_all(restored, in_both) * choose(reference.plots, in_both)
-  spec below = species_in_all(reference, in_both) * choose(restored.plots, in_both)
+  spec counted = min(in_both, limit else in_both)
+  spec above = species_in_all(restored, counted) * choose(reference.plots, counted)
+  spec below = species_in_all(reference, counted) * choose(restored.plots, counted)
   claim if below == 0 { result == 0 }
   claim if below > 0 { below * result <= above * whole < below * (result + 1) }
 
-  plots = min(restored.plots, reference.plots)
+  plots = min(min(restored.plots, reference.plots), limit else restored.plots)
   (ours, theirs) = (exact_average(restored, plots), exact_average(reference, plots))
   (numerator, denominator) = (ours.species.mul(theirs.picks), theirs.species.mul(ours.picks))
   tenths = numerator.mul_int(whole).div_rem_floor(denominator) else return 0

@@ -103,11 +103,14 @@ pub fn Selection.sample(self, surveys: Surveys, year: Year) -> Sample {
 
 pub fn Sample.figures(self) -> Figures? { figures.of(@restored, @reference) }
 
+pub fn Sample.plots_in_both(self) -> Size { min(@restored.size, @reference.size) }
+
 // The claims below use this and not `Sample.figures`, so that they check that too.
 spec fn figures_of(sample: Sample) -> Figures? { figures.of(sample.restored, sample.reference) }
 
-// `is_partial` says that some of the selected plots weren't visited that year.
-pub data Reading { year: Year, figures: Figures, is_partial: Bool }
+// `plots` is how many the species were counted at, and `is_partial` says that some of the selected
+// plots weren't visited that year.
+pub data Reading { year: Year, figures: Figures, plots: Size, is_partial: Bool }
 
 // There's a reading for each year in which any of the plots were surveyed.
 pub fn Selection.history(self, surveys: Surveys) -> List<Reading> {
@@ -117,6 +120,13 @@ pub fn Selection.history(self, surveys: Surveys) -> List<Reading> {
 
   claim every reading in result {
     reading.is_partial == any plot in @plots { not surveys.sheets.has((reading.year, plot)) }
+  }
+
+  claim every reading in result {
+    reading.plots == min(
+      @sample(surveys, reading.year).restored.size,
+      @sample(surveys, reading.year).reference.size,
+    )
   }
 
   claim every year in surveys.years() {
@@ -130,6 +140,7 @@ pub fn Selection.history(self, surveys: Surveys) -> List<Reading> {
     some(Reading {
       year,
       figures: try sample.figures(),
+      plots: sample.plots_in_both(),
       is_partial: sample.restored.size < @plots.size,
     })
   })

@@ -75,7 +75,7 @@ pub proof fn rounding_never_decides_the_species_target(
 ) {
   claim if figures.of(restored, reference) is some(found) {
     (targets.shortfall(found, :richness) == 0)
-      == share_reaches(restored, reference, targets.richness, 100)
+      == share_reaches(restored, reference, none, targets.richness, 100)
   }
 }
 

@@ -25,8 +25,8 @@ pub table Verdict | label: Str {
   not_surveyed    | "Not surveyed"
 }
 
-// The gap to the targets, as it was at an earlier survey.
-pub data Baseline { year: Year, gap: Int }
+// The gap to the targets at an earlier survey and at this one, with species counted at `plots`.
+pub data Progress { since: Year, plots: Size, gap_then: Int, gap_now: Int }
 
 // The claims spell out their numbers, so that changing a constant above can't go unnoticed.
 spec fn can_judge(surveys: Surveys, area: Area, year: Year) -> Bool {
@@ -34,10 +34,10 @@ spec fn can_judge(surveys: Surveys, area: Area, year: Year) -> Bool {
     and area.reference.plots().count(plot => surveys.sheets.has((year, plot))) >= 5
 }
 
-spec fn gap_in(surveys: Surveys, area: Area, year: Year, targets: Targets) -> Int? {
+spec fn gap_in(surveys: Surveys, area: Area, year: Year, targets: Targets, limit: Size?) -> Int? {
   own = surveys.of(area.plots(), year)
   reference = surveys.of(area.reference.plots(), year)
-  targets.missed_by(try figures.of(own, reference))
+  targets.missed_by(try figures.of(own, reference, limit: limit))
 }
 
 pub fn judge(surveys: Surveys, area: Area, year: Year, targets: Targets) -> Verdict {
@@ -60,51 +60,86 @@ pub fn judge(surveys: Surveys, area: Area, year: Year, targets: Targets) -> Verd
   claim (result == :not_surveyed) == not was_visited
   claim (result == :too_few_plots) == (was_visited and not can_judge(surveys, area, year))
 
-  // An area that misses its targets has stalled if it has closed less than a twentieth of its
-  // baseline's gap for each year since. Otherwise, or with no baseline yet, it's recovering.
-  spec gap_now = gap_in(surveys, area, year, targets) else 0
-  spec misses = can_judge(surveys, area, year) and gap_now > 0
-  spec since = baseline(surveys, area, year, targets)
-  spec is_slow = since is some(then) and 20 * (then.gap - gap_now) < (year - then.year) * then.gap
+  // An area that misses its targets has stalled if it has closed none of its baseline's gap, or
+  // less than a twentieth for each year since. Otherwise, or with no baseline yet, it's recovering.
+  spec misses =
+    can_judge(surveys, area, year) and (gap_in(surveys, area, year, targets, none) else 0) > 0
+  spec measured = progress(surveys, area, year, targets)
+  spec is_slow = measured is some(made)
+    and (made.gap_then == 0
+      or 20 * (made.gap_then - made.gap_now) < (year - made.since) * made.gap_then)
   claim (result == :stalled) == (misses and is_slow)
   claim (result == :recovering) == (misses and not is_slow)
 
-  // Whatever the pace, ground that has stood still or slipped back is never said to be recovering.
-  claim if result == :recovering and since is some(then) { gap_now < then.gap }
+  // Whatever the pace, an area whose gap hasn't shrunk is never said to be recovering.
+  claim if result == :recovering and measured is some(made) { made.gap_now < made.gap_then }
 
   if surveys.of(area.plots(), year).is_empty() { return :not_surveyed }
-  gap = targets.gap(figures_to_judge(surveys, area, year) else return :too_few_plots)
-  if gap == 0 { return :meets }
-  earlier = baseline(surveys, area, year, targets) else return :recovering
-  years = Int(year) - Int(earlier.year)
-  if 100 * (earlier.gap - gap) < slowest_pace * years * earlier.gap {
-    :stalled
-  } else {
+  if plots_in_both(surveys, area, year) < fewest_plots { return :too_few_plots }
+  if targets.gap(figures_in(surveys, area, year)) == 0 { return :meets }
+  Progress { since, gap_then, gap_now, .. } =
+    progress(surveys, area, year, targets) else return :recovering
+  (closed, years) = (gap_then - gap_now, Int(year) - Int(since))
+  if closed > 0 and 100 * closed >= slowest_pace * years * gap_then {
     :recovering
+  } else {
+    :stalled
   }
 }
 
-fn figures_to_judge(surveys: Surveys, area: Area, year: Year) -> Figures? {
-  claim (result is not none) == can_judge(surveys, area, year)
+// How many plots were surveyed on the side that has fewer.
+fn plots_in_both(surveys: Surveys, area: Area, year: Year) -> Size {
+  claim (result >= 5) == can_judge(surveys, area, year)
 
+  min(surveys.of(area.plots(), year).size, surveys.of(area.reference.plots(), year).size)
+}
+
+fn figures_in(surveys: Surveys, area: Area, year: Year, limit: Size? = none) -> Figures {
   own = surveys.of(area.plots(), year)
   reference = surveys.of(area.reference.plots(), year)
-  if min(own.size, reference.size) < fewest_plots { return none }
-  figures.of(own, reference)
+  figures.of(own, reference, limit: limit) else panic("both sides were surveyed")
+}
+
+// Measures an area against its baseline. A share of species moves with the number of plots, so both
+// years are counted at the smallest side of either.
+pub fn progress(surveys: Surveys, area: Area, year: Year, targets: Targets) -> Progress? {
+  claim result?.since
+    == if can_judge(surveys, area, year) { baseline(surveys, area, year) } else { none }
+
+  claim if result is some(made) {
+    made.plots == min(
+      min(surveys.of(area.plots(), made.since).size, surveys.of(area.plots(), year).size),
+      min(
+        surveys.of(area.reference.plots(), made.since).size,
+        surveys.of(area.reference.plots(), year).size,
+      ),
+    )
+  }
+
+  claim if result is some(made) {
+    gap_in(surveys, area, made.since, targets, made.plots) == made.gap_then
+      and gap_in(surveys, area, year, targets, made.plots) == made.gap_now
+  }
+
+  since = try baseline(surveys, area, year)
+  plots = min(plots_in_both(surveys, area, since), plots_in_both(surveys, area, year))
+  if plots < fewest_plots { return none }
+  Progress {
+    since,
+    plots,
+    gap_then: targets.gap(figures_in(surveys, area, since, limit: plots)),
+    gap_now: targets.gap(figures_in(surveys, area, year, limit: plots)),
+  }
 }
 
 // Finds the latest survey that's old enough, and large enough, to measure progress from.
-pub fn baseline(surveys: Surveys, area: Area, year: Year, targets: Targets) -> Baseline? {
-  claim if result is some(then) {
-    then.year + 3 <= year
-      and can_judge(surveys, area, then.year)
-      and gap_in(surveys, area, then.year, targets) == then.gap
-  }
+fn baseline(surveys: Surveys, area: Area, year: Year) -> Year? {
+  claim if result is some(then) { then + 3 <= year and can_judge(surveys, area, then) }
 
   // No such survey is passed over, whether for an older one or for none.
   claim every other: Year {
     if other + 3 <= year and can_judge(surveys, area, other) {
-      result is some(then) and other <= then.year
+      result is some(then) and other <= then
     }
   }
 
@@ -115,8 +150,7 @@ pub fn baseline(surveys: Surveys, area: Area, year: Year, targets: Targets) -> B
 
   for earlier in reverse years {
     if Int(earlier) + stall_years > year { continue }
-    found = figures_to_judge(surveys, area, earlier) else continue
-    return Baseline { year: earlier, gap: targets.gap(found) }
+    if plots_in_both(surveys, area, earlier) >= fewest_plots { return earlier }
   }
 
   none
@@ -134,7 +168,7 @@ pub proof fn a_pass_is_earned_on_the_sheets(
   spec reference = surveys.filed_for(area.reference.plots().keys(), year)
   spec is_earned = own.size >= 5
     and reference.size >= 5
-    and share_reaches(own, reference, targets.richness, 100)
+    and share_reaches(own, reference, none, targets.richness, 100)
     and likeness_reaches(own, reference, targets.likeness, 100)
     and cover.on_sheets(own, :native) >= 10 * targets.native_cover * own.size
     and cover.on_sheets(own, :weed) <= 10 * targets.weed_cover * own.size

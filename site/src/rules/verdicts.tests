@@ -71,7 +71,8 @@ test "an area that slips back has stalled, and one that holds its targets hasn't
 test "progress isn't measured from a survey that was too small" {
   var surveys = history([(2019, 100), (2020, 400), (2023, 400)])
   surveys.sheets.retain((key, _) => key.0 != 2020 or key.1.number < 5)
-  expect baseline(surveys, :west_pit, 2023, cover_only) == Baseline { year: 2019, gap: 400 }
+  expect progress(surveys, :west_pit, 2023, cover_only)
+    == Progress { since: 2019, plots: 5, gap_then: 400, gap_now: 100 }
 }
 
 test "one bare plot is a survey, though too small a one, and a visit to the reference alone isn't" {
@@ -133,6 +134,16 @@ test "surveying more of the forest doesn't make unchanged ground recover" {
 test "surveying less of the forest doesn't stall ground whose species have doubled" {
   surveys = filed([(2020, patchy(12, 1), forest(12)), (2023, patchy(12, 2), forest(5))])
   expect judge(surveys, :west_pit, 2023, species_only) == :recovering
+}
+
+test "unchanged ground that passed at five plots, and misses at twelve, has stalled" {
+  five_species = holding(Species.all[..5])
+  surveys = filed([
+    (2020, List.filled(5, five_species), patchy(12, 1)),
+    (2023, List.filled(12, five_species), patchy(12, 1)),
+  ])
+  expect judge(surveys, :west_pit, 2020, species_only) == :meets
+  expect judge(surveys, :west_pit, 2023, species_only) == :stalled
 }
 
 type EnoughPlots = Int where 5 <= it <= 12

@@ -32,7 +32,8 @@ pub view Findings() {
       for measure in Measure.all { <MeasureTile measure={measure}/> }
     </div>
     <small class="muted">
-      "Shading is on target. A hollow dot is a year when only some plots were surveyed."
+      "Shading is on target. A hollow dot is a year when only some plots were surveyed. "
+      "The species line breaks where the number of plots changes."
     </small>
   </section>
 }

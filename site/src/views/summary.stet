@@ -60,7 +60,7 @@ fn reason(area: Area, verdict: Verdict) -> Text {
   match verdict {
     :meets =>
       "All four are met, {Int(state.year - area.seeded).with_noun("year", "years")} after seeding."
-    :recovering | :stalled => "It misses on {words.listed(missed(found))}. {progress(area, found)}"
+    :recovering | :stalled => "It misses on {words.listed(missed(found))}. {progress(area)}"
     else => "A verdict needs at least {verdicts.fewest_plots} surveyed plots on each side."
   }
 }
@@ -79,9 +79,9 @@ fn missed(found: Figures) -> List<Text> {
     .map(measure => measure.label.lower_ascii())
 }
 
-fn progress(area: Area, found: Figures) -> Text {
-  earlier = verdicts.baseline(state.surveys, area, state.year, state.goals)
+fn progress(area: Area) -> Text {
+  made = verdicts.progress(state.surveys, area, state.year, state.goals)
     else return "It's too soon to tell whether it has stalled."
-  gap = words.points(state.goals.gap(found))
-  "Its gap to the targets was {words.points(earlier.gap)} points in {earlier.year}, and is now {gap}."
+  "Its gap to the targets was {words.points(made.gap_then)} points in {made.since}, "
+    + "and is now {words.points(made.gap_now)}, with species counted in {made.plots} plots."
 }

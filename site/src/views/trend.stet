@@ -37,6 +37,9 @@ pub view Trend(measure: Measure) {
     <line class="floor" x2="240" y1={@axes.bottom} y2={@axes.bottom}/>
     for reading in state.history key reading.year {
       next = state.history.first_where(other => other.year == reading.year + 1) else continue
+
+      // A share of species moves with the number of plots, so such a slope would mislead.
+      if measure == :richness and next.plots != reading.plots { continue }
       <line
         class="step"
         x1={place(reading).x}
@@ -63,6 +66,7 @@ pub view Trend(measure: Measure) {
 }
 
 fn describe(reading: Reading, measure: Measure) -> Text {
+  effort = if measure == :richness { ", at {reading.plots.with_noun("plot", "plots")}" } else { "" }
   note = if reading.is_partial { ", from some of the plots" } else { "" }
-  "{words.percent(reading.figures.get(measure))} in {reading.year}{note}"
+  "{words.percent(reading.figures.get(measure))} in {reading.year}{effort}{note}"
 }

@@ -38,6 +38,8 @@ test "West pit's species line doesn't join 2020's six plots to the twelve before
   tab = open_tab("/")
   tab.click("West pit: Meets targets")
   expect tab.count(css("#tile-richness .step")) == 5
+  expect tab.attribute(css("#tile-richness [data-tip*='in 2020']"), "data-tip")
+    == "82.7% in 2020, at 6 plots, from some of the plots"
 }
 
 test "every area's species line joins just the years that were counted at one number of plots" {
