@@ -1,6 +1,7 @@
 import icons { Icon }
 import widgets/toasts
 import widgets/tooltips
+import ./archive { Archive, InventedArchive }
 import ./lasso
 import ./views/findings { Findings }
 import ./views/method { MethodButton }
@@ -10,6 +11,8 @@ import ./views/tables { Tables }
 import ./views/target_sliders { TargetSliders }
 import ./views/timeline { Timeline }
 import ./views/treatment_picker { TreatmentPicker }
+
+with Archive = InventedArchive {}
 
 view Page() {
   var shows_targets = false

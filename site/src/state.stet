@@ -1,5 +1,6 @@
 // What the person is looking at. Everything else on the page is worked out from this.
 import storage
+import ./archive { Archive }
 import ./invented/fieldwork { first_year, last_year }
 import ./rules/figures { Measure }
 import ./rules/flora { Species }
@@ -8,7 +9,7 @@ import ./rules/selection { Selection }
 import ./rules/targets { Percent, Targets }
 import ./rules/verdicts { Verdict }
 
-pub live surveys = fieldwork.invent()
+pub var surveys = Archive.surveys()
 pub var year: Year = last_year
 pub var is_playing = false
 pub var spotlight: Species? = none
