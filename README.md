@@ -39,6 +39,8 @@ These are proved for any surveys and any targets, not just the ones on the page.
   selection counts as an area just when it has all of that area's plots and no others.
 - A selection's history has each year that has figures, once and in order, and marks the years
   when a plot was missed.
+- A selection has *enough plots* just when five of its own were surveyed, and five in each stand
+  that it's held against.
 
 **The figures**
 
@@ -85,16 +87,15 @@ figure. Saved targets are checked as they're read, and the team's are used if on
 These are only tested:
 
 - All that the page draws, and that it gives the rules the right selection, year and targets. That
-  includes putting each treatment's counts in its row, and the tiles' own "too few plots". Page tests
-  read back figures, curves, bars, tables and every area's mark in every year, against answers from
-  a separate calculation in exact fractions.
+  includes putting each treatment's counts in its row, and that a tile says "on target", or a
+  treatment is listed, only with enough plots. Page tests read back figures, curves, bars, tables
+  and every area's mark in every year, against answers from a separate calculation in exact
+  fractions.
 - That the species trend joins two years only if they were counted at the same number of plots.
 - Turning the proved counts into the curve's points. They're compared with a slow model that tries
   every choice of plots.
 - That the Field sheets download reads back as the sheets behind the figures.
 - Which plots a lasso or a click catches, and that each area's reference is its nearest stand.
-- That every stand has at least five sheets in every invented year. The verdicts don't rely on that,
-  but the tiles, the explanation and the treatment table do.
 
 Which species are weeds, and which treatment each area had, are tables, and are taken on trust.
 
@@ -118,8 +119,8 @@ The brief leaves these open, and a real team would want to set its own.
 
 In site/src, rules/ has the measures, the verdicts and their claims, with no vars or views. There,
 picks.stet and cover.stet define the figures from the sheets alone, for the claims to be stated in.
-invented/ makes the surveys from a fixed seed, map/ has the plan's geometry, state.stet and
-lasso.stet have the state, and views/ draws it.
+invented/ makes the surveys from a fixed seed, and the page gets them through archive.stet. map/ has
+the plan's geometry, state.stet and lasso.stet have the state, and views/ draws it.
 
 It uses Stet's look, data table, tabs, dialog, toasts, tooltips and icons. It leaves extra/zoomable,
 whose drag would fight the lasso, and widgets/shortcuts, since Escape is the only key. Stet has no

@@ -52,28 +52,22 @@ test "the tables do without a stand that nobody visited"
     == "Jarrah Eucalyptus marginata tree Returned 12 of 14 not surveyed"
 }
 
-table Visited | plots: Int {
-  zero        | 0
-  four        | 4
-  five        | 5
-}
-
 // In 2026, West pit is all that was surveyed of Fresh topsoil. Stored topsoil has 20 plots, and is
 // held against Ridge forest and all of Creek forest.
-test "every part of the page asks for five restored plots, and five in each of their stands" (
-  restored: Visited,
-  reference: Visited,
-) with test_tabs, Archive = Shortened { restored: restored.plots, reference: reference.plots } {
+test "every part of the page asks for five restored plots, and five in each of their stands"
+    with test_tabs, Archive = Shortened { restored: 0, reference: 0 } {
   set_time_limit(120s)
-  has_enough = restored == :five and reference == :five
+  (restored, reference) = (each(0, 4, 5), each(0, 4, 5))
+  Archive.surveys.answer_next(Shortened { restored, reference }.surveys())
+  has_enough = restored >= 5 and reference >= 5
   tab = open_tab("/")
   tab.click(css(".area[aria-label^='West pit:']"))
   expect tab.count(css(".standing:not(.unsure)")) == if has_enough { 4 } else { 0 }
-  expect tab.has_text(css("#explanation"), "Nobody visited") == (restored == :zero)
-  expect tab.has_text(css("#explanation"), "at least 5") == (restored != :zero and not has_enough)
+  expect tab.has_text(css("#explanation"), "Nobody visited") == (restored == 0)
+  expect tab.has_text(css("#explanation"), "at least 5") == (restored > 0 and not has_enough)
   tab.click("Stored topsoil")
-  expect tab.count(css(".standing:not(.unsure)")) == if reference == :five { 4 } else { 0 }
+  expect tab.count(css(".standing:not(.unsure)")) == if reference >= 5 { 4 } else { 0 }
   tab.click("Treatments")
   expect tab.has_text(css("tbody"), "Fresh topsoil") == has_enough
-  expect tab.has_text(css("tbody"), "Stored topsoil") == (reference == :five)
+  expect tab.has_text(css("tbody"), "Stored topsoil") == (reference >= 5)
 }

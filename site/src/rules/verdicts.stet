@@ -1,8 +1,9 @@
 // Decides which areas meet the targets in a year, and which have stalled.
 import ./cover { likeness_reaches }
 import ./figures { Figures }
-import ./mine { Area, Year }
+import ./mine { Area, Plot, Year }
 import ./picks { share_reaches }
+import ./selection { Selection }
 import ./surveys { Surveys }
 import ./targets {
   Targets, rounding_never_decides_the_other_targets, rounding_never_decides_the_species_target,
@@ -29,9 +30,13 @@ pub table Verdict | label: Str {
 pub data Progress { since: Year, plots: Size, gap_then: Int, gap_now: Int }
 
 // The claims spell out their numbers, so that changing a constant above can't go unnoticed.
+spec fn has_five_sheets(surveys: Surveys, plots: Set<Plot>, year: Year) -> Bool {
+  plots.count(plot => surveys.sheets.has((year, plot))) >= 5
+}
+
 spec fn can_judge(surveys: Surveys, area: Area, year: Year) -> Bool {
-  area.plots().count(plot => surveys.sheets.has((year, plot))) >= 5
-    and area.reference.plots().count(plot => surveys.sheets.has((year, plot))) >= 5
+  has_five_sheets(surveys, area.plots(), year)
+    and has_five_sheets(surveys, area.reference.plots(), year)
 }
 
 spec fn gap_in(surveys: Surveys, area: Area, year: Year, targets: Targets, limit: Size?) -> Int? {
@@ -154,6 +159,20 @@ fn baseline(surveys: Surveys, area: Area, year: Year) -> Year? {
   }
 
   none
+}
+
+// Whether a selection's figures can be held to the targets. Each stand needs its own five plots, or
+// some of the ground would be held against bush that isn't near it.
+pub fn has_enough_plots(surveys: Surveys, selected: Selection, year: Year) -> Bool {
+  spec has_references = every stand in selected.sample(surveys, year).stands {
+    has_five_sheets(surveys, stand.plots(), year)
+  }
+
+  claim result == (has_five_sheets(surveys, selected.plots, year) and has_references)
+
+  stands = selected.sample(surveys, year).stands
+  surveys.of(selected.plots, year).size >= fewest_plots
+    and stands.all(stand => surveys.of(stand.plots(), year).size >= fewest_plots)
 }
 
 // From the field sheets to the verdict, with no figure in between: an area passes just when that

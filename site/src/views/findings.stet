@@ -66,6 +66,7 @@ fn effort() -> Text {
   if sample.restored.is_empty() { return "No plots here were surveyed in {state.year}." }
   plots = state.selected.plots.size.with_noun("plot", "plots")
   stands = words.listed(sample.stands.map(stand => "{stand.label}"))
+  undisturbed = sample.reference.size.with_noun("undisturbed plot", "undisturbed plots")
   "{sample.restored.size} of {plots} surveyed in {state.year}, "
-    + "against {sample.reference.size} undisturbed plots in {stands}."
+    + "against {undisturbed} in {stands}."
 }

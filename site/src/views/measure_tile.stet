@@ -1,6 +1,5 @@
 // One measure of the selection, against its target.
 import ../rules/figures { Measure }
-import ../rules/verdicts
 import ../state
 import ./trend { Trend }
 import ./words
@@ -18,7 +17,7 @@ pub view MeasureTile(measure: Measure) {
       if state.measured is some(found) {
         shortfall = state.goals.shortfall(found, measure)
         <strong>{words.percent(found.get(measure))}</strong>
-        if state.sample.restored.size < verdicts.fewest_plots {
+        if not state.has_enough_plots {
           <span class="standing unsure">"too few plots"</span>
         } else {
           <span class="standing" class.missed={shortfall > 0}>{standing(measure, shortfall)}</span>

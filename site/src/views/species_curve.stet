@@ -14,7 +14,7 @@ pub view SpeciesCurve() {
 
   live restored = Pool(state.sample.restored, :native)
   live reference = Pool(state.sample.reference, :native)
-  live in_both = min(@restored.plots, @reference.plots)
+  live in_both = state.sample.plots_in_both()
   live compared = richness.compare(@restored, @reference, limit: @limit)
 
   <figure>

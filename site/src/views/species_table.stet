@@ -96,7 +96,11 @@ pub view SpeciesTable() {
 }
 
 view Frequency(holding: Int, plots: Int, tone: bar.Tone) {
-  <Bar share={F64(holding) / F64(plots)} label="{holding} of {plots}" tone={tone}/>
+  if plots == 0 {
+    <span class="muted">"not surveyed"</span>
+  } else {
+    <Bar share={F64(holding) / F64(plots)} label="{holding} of {plots}" tone={tone}/>
+  }
 }
 
 view FindButton(species: Species) {

@@ -1,5 +1,5 @@
 // Says in sentences how the mine is doing, and why an area has the verdict that it has.
-import ../rules/figures { Figures, Measure }
+import ../rules/figures { Measure }
 import ../rules/mine { Area }
 import ../rules/verdicts { Verdict }
 import ../state
@@ -56,12 +56,13 @@ pub view Explanation() {
 }
 
 fn reason(area: Area, verdict: Verdict) -> Text {
-  found = state.measured else return without_survey(area)
   match verdict {
     :meets =>
       "All four are met, {Int(state.year - area.seeded).with_noun("year", "years")} after seeding."
-    :recovering | :stalled => "It misses on {words.listed(missed(found))}. {progress(area)}"
-    else => "A verdict needs at least {verdicts.fewest_plots} surveyed plots on each side."
+    :recovering | :stalled => "It misses on {words.listed(missed())}. {progress(area)}"
+    :too_few_plots =>
+      "A verdict needs at least {verdicts.fewest_plots} surveyed plots on each side."
+    :not_surveyed => without_survey(area)
   }
 }
 
@@ -73,7 +74,8 @@ fn without_survey(area: Area) -> Text {
   "Nobody visited in {state.year}, so it can't pass that year, however it did before."
 }
 
-fn missed(found: Figures) -> List<Text> {
+fn missed() -> List<Text> {
+  found = state.measured else panic("an area that was judged has figures")
   Measure.all
     .filter(measure => state.goals.shortfall(found, measure) > 0)
     .map(measure => measure.label.lower_ascii())

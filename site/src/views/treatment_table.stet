@@ -6,6 +6,7 @@ import ../rules/mine { Area, Treatment }
 import ../rules/pool { Pool }
 import ../rules/richness
 import ../rules/selection
+import ../rules/verdicts
 import ../state
 import ./bar { Bar }
 import ./words { percent }
@@ -30,11 +31,12 @@ fn seeding_years(treatment: Treatment) -> Text {
 }
 
 pub view TreatmentTable() {
-  live samples = Treatment.all
-    .map(
-      treatment => (treatment, selection.of_treatment(treatment).sample(state.surveys, state.year))
-    )
-    .filter(((_, sample)) => not sample.restored.is_empty())
+  live samples = Treatment.all.filter_map(treatment => {
+    selected = selection.of_treatment(treatment)
+    if not verdicts.has_enough_plots(state.surveys, selected, state.year) { return none }
+    some((treatment, selected.sample(state.surveys, state.year)))
+  })
+
   live counts = richness.compare_all(
     @samples.map(((_, sample)) => (Pool(sample.restored, :native), Pool(sample.reference, :native)))
   )
@@ -42,7 +44,7 @@ pub view TreatmentTable() {
 
   live rows = List.filled_by(@samples.size, i => {
     (treatment, sample) = @samples[i]
-    found = sample.figures() else panic("every stand is surveyed every year")
+    found = sample.figures() else panic("both sides have enough plots")
     Row {
       name: treatment.label,
       seeded: seeding_years(treatment),
@@ -67,12 +69,18 @@ pub view TreatmentTable() {
   ]
   live table = data_table.table(@rows, row => row.name, @columns, default_sort: "-species")
 
-  <p class="muted">
-    "These treatments were surveyed in {state.year}. "
-    "To be fair to all, species are counted in {@plots} plots of each. "
-    "Older ground has had longer to recover."
-  </p>
-  <data_table.Table table={@table} label="Soil treatments compared">
+  if not @rows.is_empty() {
+    <p class="muted">
+      "These treatments and their references had enough plots surveyed in {state.year}. "
+      "To be fair to all, species are counted in {@plots} plots of each. "
+      "Older ground has had longer to recover."
+    </p>
+  }
+  <data_table.Table
+    table={@table}
+    label="Soil treatments compared"
+    empty="Too few plots were surveyed in {state.year}."
+  >
     view cell(row, field) {
       match field {
         "species" => <Bar
