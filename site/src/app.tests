@@ -25,3 +25,10 @@ test "random use never breaks the page" {
   set_time_limit(120s)
   open_tab("/").run_random_steps(80)
 }
+
+test "Escape drops an area that was picked in the scorecard" {
+  tab = open_tab("/")
+  tab.click("Ore pad in 2023: Recovering")
+  tab.press("escape")
+  expect tab.texts(css("#selected")) == ["All restored ground"]
+}

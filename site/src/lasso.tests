@@ -53,6 +53,15 @@ test "Escape drops a lasso that's half drawn, and then the selection" {
   expect title(tab) == "All restored ground"
 }
 
+test "Escape that's held down drops the lasso, and not the selection too" {
+  tab = open_tab("/")
+  tab.click("Compost")
+  start_drawing(tab, three_plots)
+  tab.key_down("escape")
+  tab.key_repeat("escape")
+  expect title(tab) == "Compost" and tab.count(css(".lasso")) == 0
+}
+
 test "a shaky click picks one plot, and a click between plots picks the area" {
   tab = open_tab("/")
   draw(tab, [(79.0, 339.0), (82.0, 341.0)])
