@@ -32,3 +32,37 @@ test "Escape drops an area that was picked in the scorecard" {
   tab.press("escape")
   expect tab.texts(css("#selected")) == ["All restored ground"]
 }
+
+test "wherever the focus is, Escape drops the selection if it has nothing else to do" {
+  set_time_limit(120s)
+  tab = open_tab("/")
+  for (open, control) in [
+    ("Scorecard", "2020"),
+    ("Scorecard", "Plots to compare at"),
+    ("Scorecard", "Ore pad in 2023: Recovering"),
+    ("Treatments", role(:tab, "Treatments")),
+    ("Treatments", role(:button, "Seeded")),
+    ("Species", "Find Marri"),
+    ("Species", "Next page"),
+  ] {
+    tab.click("Ore pad: Stalled")
+    tab.click(role(:tab, open))
+    tab.press_in(control, "escape")
+    expect tab.texts(css("#selected")) == ["All restored ground"]
+  }
+}
+
+test "an Escape that closes or clears something keeps the selection, even held or with Shift" {
+  set_time_limit(120s)
+  tab = open_tab("/")
+  tab.click("Compost")
+  tab.click(role(:tab, "Species"))
+  if each(false, true) { tab.key_down("shift") }
+  for control in ["Method", "Filter by Standing", "Columns", css("input[type=search]")] {
+    tab.click(control)
+    tab.key_down("escape")
+    tab.key_repeat("escape")
+    tab.key_up("escape")
+    expect tab.texts(css("#selected")) == ["Compost"]
+  }
+}
