@@ -17,7 +17,7 @@ with Archive = InventedArchive {}
 view Page() {
   var shows_targets = false
 
-  <div class="page" on.keydown={if event.key == "Escape" { lasso.escape() }}>
+  <div class="page" on.keydown={if event.key == "Escape" and not event.repeat { lasso.escape() }}>
     <header class="masthead">
       <h1><Icon name={icons.sprout}/>"Mine Land Recovery"</h1>
       <Timeline/>

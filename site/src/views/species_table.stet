@@ -68,7 +68,12 @@ pub view SpeciesTable() {
       " A larger selection will tend to hold more. Click a name to find it on the plan."
     </p>
   }
-  <data_table.Toolbar table={@table}/>
+
+  // Escape here clears a search or closes a filter, and mustn't drop the selection too.
+  <data_table.Toolbar
+    table={@table}
+    on.keydown={if event.key == "Escape" { event.stop_propagation() }}
+  />
   <data_table.Table
     table={@table}
     label="Species found"

@@ -12,8 +12,7 @@ table Tab    | label: Str {
 pub view Tables() {
   var open = Tab.scorecard
 
-  // Escape here clears a search or closes a filter, and mustn't drop the selection too.
-  <section class="panel" aria-label="Tables" on.keydown.escape={event.stop_propagation()}>
+  <section class="panel" aria-label="Tables">
     <tabs.Tabs
       id="tables"
       aria-label="Table to show"
