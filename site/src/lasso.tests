@@ -134,3 +134,25 @@ test "an area that's lassoed in two goes has its own figures and verdict, even b
   expect tab.texts(css(".tile strong")) == ["78.7%", "49.8%", "32.1%", "37.5%"]
   expect tab.count(css("#explanation .mark.is-stalled")) == 1
 }
+
+// Touches a point of the plan, and slides so many of the screen's pixels before letting go.
+fn tap(tab: BrowserTab, point: Point, slide: F64) {
+  units = slide * plan.width / tab.bounding_box(drawing).width
+  tab.finger_down(drawing, point.x, point.y)
+  tab.finger_move(drawing, point.x + units, point.y)
+  tab.finger_up()
+}
+
+test "on a phone, a tap that slides four pixels still picks its plot" {
+  tab = open_tab("/")
+  tab.resize(390, 800)
+  tap(tab, Point(155.0, 409.0), 4.0)
+  expect title(tab) == "Plot WP12 in West pit"
+}
+
+test "on a phone, a tap on a plot under an area's label picks the plot" {
+  tab = open_tab("/")
+  tab.resize(390, 800)
+  tap(tab, Point(155.0, 339.0), 0.0)
+  expect title(tab) == "Plot WP3 in West pit"
+}
