@@ -1,4 +1,5 @@
 import test_tabs { BrowserTab, css, open_tab, role }
+import ./rules/mine
 
 with test_tabs
 
@@ -155,4 +156,17 @@ test "on a phone, a tap on a plot under an area's label picks the plot" {
   tab.resize(390, 800)
   tap(tab, Point(155.0, 339.0), 0.0)
   expect title(tab) == "Plot WP3 in West pit"
+}
+
+test "on any screen, an unsteady tap picks a plot in each area's top row, and its label the area" {
+  set_time_limit(120s)
+  tab = open_tab("/")
+  tab.resize(each(360, 800), 900)
+  for area in mine.Area.all {
+    plot = mine.Plot { land: :restored(area), number: 2 }
+    tap(tab, plan.positions[plot], 8.0)
+    expect title(tab) == "Plot {plot.code()} in {area.label}"
+    tab.tap(css(".area[aria-label^='{area.label}:']"))
+    expect title(tab) == area.label
+  }
 }
