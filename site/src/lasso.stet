@@ -21,10 +21,20 @@ fn point_of(event: PointerEvent) -> Point {
   Point(event.x * plan.width / event.width, event.y * plan.height / event.height)
 }
 
+// A hand wobbles by as many pixels whatever the plan's size, and a finger by more than a mouse.
+fn wobble_of(event: PointerEvent) -> F64 {
+  pixels = if event.touch { 10.0 } else { 6.0 }
+  pixels * plan.width / event.width
+}
+
 pub fn begin(event: PointerEvent) {
   is_second_finger = @press is some(held) and held.pointer != event.id
   if event.button != 0 or is_second_finger { return }
-  @press = Press { pointer: event.id, toggles: event.shift, stroke: Stroke(point_of(event)) }
+  @press = Press {
+    pointer: event.id,
+    toggles: event.shift,
+    stroke: Stroke(point_of(event), wobble_of(event)),
+  }
 }
 
 pub fn drag(event: PointerEvent) {

@@ -3,19 +3,17 @@ import ../rules/mine { Plot }
 import ./plan
 import ./shapes { Point }
 
-// A hand wobbles, so a press that stays this close to where it began is still a click.
-const wobble = 8.0
-
 // A click this close to a plot's middle is on that plot.
 const reach = 19.0
 
-pub type Stroke { pub readonly points: List<Point> } where points.size > 0
+// A press that stays within `wobble` of where it began is still a click.
+pub type Stroke { pub readonly points: List<Point>, wobble: F64 } where points.size > 0
 
-pub fn Stroke.new(start: Point) -> Stroke { Stroke { points: [start] } }
+pub fn Stroke.new(start: Point, wobble: F64) -> Stroke { Stroke { points: [start], wobble } }
 
 pub fn Stroke.move_to(edit self, point: Point) { @points.push(point) }
 
-pub fn Stroke.is_lasso(self) -> Bool { @points.any(point => point.distance(@points[0]) > wobble) }
+pub fn Stroke.is_lasso(self) -> Bool { @points.any(point => point.distance(@points[0]) > @wobble) }
 
 pub fn Stroke.plots(self) -> List<Plot> {
   if not @is_lasso() { return plots_at(@points[0]) }
