@@ -23,7 +23,8 @@ been tried only in Chromium.
 - **Targets** tries other targets, which the browser remembers. **Field sheets** downloads the data
   behind the figures, and **Method** says how each is worked out.
 
-The keyboard can select areas and treatments. Single plots need a pointer.
+Without a pointer, the **Plots** table gives each plot's cover, and selects it with Enter. Shift and
+Enter adds or removes a plot, an area or a treatment.
 
 ## The rules that it keeps
 

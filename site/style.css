@@ -59,6 +59,7 @@ main { display: grid; grid-template-columns: minmax(0, 1fr); gap: 1rem; padding-
 
 .panel tr { --row-background: var(--card); }
 .panel thead th { background: var(--card); }
+tbody button.link { display: inline-flex; gap: 0.35rem; align-items: center; text-decoration: none; }
 
 .legend {
   display: flex;

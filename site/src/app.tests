@@ -15,7 +15,7 @@ test "the page fits a phone, whichever table is open" {
   tab = open_tab("/")
   tab.resize(360, 740)
   tab.click("Targets")
-  for name in ["Scorecard", "Treatments", "Species"] {
+  for name in ["Scorecard", "Treatments", "Species", "Plots"] {
     tab.click(role(:tab, name))
     expect not tab.overflows_horizontally(css("html"))
   }

@@ -33,7 +33,7 @@ fn is_compared(plot: Plot) -> Bool {
   state.selected.plots.has(plot)
 }
 
-fn reading(visit: Sheet?) -> Text {
+pub fn reading(visit: Sheet?) -> Text {
   sheet = visit else return "not surveyed in {state.year}"
   match state.spotlight {
     some(species) if sheet.has(species) => "{percent(sheet.cover_of(species))} {species.label}"

@@ -7,6 +7,7 @@ import ../rules/pool { Pool }
 import ../rules/selection { Sample }
 import ../state
 import ./bar { Bar }
+import ./toolbar { Toolbar }
 
 data Row {
   species: Species,
@@ -68,12 +69,7 @@ pub view SpeciesTable() {
       " A larger selection will tend to hold more. Click a name to find it on the plan."
     </p>
   }
-
-  // Escape here clears a search or closes a filter, and mustn't drop the selection too.
-  <data_table.Toolbar
-    table={@table}
-    on.keydown={if event.key == "Escape" { event.stop_propagation() }}
-  />
+  <Toolbar table={@table}/>
   <data_table.Table
     table={@table}
     label="Species found"

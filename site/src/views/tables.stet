@@ -1,4 +1,5 @@
 import widgets/tabs
+import ./plot_table { PlotTable }
 import ./scorecard { Scorecard }
 import ./species_table { SpeciesTable }
 import ./treatment_table { TreatmentTable }
@@ -7,6 +8,7 @@ table Tab    | label: Str {
   scorecard  | "Scorecard"
   treatments | "Treatments"
   species    | "Species"
+  plots      | "Plots"
 }
 
 pub view Tables() {
@@ -27,6 +29,7 @@ pub view Tables() {
         :scorecard => <Scorecard/>
         :treatments => <TreatmentTable/>
         :species => <SpeciesTable/>
+        :plots => <PlotTable/>
       }
     </tabs.Panel>
   </section>

@@ -1,1 +1,0 @@
-button.link { display: inline-flex; gap: 0.35rem; align-items: center; text-decoration: none; }
