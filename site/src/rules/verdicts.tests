@@ -165,3 +165,13 @@ test "ground that hasn't changed is never recovering, however many plots are vis
     expect judge(surveys, :west_pit, 2023, goals) is :stalled | :meets
   }
 }
+
+test "spraying the weeds doesn't make ground recover whose natives have halved, or never came" {
+  (before, after) = each(
+    (sheet([(:jarrah, 300), (:capeweed, 600)]), sheet([(:jarrah, 150)])),
+    (sheet([(:capeweed, 600)]), sheet([])),
+  )
+  bush = List.filled(5, sheet([(:jarrah, 600)]))
+  surveys = filed([(2020, List.filled(5, before), bush), (2023, List.filled(5, after), bush)])
+  expect judge(surveys, :west_pit, 2023, Targets {}) == :stalled
+}

@@ -22,9 +22,12 @@ pub view PlotTable() {
     data_table.column("land", "Land", filter: true),
     data_table.column("reading", "Cover in {state.year}", sortable: false, searchable: false),
   ]
-  live table = data_table.table(mine.all_plots().map(plot => row_for(plot)), row => row.code, @columns)
+  live table =
+    data_table.table(mine.all_plots().map(plot => row_for(plot)), row => row.code, @columns)
 
-  <p class="muted">"Pick a plot to select it. Shift adds or removes, with a click or with Enter."</p>
+  <p class="muted">
+    "Pick a plot to select it. Shift adds or removes, with a click or with Enter."
+  </p>
   <Toolbar table={@table}/>
   <data_table.Table table={@table} label="Plots on the plan">
     view cell(row, field) {

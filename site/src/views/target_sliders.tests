@@ -115,3 +115,15 @@ test "Ore pad's six plots in 2020 and eight in 2023 are both counted at six" {
   // Its gap went from 15.7 to 13.1, which is fast enough. Counted at eight, it would be 13.6.
   expect tab.is_visible("Ore pad in 2023: Recovering")
 }
+
+test "Gravel pit's falling weeds don't speed it toward a target for native cover" {
+  tab = open_tab("/")
+  tab.click("Targets")
+  tab.type("Native cover target", "100")
+  tab.click(css("[aria-label^='Gravel pit in 2025']"))
+
+  // It has closed 8.9 points, and needed 9.45. Its weeds closed another 4.3.
+  expect tab.texts(css("#explanation")).join("")
+    == "Stalled. It misses on native cover. Its gap to the native targets was 63.0 points in 2022, "
+      + "and is now 54.1, with species counted in 7 plots."
+}
