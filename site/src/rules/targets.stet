@@ -54,10 +54,13 @@ pub fn Targets.gap(self, figures: Figures) -> Int {
 }
 
 pub spec fn Targets.missed_by(self, figures: Figures) -> Int {
+  @natives_missed_by(figures) + max(0, figures.weed_cover - 10 * @weed_cover)
+}
+
+pub spec fn Targets.natives_missed_by(self, figures: Figures) -> Int {
   max(0, 10 * @richness - figures.richness)
     + max(0, 10 * @likeness - figures.likeness)
     + max(0, 10 * @native_cover - figures.native_cover)
-    + max(0, figures.weed_cover - 10 * @weed_cover)
 }
 
 pub spec fn Targets.are_met_by(self, figures: Figures) -> Bool {

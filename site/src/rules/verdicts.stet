@@ -45,6 +45,18 @@ spec fn gap_in(surveys: Surveys, area: Area, year: Year, targets: Targets, limit
   targets.missed_by(try figures.of(own, reference, limit: limit))
 }
 
+spec fn native_gap_in(
+  surveys: Surveys,
+  area: Area,
+  year: Year,
+  targets: Targets,
+  limit: Size?,
+) -> Int? {
+  own = surveys.of(area.plots(), year)
+  reference = surveys.of(area.reference.plots(), year)
+  targets.natives_missed_by(try figures.of(own, reference, limit: limit))
+}
+
 pub fn judge(surveys: Surveys, area: Area, year: Year, targets: Targets) -> Verdict {
   spec own = surveys.of(area.plots(), year)
   spec reference = surveys.of(area.reference.plots(), year)
@@ -78,6 +90,14 @@ pub fn judge(surveys: Surveys, area: Area, year: Year, targets: Targets) -> Verd
 
   // Whatever the pace, an area whose gap hasn't shrunk is never said to be recovering.
   claim if result == :recovering and measured is some(made) { made.gap_now < made.gap_then }
+
+  // Whatever its weeds have done, one that misses a native target has to have come closer to those.
+  spec misses_natives = (native_gap_in(surveys, area, year, targets, none) else 0) > 0
+  claim if result == :recovering and misses_natives and measured is some(made) {
+    native_gap_in(surveys, area, year, targets, made.plots) is some(now)
+      and native_gap_in(surveys, area, made.since, targets, made.plots) is some(then)
+      and now < then
+  }
 
   if surveys.of(area.plots(), year).is_empty() { return :not_surveyed }
   if plots_in_both(surveys, area, year) < fewest_plots { return :too_few_plots }
