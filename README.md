@@ -74,9 +74,11 @@ These are proved for any surveys and any targets, not just the ones on the page.
   *baseline* is the latest year, at least three years back, that has five plots on each side.
 - **Progress is measured at equal numbers of plots.** In the two gaps that are compared, species are
   counted at the smallest side of either year.
-- **An area that misses has *Stalled*** just when it has closed none of its baseline's gap, or less
-  than 5% for each year since. Otherwise, or with no baseline yet, it's *Recovering*. So one whose
-  gap hasn't shrunk since its baseline is never called Recovering.
+- **An area that misses has *Stalled*** if it has closed none of its baseline's gap, or less than 5%
+  for each year since. If it misses a native target, the same goes for its gap to those three
+  alone. Otherwise, or with no baseline yet, it's *Recovering*.
+- So one whose gap hasn't shrunk since its baseline is never called Recovering. Nor is one that
+  misses a native target and has come no closer to them since, **whatever its weeds have done.**
 
 ### Where the proofs stop
 

@@ -53,6 +53,13 @@ pub fn Targets.gap(self, figures: Figures) -> Int {
   Measure.all.sum(measure => @shortfall(figures, measure))
 }
 
+// The same without the weeds.
+pub fn Targets.native_gap(self, figures: Figures) -> Int {
+  claim result == @natives_missed_by(figures)
+
+  @gap(figures) - @shortfall(figures, :weed_cover)
+}
+
 pub spec fn Targets.missed_by(self, figures: Figures) -> Int {
   @natives_missed_by(figures) + max(0, figures.weed_cover - 10 * @weed_cover)
 }

@@ -26,12 +26,26 @@ pub table Verdict | label: Str {
   not_surveyed    | "Not surveyed"
 }
 
-// The gap to the targets at an earlier survey and at this one, with species counted at `plots`.
-pub data Progress { since: Year, plots: Size, gap_then: Int, gap_now: Int }
+// A gap, as it was at an earlier survey and as it is at this one.
+pub data Gaps { then: Int, now: Int }
+
+pub fn Gaps.is_closing(self, years: Int) -> Bool {
+  claim result == keeps_pace(self, years)
+
+  closed = @then - @now
+  closed > 0 and 100 * closed >= slowest_pace * years * @then
+}
+
+// The gaps to all four targets and to the three native ones, with species counted at `plots`.
+pub data Progress { since: Year, plots: Size, overall: Gaps, natives: Gaps }
 
 // The claims spell out their numbers, so that changing a constant above can't go unnoticed.
 spec fn has_five_sheets(surveys: Surveys, plots: Set<Plot>, year: Year) -> Bool {
   plots.count(plot => surveys.sheets.has((year, plot))) >= 5
+}
+
+spec fn keeps_pace(gaps: Gaps, years: Int) -> Bool {
+  gaps.now < gaps.then and 20 * (gaps.then - gaps.now) >= years * gaps.then
 }
 
 spec fn can_judge(surveys: Surveys, area: Area, year: Year) -> Bool {
@@ -77,22 +91,22 @@ pub fn judge(surveys: Surveys, area: Area, year: Year, targets: Targets) -> Verd
   claim (result == :not_surveyed) == not was_visited
   claim (result == :too_few_plots) == (was_visited and not can_judge(surveys, area, year))
 
-  // An area that misses its targets has stalled if it has closed none of its baseline's gap, or
-  // less than a twentieth for each year since. Otherwise, or with no baseline yet, it's recovering.
+  // An area that misses its targets has stalled if its gap hasn't kept pace, or if it misses a
+  // native target and its gap to those hasn't. Otherwise, or with no baseline yet, it's recovering.
   spec misses =
     can_judge(surveys, area, year) and (gap_in(surveys, area, year, targets, none) else 0) > 0
+  spec misses_natives = (native_gap_in(surveys, area, year, targets, none) else 0) > 0
   spec measured = progress(surveys, area, year, targets)
   spec is_slow = measured is some(made)
-    and (made.gap_then == 0
-      or 20 * (made.gap_then - made.gap_now) < (year - made.since) * made.gap_then)
+    and (not keeps_pace(made.overall, year - made.since)
+      or (misses_natives and not keeps_pace(made.natives, year - made.since)))
   claim (result == :stalled) == (misses and is_slow)
   claim (result == :recovering) == (misses and not is_slow)
 
   // Whatever the pace, an area whose gap hasn't shrunk is never said to be recovering.
-  claim if result == :recovering and measured is some(made) { made.gap_now < made.gap_then }
+  claim if result == :recovering and measured is some(made) { made.overall.now < made.overall.then }
 
   // Whatever its weeds have done, one that misses a native target has to have come closer to those.
-  spec misses_natives = (native_gap_in(surveys, area, year, targets, none) else 0) > 0
   claim if result == :recovering and misses_natives and measured is some(made) {
     native_gap_in(surveys, area, year, targets, made.plots) is some(now)
       and native_gap_in(surveys, area, made.since, targets, made.plots) is some(then)
@@ -101,15 +115,14 @@ pub fn judge(surveys: Surveys, area: Area, year: Year, targets: Targets) -> Verd
 
   if surveys.of(area.plots(), year).is_empty() { return :not_surveyed }
   if plots_in_both(surveys, area, year) < fewest_plots { return :too_few_plots }
-  if targets.gap(figures_in(surveys, area, year)) == 0 { return :meets }
-  Progress { since, gap_then, gap_now, .. } =
-    progress(surveys, area, year, targets) else return :recovering
-  (closed, years) = (gap_then - gap_now, Int(year) - Int(since))
-  if closed > 0 and 100 * closed >= slowest_pace * years * gap_then {
-    :recovering
-  } else {
-    :stalled
-  }
+  found = figures_in(surveys, area, year)
+  if targets.gap(found) == 0 { return :meets }
+  made = progress(surveys, area, year, targets) else return :recovering
+  years = Int(year) - Int(made.since)
+
+  // Weeds never count toward native targets, so clearing them can't make up for the natives.
+  natives_keep_up = targets.native_gap(found) == 0 or made.natives.is_closing(years)
+  if made.overall.is_closing(years) and natives_keep_up { :recovering } else { :stalled }
 }
 
 // How many plots were surveyed on the side that has fewer.
@@ -142,18 +155,22 @@ pub fn progress(surveys: Surveys, area: Area, year: Year, targets: Targets) -> P
   }
 
   claim if result is some(made) {
-    gap_in(surveys, area, made.since, targets, made.plots) == made.gap_then
-      and gap_in(surveys, area, year, targets, made.plots) == made.gap_now
+    gap_in(surveys, area, made.since, targets, made.plots) == made.overall.then
+      and gap_in(surveys, area, year, targets, made.plots) == made.overall.now
+      and native_gap_in(surveys, area, made.since, targets, made.plots) == made.natives.then
+      and native_gap_in(surveys, area, year, targets, made.plots) == made.natives.now
   }
 
   since = try baseline(surveys, area, year)
   plots = min(plots_in_both(surveys, area, since), plots_in_both(surveys, area, year))
   if plots < fewest_plots { return none }
+  then = figures_in(surveys, area, since, limit: plots)
+  now = figures_in(surveys, area, year, limit: plots)
   Progress {
     since,
     plots,
-    gap_then: targets.gap(figures_in(surveys, area, since, limit: plots)),
-    gap_now: targets.gap(figures_in(surveys, area, year, limit: plots)),
+    overall: Gaps { then: targets.gap(then), now: targets.gap(now) },
+    natives: Gaps { then: targets.native_gap(then), now: targets.native_gap(now) },
   }
 }
 

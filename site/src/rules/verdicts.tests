@@ -71,8 +71,9 @@ test "an area that slips back has stalled, and one that holds its targets hasn't
 test "progress isn't measured from a survey that was too small" {
   var surveys = history([(2019, 100), (2020, 400), (2023, 400)])
   surveys.sheets.retain((key, _) => key.0 != 2020 or key.1.number < 5)
+  gaps = Gaps { then: 400, now: 100 }
   expect progress(surveys, :west_pit, 2023, cover_only)
-    == Progress { since: 2019, plots: 5, gap_then: 400, gap_now: 100 }
+    == Progress { since: 2019, plots: 5, overall: gaps, natives: gaps }
 }
 
 test "one bare plot is a survey, though too small a one, and a visit to the reference alone isn't" {
@@ -174,4 +175,13 @@ test "spraying the weeds doesn't make ground recover whose natives have halved, 
   bush = List.filled(5, sheet([(:jarrah, 600)]))
   surveys = filed([(2020, List.filled(5, before), bush), (2023, List.filled(5, after), bush)])
   expect judge(surveys, :west_pit, 2023, Targets {}) == :stalled
+}
+
+test "ground that misses only on weeds is recovering while they fall, and stalled if they don't" {
+  bush = List.filled(5, sheet([(:jarrah, 600)]))
+  weedy = List.filled(5, sheet([(:jarrah, 600), (:capeweed, 400)]))
+  sprayed = List.filled(5, sheet([(:jarrah, 600), (:capeweed, 200)]))
+  surveys = filed([(2020, weedy, bush), (2023, sprayed, bush), (2026, sprayed, bush)])
+  expect judge(surveys, :west_pit, 2023, Targets {}) == :recovering
+  expect judge(surveys, :west_pit, 2026, Targets {}) == :stalled
 }

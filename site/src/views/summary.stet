@@ -59,7 +59,7 @@ fn reason(area: Area, verdict: Verdict) -> Text {
   match verdict {
     :meets =>
       "All four are met, {Int(state.year - area.seeded).with_noun("year", "years")} after seeding."
-    :recovering | :stalled => "It misses on {words.listed(missed())}. {progress(area)}"
+    :recovering | :stalled => "It misses on {words.listed(missed())}. {progress(area, verdict)}"
     :too_few_plots =>
       "A verdict needs at least {verdicts.fewest_plots} surveyed plots on each side."
     :not_surveyed => without_survey(area)
@@ -81,9 +81,16 @@ fn missed() -> List<Text> {
     .map(measure => measure.label.lower_ascii())
 }
 
-fn progress(area: Area) -> Text {
+fn progress(area: Area, verdict: Verdict) -> Text {
   made = verdicts.progress(state.surveys, area, state.year, state.goals)
     else return "It's too soon to tell whether it has stalled."
-  "Its gap to the targets was {words.points(made.gap_then)} points in {made.since}, "
-    + "and is now {words.points(made.gap_now)}, with species counted in {made.plots} plots."
+  natives_stalled_it = verdict == :stalled and made.overall.is_closing(state.year - made.since)
+  (name, gaps) = if natives_stalled_it {
+    ("native targets", made.natives)
+  } else {
+    ("targets", made.overall)
+  }
+
+  "Its gap to the {name} was {words.points(gaps.then)} points in {made.since}, "
+    + "and is now {words.points(gaps.now)}, with species counted in {made.plots} plots."
 }
