@@ -59,7 +59,14 @@ main { display: grid; grid-template-columns: minmax(0, 1fr); gap: 1rem; padding-
 
 .panel tr { --row-background: var(--card); }
 .panel thead th { background: var(--card); }
-tbody button.link { display: inline-flex; gap: 0.35rem; align-items: center; text-decoration: none; }
+
+tbody button.link {
+  display: inline-flex;
+  gap: 0.35rem;
+  align-items: center;
+  text-decoration: none;
+}
+tbody button.link svg { margin: 0; }
 
 .legend {
   display: flex;

@@ -74,11 +74,9 @@ spec fn native_gap_in(
 pub fn judge(surveys: Surveys, area: Area, year: Year, targets: Targets) -> Verdict {
   spec own = surveys.of(area.plots(), year)
   spec reference = surveys.of(area.reference.plots(), year)
-  spec has_enough_plots = own.size >= 5 and reference.size >= 5
+  spec has_five_a_side = own.size >= 5 and reference.size >= 5
   claim (result == :meets)
-    == (has_enough_plots
-      and figures.of(own, reference) is some(found)
-      and targets.are_met_by(found))
+    == (has_five_a_side and figures.of(own, reference) is some(found) and targets.are_met_by(found))
 
   // Whatever the targets, and however good its other years, an area never passes unseen.
   claim if result == :meets {

@@ -50,8 +50,9 @@ view Method() {
       "An area's gap is the percentage points by which it misses its targets, added up. "
       "It has stalled if it has closed less than {slowest_pace}% of that gap a year, since the "
       "latest survey that's at least {stall_years} years old and large enough to judge. "
-      "If it misses a native target, its gap to those three has to close as fast, without the weeds. "
-      "Both years' species are counted at the same number of plots. Slipping backward counts too."
+      "If it misses a native target, its gap to those three has to close as fast, without the "
+      "weeds. Both years' species are counted at the same number of plots. "
+      "Slipping backward counts too."
     </dd>
   </dl>
 }

@@ -42,15 +42,13 @@ pub view PlotTable() {
 }
 
 view PlotButton(plot: Plot) {
-  live is_selected = state.selected.plots.has(plot)
-
   <button
     class="link"
     aria-label="Plot {plot.code()}"
-    aria-pressed={@is_selected}
+    aria-pressed={state.selected.plots.has(plot)}
     on.click={state.pick(Selection([plot]), toggles: event.shift)}
   >
-    <Icon name={if @is_selected { icons.circle_dot } else { icons.circle }}/>
+    <Icon name={icons.circle}/>
     {plot.code()}
   </button>
 }

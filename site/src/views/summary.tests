@@ -24,10 +24,12 @@ test "each verdict is explained" {
     == "Meets targets. All four are met, 11 years after seeding."
   expect explanation(tab, "Ore pad: Stalled")
     == "Stalled. It misses on likeness, native cover and weed cover. "
-      + "Its gap to the targets was 18.2 points in 2023, and is now 40.6, with species counted in 8 plots."
+      + "Its gap to the targets was 18.2 points in 2023, and is now 40.6, "
+      + "with species counted in 8 plots."
   expect explanation(tab, "North dump: Recovering")
     == "Recovering. It misses on native cover and weed cover. "
-      + "Its gap to the targets was 22.8 points in 2023, and is now 2.2, with species counted in 11 plots."
+      + "Its gap to the targets was 22.8 points in 2023, and is now 2.2, "
+      + "with species counted in 11 plots."
   expect explanation(tab, "East pit: Not surveyed").contains("Nobody visited in 2026")
   tab.click("2017")
   expect explanation(tab, "South dump: Not surveyed").ends_with("seeded, in 2021.")

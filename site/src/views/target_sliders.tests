@@ -64,7 +64,8 @@ test "an area that's exactly a point under its species target is a point short" 
   expect tab.texts(css("#tile-richness .standing")) == ["1.0 short"]
   expect tab.texts(css("#explanation")).join("")
     == "Recovering. It misses on native species. "
-      + "Its gap to the targets was 18.4 points in 2021, and is now 1.0, with species counted in 11 plots."
+      + "Its gap to the targets was 18.4 points in 2021, and is now 1.0, "
+      + "with species counted in 11 plots."
 }
 
 test "a species target that's exactly met adds nothing to the gap" {
@@ -73,7 +74,8 @@ test "a species target that's exactly met adds nothing to the gap" {
   expect tab.texts(css("#tile-richness strong, #tile-native_cover strong")) == ["80.0%", "47.6%"]
   expect tab.texts(css("#explanation")).join("")
     == "Recovering. It misses on native cover. "
-      + "Its gap to the targets was 22.4 points in 2021, and is now 2.4, with species counted in 11 plots."
+      + "Its gap to the targets was 22.4 points in 2021, and is now 2.4, "
+      + "with species counted in 11 plots."
 }
 
 test "a target is met on all of this year's plots, though progress is counted at the baseline's" {
@@ -83,7 +85,8 @@ test "a target is met on all of this year's plots, though progress is counted at
   // At 2020's six plots it has 76.8%, which adds 3.2 points to native cover's 3.3.
   expect tab.texts(css("#explanation")).join("")
     == "Recovering. It misses on native cover. "
-      + "Its gap to the targets was 31.1 points in 2020, and is now 6.5, with species counted in 6 plots."
+      + "Its gap to the targets was 31.1 points in 2020, and is now 6.5, "
+      + "with species counted in 6 plots."
 }
 
 test "saved targets that are damaged or out of range give way to the team's" {
@@ -125,5 +128,6 @@ test "Gravel pit's falling weeds don't speed it toward a target for native cover
   // It has closed 8.9 points, and needed 9.45. Its weeds closed another 4.3.
   expect tab.texts(css("#explanation")).join("")
     == "Stalled. It misses on native cover. Its gap to the native targets was 63.0 points in 2022, "
-      + "and is now 54.1, with species counted in 7 plots."
+      + "and is now 54.1, "
+      + "with species counted in 7 plots."
 }

@@ -1,0 +1,1 @@
+button[aria-pressed="true"] :global(svg) { fill: currentColor; }
