@@ -12,11 +12,33 @@ been tried only in Chromium.
     stet prove          # proves the claims
     stet release        # writes the site to site/dist
 
+## Questions for the owner
+
+The brief doesn't settle these, and the claims permit each. Answer them before anyone reports from
+real surveys.
+
+1. **Should five plots be enough to pass a large area?** They are now, so a crew could pass one by
+   visiting its best five. West pit passes in 2020 on 6 of its 14. Visiting different plots in two
+   years can also look like progress. The alternative is to ask for most of an area's plots, and to
+   measure progress only on those that both years have.
+2. **Should pooled areas be called "on target"?** Pooling different ground raises richness. Stored
+   topsoil's species are on target in 2022 at 76.3%, though its two areas have 69.1% and 65.4%. The
+   Treatments table ranks by pooled counts too. The alternative is to average the areas' own figures.
+3. **Should an area be Recovering when it has just got worse?** With no baseline yet it always is,
+   even if it lost all its natives. With one, the years between are ignored, so Ore pad is Recovering
+   in 2023, when its gap went from 9.5 to 18.2 in a year. The alternatives are a verdict of "Too soon
+   to tell", and a mark for a fall since the last survey.
+4. **Should the pace compound?** It doesn't, so twenty years after its baseline an area that has
+   closed 99% of its gap has Stalled. Ten years of surveys can't reach that. Compounded, it would
+   need 64%, and 14.3% in three years where it now needs 15%.
+5. **Should a selection outlast a reload, or have Undo?** Only the targets are saved now.
+
 ## Using it
 
 - **Draw a loop** around plots on the site plan, or click a plot, an area or a soil treatment. The
   species curve, likeness, native cover and weed cover follow as you draw. Shift adds plots, or
-  removes them if they're all selected already. Escape drops a lasso, and then the selection.
+  removes them if they're all selected already. Escape drops a lasso, and then the selection. A loop
+  can't begin on an area's label, which is a button.
 - **Pick a year,** or press Play. Each area's label shows whether it meets the targets or has stalled.
 - **The tables** give every verdict by year, compare the treatments, and list the selection's
   species. Click a species to find it on the plan.
@@ -111,12 +133,12 @@ The brief leaves these open, and a real team would want to set its own.
   to a tenth of a point. Each is exact until then. The curve and the printed counts of species are
   worked out to nine decimal places, and no figure or verdict rests on them.
 - **An area has stalled** if it closes less than 5% of its gap to the targets a year, measured from
-  the latest survey that's at least three years old and large enough to judge. After a break of
-  twenty years, any gap that's left would count as a stall.
+  the latest survey that's at least three years old and large enough to judge. Its natives have to keep
+  that pace without counting the weeds.
 - **Only a whole area gets a verdict,** so nobody can pass one by lassoing its best plots. A partial
   survey counts if it has five plots.
 - **A selection that spans areas** is held against the nearest stands of those that were surveyed,
-  pooled together. Pooling different ground raises richness, so it can look better than its parts.
+  pooled together.
 
 ## The code
 
@@ -126,5 +148,6 @@ invented/ makes the surveys from a fixed seed, and the page gets them through ar
 the plan's geometry, state.stet and lasso.stet have the state, and views/ draws it.
 
 It uses Stet's look, data table, tabs, dialog, toasts, tooltips and icons. It leaves extra/zoomable,
-whose drag would fight the lasso, and widgets/shortcuts, since Escape is the only key. Stet has no
-part for charts here, so those are plain SVG.
+whose drag would fight the lasso, and widgets/shortcuts, since Escape is the only key. Plots are
+picked from a table and not widgets/combobox, so that their cover can be read too. Stet has no part
+for charts here, so those are plain SVG.
