@@ -12,26 +12,37 @@ been tried only in Chromium.
     stet prove          # proves the claims
     stet release        # writes the site to site/dist
 
-## Questions for the owner
+## What the marks may say
 
-The brief doesn't settle these, and the claims permit each. Answer them before anyone reports from
-real surveys.
+A team reports these marks to a regulator, so the owner has set these rules.
 
-1. **Should five plots be enough to pass a large area?** They are now, so a crew could pass one by
-   visiting its best five. West pit passes in 2020 on 6 of its 14. Visiting different plots in two
-   years can also look like progress. The alternative is to ask for most of an area's plots, and to
-   measure progress only on those that both years have.
-2. **Should pooled areas be called "on target"?** Pooling different ground raises richness. Stored
-   topsoil's species are on target in 2022 at 76.3%, though its two areas have 69.1% and 65.4%. The
-   Treatments table ranks by pooled counts too. The alternative is to average the areas' own figures.
-3. **Should an area be Recovering when it has just got worse?** With no baseline yet it always is,
-   even if it lost all its natives. With one, the years between are ignored, so Ore pad is Recovering
-   in 2023, when its gap went from 9.5 to 18.2 in a year. The alternatives are a verdict of "Too soon
-   to tell", and a mark for a fall since the last survey.
-4. **Should the pace compound?** It doesn't, so twenty years after its baseline an area that has
-   closed 99% of its gap has Stalled. Ten years of surveys can't reach that. Compounded, it would
-   need 64%, and 14.3% in three years where it now needs 15%.
-5. **Should a selection outlast a reload, or have Undo?** Only the targets are saved now.
+1. **A verdict needs most of the area.** An area is judged only in a year when more than half of its
+   plots were surveyed, as well as five on each side. A stand needs only five. Otherwise, if any
+   were surveyed, it has Too few plots, its tiles say so, and no other year is compared with that one.
+2. **Only a whole area is held to a target.** Its tiles read "on target", "short" or "over". For
+   exactly two or more whole areas, each tile reads like "1 of 2 areas on target", counting those
+   that can be judged that year and whose own figure meets it. Other selections get none of these
+   words. "Too few plots", or a dash where there are no figures, comes before all of this.
+3. **Going backward is Slipping.** An area that misses its targets is Slipping if its gap, or its gap
+   to the three native targets, has grown by 5.0 points or more since it was last judged, however
+   long ago. That comes before Stalled and Recovering. A first survey that misses is Recovering.
+4. **The pace stops at ten years,** and doesn't compound, so an area that has halved both gaps hasn't
+   Stalled. Its natives have to keep pace without the weeds.
+5. **A selection isn't saved, and has no Undo.**
+
+These must always hold:
+
+- An area never passes, or counts as on target in a tile, in a year when half or more of its plots
+  weren't surveyed.
+- An area that misses its targets, and has fallen 5.0 points or more further from the native ones
+  since it was last judged, is Slipping, whatever its weeds have done.
+
+Two limits remain:
+
+- **Two years that are compared may have different plots.** Species are counted at equal numbers,
+  but visiting other plots can still look like progress, or like a slip.
+- **The Treatments table pools its areas.** Pooling different ground raises richness, so a treatment
+  can look better there than any of its areas does.
 
 ## Using it
 
@@ -133,10 +144,8 @@ The brief leaves these open, and a real team would want to set its own.
   to a tenth of a point. Each is exact until then. The curve and the printed counts of species are
   worked out to nine decimal places, and no figure or verdict rests on them.
 - **An area has stalled** if it closes less than 5% of its gap to the targets a year, measured from
-  the latest survey that's at least three years old and large enough to judge. Its natives have to keep
-  that pace without counting the weeds.
-- **Only a whole area gets a verdict,** so nobody can pass one by lassoing its best plots. A partial
-  survey counts if it has five plots.
+  the latest survey that's at least three years old and large enough to judge.
+- **Only a whole area gets a verdict,** so nobody can pass one by lassoing its best plots.
 - **A selection that spans areas** is held against the nearest stands of those that were surveyed,
   pooled together.
 
