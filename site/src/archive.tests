@@ -25,6 +25,13 @@ test "an area isn't judged against four undisturbed plots"
     == ["14 of 14 plots surveyed in 2026, against 4 undisturbed plots in Ridge forest."]
 }
 
+test "West pit has too few plots with seven of its fourteen, and passes with eight"
+    with test_tabs, Archive = Shortened { restored: 0, reference: 0 } {
+  (restored, verdict) = each((7, "Too few plots"), (8, "Meets targets"))
+  Archive.surveys.answer_next(Shortened { restored, reference: 12 }.surveys())
+  expect open_tab("/").is_visible("West pit: {verdict}")
+}
+
 test "nothing is on target against one undisturbed plot"
     with test_tabs, Archive = Shortened { restored: 14, reference: 1 } {
   tab = open_tab("/")
@@ -37,8 +44,9 @@ test "an area that was visited isn't told otherwise because its reference wasn't
     with test_tabs, Archive = Shortened { restored: 14, reference: 0 } {
   tab = open_tab("/")
   tab.click("West pit: Too few plots")
-  expect tab.texts(css("#explanation"))
-    == ["Too few plots. A verdict needs at least 5 surveyed plots on each side."]
+  expect tab.texts(css("#explanation")) == [
+    "Too few plots. A verdict needs 8 of its 14 plots surveyed, and at least 5 in Ridge forest.",
+  ]
 }
 
 test "the tables do without a stand that nobody visited"
@@ -54,12 +62,12 @@ test "the tables do without a stand that nobody visited"
 
 // In 2026, West pit is all that was surveyed of Fresh topsoil. Stored topsoil has 20 plots, and is
 // held against Ridge forest and all of Creek forest.
-test "every part of the page asks for five restored plots, and five in each of their stands"
+test "the page asks for most of an area, five plots of a treatment, and five in each of their stands"
     with test_tabs, Archive = Shortened { restored: 0, reference: 0 } {
   set_time_limit(120s)
-  (restored, reference) = (each(0, 4, 5), each(0, 4, 5))
+  (restored, reference) = (each(0, 4, 5, 8), each(0, 4, 5))
   Archive.surveys.answer_next(Shortened { restored, reference }.surveys())
-  has_enough = restored >= 5 and reference >= 5
+  has_enough = restored >= 8 and reference >= 5
   tab = open_tab("/")
   tab.click(css(".area[aria-label^='West pit:']"))
   expect tab.count(css(".standing:not(.unsure)")) == if has_enough { 4 } else { 0 }
@@ -68,6 +76,6 @@ test "every part of the page asks for five restored plots, and five in each of t
   tab.click("Stored topsoil")
   expect tab.count(css(".standing:not(.unsure)")) == if reference >= 5 { 4 } else { 0 }
   tab.click("Treatments")
-  expect tab.has_text(css("tbody"), "Fresh topsoil") == has_enough
+  expect tab.has_text(css("tbody"), "Fresh topsoil") == (restored >= 5 and reference >= 5)
   expect tab.has_text(css("tbody"), "Stored topsoil") == (reference >= 5)
 }

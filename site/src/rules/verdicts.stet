@@ -39,6 +39,15 @@ pub fn Gaps.is_closing(self, years: Int) -> Bool {
 // The gaps to all four targets and to the three native ones, with species counted at `plots`.
 pub data Progress { since: Year, plots: Size, overall: Gaps, natives: Gaps }
 
+// An area also needs more than half of its own plots, so that its best few can't pass it.
+pub fn plots_needed(area: Area) -> Int {
+  claim every count: Int {
+    (count >= result) == (count >= 5 and 2 * count > area.plot_count)
+  }
+
+  max(fewest_plots, Int(area.plot_count) / 2 + 1)
+}
+
 // The claims spell out their numbers, so that changing a constant above can't go unnoticed.
 spec fn has_five_sheets(surveys: Surveys, plots: Set<Plot>, year: Year) -> Bool {
   plots.count(plot => surveys.sheets.has((year, plot))) >= 5
@@ -48,9 +57,18 @@ spec fn keeps_pace(gaps: Gaps, years: Int) -> Bool {
   gaps.now < gaps.then and 20 * (gaps.then - gaps.now) >= years * gaps.then
 }
 
+spec fn is_mostly_surveyed(surveys: Surveys, area: Area, year: Year) -> Bool {
+  2 * area.plots().count(plot => surveys.sheets.has((year, plot))) > area.plot_count
+}
+
 spec fn can_judge(surveys: Surveys, area: Area, year: Year) -> Bool {
-  has_five_sheets(surveys, area.plots(), year)
+  is_mostly_surveyed(surveys, area, year)
+    and has_five_sheets(surveys, area.plots(), year)
     and has_five_sheets(surveys, area.reference.plots(), year)
+}
+
+spec fn unvisited(surveys: Surveys, area: Area, year: Year) -> Int {
+  area.plots().count(plot => not surveys.sheets.has((year, plot)))
 }
 
 spec fn gap_in(surveys: Surveys, area: Area, year: Year, targets: Targets, limit: Size?) -> Int? {
@@ -85,6 +103,9 @@ pub fn judge(surveys: Surveys, area: Area, year: Year, targets: Targets) -> Verd
     }
   }
 
+  // Nor does it pass when half or more of its plots were missed.
+  claim if result == :meets { 2 * unvisited(surveys, area, year) < area.plots().size }
+
   spec was_visited = any plot in area.plots() { surveys.sheets.has((year, plot)) }
   claim (result == :not_surveyed) == not was_visited
   claim (result == :too_few_plots) == (was_visited and not can_judge(surveys, area, year))
@@ -112,7 +133,7 @@ pub fn judge(surveys: Surveys, area: Area, year: Year, targets: Targets) -> Verd
   }
 
   if surveys.of(area.plots(), year).is_empty() { return :not_surveyed }
-  if plots_in_both(surveys, area, year) < fewest_plots { return :too_few_plots }
+  if not is_judged(surveys, area, year) { return :too_few_plots }
   found = figures_in(surveys, area, year)
   if targets.gap(found) == 0 { return :meets }
   made = progress(surveys, area, year, targets) else return :recovering
@@ -123,10 +144,15 @@ pub fn judge(surveys: Surveys, area: Area, year: Year, targets: Targets) -> Verd
   if made.overall.is_closing(years) and natives_keep_up { :recovering } else { :stalled }
 }
 
+fn is_judged(surveys: Surveys, area: Area, year: Year) -> Bool {
+  claim result == can_judge(surveys, area, year)
+
+  surveys.of(area.plots(), year).size >= plots_needed(area)
+    and surveys.of(area.reference.plots(), year).size >= fewest_plots
+}
+
 // How many plots were surveyed on the side that has fewer.
 fn plots_in_both(surveys: Surveys, area: Area, year: Year) -> Size {
-  claim (result >= 5) == can_judge(surveys, area, year)
-
   min(surveys.of(area.plots(), year).size, surveys.of(area.reference.plots(), year).size)
 }
 
@@ -159,9 +185,9 @@ pub fn progress(surveys: Surveys, area: Area, year: Year, targets: Targets) -> P
       and native_gap_in(surveys, area, year, targets, made.plots) == made.natives.now
   }
 
+  if not is_judged(surveys, area, year) { return none }
   since = try baseline(surveys, area, year)
   plots = min(plots_in_both(surveys, area, since), plots_in_both(surveys, area, year))
-  if plots < fewest_plots { return none }
   then = figures_in(surveys, area, since, limit: plots)
   now = figures_in(surveys, area, year, limit: plots)
   Progress {
@@ -190,7 +216,7 @@ fn baseline(surveys: Surveys, area: Area, year: Year) -> Year? {
 
   for earlier in reverse years {
     if Int(earlier) + stall_years > year { continue }
-    if plots_in_both(surveys, area, earlier) >= fewest_plots { return earlier }
+    if is_judged(surveys, area, earlier) { return earlier }
   }
 
   none

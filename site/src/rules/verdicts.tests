@@ -10,11 +10,11 @@ fn visit(edit surveys: Surveys, plots: Set<Plot>, count: Int, year: Year, found:
   for plot in plots.keys().first_items(count) { surveys.sheets[(year, plot)] = found }
 }
 
-// Surveys five plots of West pit and five of its reference in each year, with this much jarrah.
+// Surveys eight plots of West pit and five of its reference in each year, with this much jarrah.
 fn history(covers: [(Year, Cover)]) -> Surveys {
   var surveys = Surveys { sheets: Map() }
   for (year, cover) in covers {
-    visit(edit surveys, Area.west_pit.plots(), 5, year, sheet([(:jarrah, cover)]))
+    visit(edit surveys, Area.west_pit.plots(), 8, year, sheet([(:jarrah, cover)]))
     visit(edit surveys, Area.west_pit.reference.plots(), 5, year, sheet([(:jarrah, 600)]))
   }
 
@@ -42,9 +42,25 @@ test "four good plots aren't enough, on either side" {
   expect verdict(surveys, 2020) == :too_few_plots
 }
 
+test "an area needs more than half of its plots and at least five, and its stand only five" {
+  (area, needed) = each(
+    (Area.west_pit, 8),
+    (Area.east_pit, 6),
+    (Area.south_dump, 5),
+    (Area.ore_pad, 5),
+    (Area.gravel_pit, 5),
+  )
+  var surveys = Surveys { sheets: Map() }
+  visit(edit surveys, area.reference.plots(), 5, 2020, sheet([(:jarrah, 600)]))
+  visit(edit surveys, area.plots(), needed - 1, 2020, sheet([(:jarrah, 600)]))
+  expect judge(surveys, area, 2020, Targets {}) == :too_few_plots
+  visit(edit surveys, area.plots(), needed, 2020, sheet([(:jarrah, 600)]))
+  expect judge(surveys, area, 2020, Targets {}) == :meets
+}
+
 test "weeds don't make up missing native cover" {
   var surveys = history([(2020, 300)])
-  visit(edit surveys, Area.west_pit.plots(), 5, 2020, sheet([(:jarrah, 300), (:capeweed, 600)]))
+  visit(edit surveys, Area.west_pit.plots(), 8, 2020, sheet([(:jarrah, 300), (:capeweed, 600)]))
   expect verdict(surveys, 2020) == :recovering
 }
 
@@ -70,7 +86,8 @@ test "an area that slips back has stalled, and one that holds its targets hasn't
 
 test "progress isn't measured from a survey that was too small" {
   var surveys = history([(2019, 100), (2020, 400), (2023, 400)])
-  surveys.sheets.retain((key, _) => key.0 != 2020 or key.1.number < 5)
+  visited = each(4, 7)
+  surveys.sheets.retain((key, _) => key.0 != 2020 or key.1.number <= visited)
   gaps = Gaps { then: 400, now: 100 }
   expect progress(surveys, :west_pit, 2023, cover_only)
     == Progress { since: 2019, plots: 5, overall: gaps, natives: gaps }
@@ -140,7 +157,7 @@ test "surveying less of the forest doesn't stall ground whose species have doubl
 test "unchanged ground that passed at five plots, and misses at twelve, has stalled" {
   five_species = holding(Species.all[..5])
   surveys = filed([
-    (2020, List.filled(5, five_species), patchy(12, 1)),
+    (2020, List.filled(12, five_species), patchy(5, 1)),
     (2023, List.filled(12, five_species), patchy(12, 1)),
   ])
   expect judge(surveys, :west_pit, 2020, species_only) == :meets
@@ -148,6 +165,7 @@ test "unchanged ground that passed at five plots, and misses at twelve, has stal
 }
 
 type EnoughPlots = Int where 5 <= it <= 12
+type MostOfWestPit = Int where 8 <= it <= 14
 
 // One side's plots are all alike, so visiting more or fewer of them can show nothing new.
 test "ground that hasn't changed is never recovering, however many plots are visited" (
@@ -155,13 +173,16 @@ test "ground that hasn't changed is never recovering, however many plots are vis
   alike: Sheet,
   before: EnoughPlots,
   after: EnoughPlots,
+  own_before: MostOfWestPit,
+  own_after: MostOfWestPit,
   drawn: Targets,
 ) {
   (same, goals) = (each(alike, holding([:jarrah]), holding(Species.all)), each(drawn, species_only))
   (first, second) = (List.filled(before, same), List.filled(after, same))
+  (own_first, own_second) = (List.filled(own_before, same), List.filled(own_after, same))
   for surveys in [
     filed([(2020, varied.list(), first), (2023, varied.list(), second)]),
-    filed([(2020, first, varied.list()), (2023, second, varied.list())]),
+    filed([(2020, own_first, varied.list()), (2023, own_second, varied.list())]),
   ] {
     expect judge(surveys, :west_pit, 2023, goals) is :stalled | :meets
   }
@@ -173,14 +194,14 @@ test "spraying the weeds doesn't make ground recover whose natives have halved, 
     (sheet([(:capeweed, 600)]), sheet([])),
   )
   bush = List.filled(5, sheet([(:jarrah, 600)]))
-  surveys = filed([(2020, List.filled(5, before), bush), (2023, List.filled(5, after), bush)])
+  surveys = filed([(2020, List.filled(8, before), bush), (2023, List.filled(8, after), bush)])
   expect judge(surveys, :west_pit, 2023, Targets {}) == :stalled
 }
 
 test "ground that misses only on weeds is recovering while they fall, and stalled if they don't" {
   bush = List.filled(5, sheet([(:jarrah, 600)]))
-  weedy = List.filled(5, sheet([(:jarrah, 600), (:capeweed, 400)]))
-  sprayed = List.filled(5, sheet([(:jarrah, 600), (:capeweed, 200)]))
+  weedy = List.filled(8, sheet([(:jarrah, 600), (:capeweed, 400)]))
+  sprayed = List.filled(8, sheet([(:jarrah, 600), (:capeweed, 200)]))
   surveys = filed([(2020, weedy, bush), (2023, sprayed, bush), (2026, sprayed, bush)])
   expect judge(surveys, :west_pit, 2023, Targets {}) == :recovering
   expect judge(surveys, :west_pit, 2026, Targets {}) == :stalled

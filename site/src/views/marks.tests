@@ -5,7 +5,7 @@ with test_tabs
 
 // Each area's verdicts from 2017 to 2026, as a separate program worked them out from the sheets.
 const verdicts_by_year: List<(Text, Text)> = [
-  ("West pit", "RRRMMMM-MM"),
+  ("West pit", "RRR?MMM-MM"),
   ("East pit", "-RRRRRRMM-"),
   ("North dump", "RRR-RRRRRR"),
   ("South dump", "----RRRRRR"),

@@ -40,10 +40,14 @@ view Method() {
     </dd>
     <dt>"Native cover and weed cover"</dt>
     <dd>"The average over the surveyed plots. Weeds count toward weed cover, and nothing else."</dd>
+    <dt>"Too few plots"</dt>
+    <dd>
+      "An area is judged only in a year when more than half of its plots were surveyed, with at "
+      "least {fewest_plots} plots on each side. Progress is never measured from a smaller survey."
+    </dd>
     <dt>"Meets targets"</dt>
     <dd>
-      "All four targets are met in that year's own survey, with at least {fewest_plots} plots on "
-      "each side. Figures are rounded against the area."
+      "All four targets are met in that year's own survey. Figures are rounded against the area."
     </dd>
     <dt>"Stalled"</dt>
     <dd>

@@ -15,7 +15,7 @@ test "a missed year breaks a run of passes" {
   expect record_of(tab, "West pit")
     == ["Meets targets", "Not surveyed", "Meets targets", "Meets targets"]
   expect record_of(tab, "Ore pad") == ["Recovering", "Stalled", "Stalled", "Stalled"]
-  expect tab.count(css(".year-mark .is-meets")) == 10
+  expect tab.count(css(".year-mark .is-meets")) == 9
   expect tab.count(css(".year-mark .is-stalled")) == 9
 }
 

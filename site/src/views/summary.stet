@@ -61,7 +61,8 @@ fn reason(area: Area, verdict: Verdict) -> Text {
       "All four are met, {Int(state.year - area.seeded).with_noun("year", "years")} after seeding."
     :recovering | :stalled => "It misses on {words.listed(missed())}. {progress(area, verdict)}"
     :too_few_plots =>
-      "A verdict needs at least {verdicts.fewest_plots} surveyed plots on each side."
+      "A verdict needs {verdicts.plots_needed(area)} of its {area.plot_count} plots surveyed, "
+        + "and at least {verdicts.fewest_plots} in {area.reference.label}."
     :not_surveyed => without_survey(area)
   }
 }

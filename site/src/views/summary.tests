@@ -40,9 +40,21 @@ test "each verdict is explained" {
 test "three plots have figures, but none of them is called on target" {
   tab = open_tab("/")
   tab.click("2023")
-  expect explanation(tab, "Mill site: Too few plots").contains("at least 5 surveyed plots")
+  expect explanation(tab, "Mill site: Too few plots")
+    == "Too few plots. A verdict needs 5 of its 7 plots surveyed, and at least 5 in Wandoo woodland."
   expect tab.texts(css(".tile strong")) == ["36.6%", "14.2%", "5.3%", "7.7%"]
   expect tab.texts(css("#tile-weed_cover .standing")) == ["too few plots"]
+}
+
+test "six plots are too few for West pit's fourteen, and enough for East pit's eleven" {
+  tab = open_tab("/")
+  tab.click("2020")
+  expect explanation(tab, "West pit: Too few plots")
+    == "Too few plots. A verdict needs 8 of its 14 plots surveyed, and at least 5 in Ridge forest."
+  expect tab.texts(css(".tile strong")) == ["82.7%", "51.0%", "45.5%", "5.4%"]
+  expect tab.count(css(".standing", text: "too few plots")) == 4
+  expect tab.texts(css("#headline")) == ["In 2020, 0 of 8 areas meet every target."]
+  expect tab.is_visible("East pit: Recovering")
 }
 
 test "three stalls are counted and not named" {
