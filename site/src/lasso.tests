@@ -113,12 +113,12 @@ test "a single plot's share of species is exact" {
   }
 }
 
-test "five plots can be on target and four can't, and neither gets a verdict" {
+test "five plots of an area get no target and no verdict, and four are too few" {
   tab = open_tab("/")
   draw(tab, [(55.0, 322.0), (255.0, 322.0), (255.0, 355.0), (55.0, 355.0)])
   expect title(tab) == "5 plots in West pit"
   expect tab.texts(css(".tile strong")) == ["104.6%", "72.2%", "65.4%", "2.1%"]
-  expect tab.count(css(".standing", text: "on target")) == 4
+  expect tab.count(css(".standing")) == 0
   expect tab.count(css("#explanation .mark")) == 0
   tab.key_down("shift")
   draw(tab, [(79.0, 339.0)])

@@ -26,8 +26,6 @@ pub live judged: Map<Area, Verdict> =
 pub live selected = @previewed else @settled
 pub live sample = @selected.sample(@surveys, @year)
 pub live measured = @sample.figures()
-pub live has_enough_plots = verdicts.has_enough_plots(@surveys, @selected, @year)
-  and not (@selected.area() is some(area) and @judged[area] == :too_few_plots)
 pub live history = @selected.history(@surveys)
 
 pub fn pick(picked: Selection, toggles: Bool = false) { @settled = after_picking(picked, toggles) }

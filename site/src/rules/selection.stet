@@ -67,6 +67,23 @@ pub spec fn Selection.is_all_of(self, area: Area) -> Bool {
   }
 }
 
+// The areas that this is made of. It's empty if any area is only partly selected.
+pub fn Selection.whole_areas(self) -> List<Area> {
+  spec is_whole = every plot in @plots {
+    plot.exists() and plot.land is :restored(area) and @plots.has_all(area.plots())
+  }
+
+  claim every area: Area {
+    result.has(area) == (is_whole and @plots.has_all(area.plots()))
+  }
+
+  claim result.all_distinct(area => area)
+
+  areas = Area.all.filter(area => @plots.has_all(area.plots()))
+  covered = Set.of(areas.flat_map(area => area.plots().into_list()))
+  if covered.has_all(@plots) { areas } else { [] }
+}
+
 pub fn Selection.treatment(self) -> Treatment? {
   Treatment.all.first_where(treatment => self == of_treatment(treatment))
 }

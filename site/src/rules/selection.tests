@@ -13,6 +13,14 @@ test "toggling adds what's partly selected, and removes what's wholly selected" 
   expect compost.toggled(of_area(:ore_pad)).area() == :gravel_pit
 }
 
+test "a selection is made of whole areas only if it has no plot more or less" {
+  plots = of_treatment(:compost).plots.keys()
+  expect Selection(plots.reversed()).whole_areas() == [:gravel_pit, :ore_pad]
+  expect Selection(plots[1..]).whole_areas().is_empty()
+  expect Selection(plots + Area.west_pit.plots().keys()[..1]).whole_areas().is_empty()
+  expect Selection([]).whole_areas().is_empty()
+}
+
 test "a stand counts once for two areas, and not at all for one that wasn't surveyed" {
   surveys = fieldwork.invent()
   neighbors = of_area(:west_pit).toggled(of_area(:north_dump)).sample(surveys, 2025)

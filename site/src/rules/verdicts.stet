@@ -61,13 +61,13 @@ spec fn is_mostly_surveyed(surveys: Surveys, area: Area, year: Year) -> Bool {
   2 * area.plots().count(plot => surveys.sheets.has((year, plot))) > area.plot_count
 }
 
-spec fn can_judge(surveys: Surveys, area: Area, year: Year) -> Bool {
+pub spec fn can_judge(surveys: Surveys, area: Area, year: Year) -> Bool {
   is_mostly_surveyed(surveys, area, year)
     and has_five_sheets(surveys, area.plots(), year)
     and has_five_sheets(surveys, area.reference.plots(), year)
 }
 
-spec fn unvisited(surveys: Surveys, area: Area, year: Year) -> Int {
+pub spec fn unvisited(surveys: Surveys, area: Area, year: Year) -> Int {
   area.plots().count(plot => not surveys.sheets.has((year, plot)))
 }
 
@@ -92,9 +92,9 @@ spec fn native_gap_in(
 pub fn judge(surveys: Surveys, area: Area, year: Year, targets: Targets) -> Verdict {
   spec own = surveys.of(area.plots(), year)
   spec reference = surveys.of(area.reference.plots(), year)
-  spec has_five_a_side = own.size >= 5 and reference.size >= 5
+  spec has_enough = own.size >= 5 and 2 * own.size > area.plot_count and reference.size >= 5
   claim (result == :meets)
-    == (has_five_a_side and figures.of(own, reference) is some(found) and targets.are_met_by(found))
+    == (has_enough and figures.of(own, reference) is some(found) and targets.are_met_by(found))
 
   // Whatever the targets, and however good its other years, an area never passes unseen.
   claim if result == :meets {
@@ -144,7 +144,7 @@ pub fn judge(surveys: Surveys, area: Area, year: Year, targets: Targets) -> Verd
   if made.overall.is_closing(years) and natives_keep_up { :recovering } else { :stalled }
 }
 
-fn is_judged(surveys: Surveys, area: Area, year: Year) -> Bool {
+pub fn is_judged(surveys: Surveys, area: Area, year: Year) -> Bool {
   claim result == can_judge(surveys, area, year)
 
   surveys.of(area.plots(), year).size >= plots_needed(area)
@@ -156,7 +156,7 @@ fn plots_in_both(surveys: Surveys, area: Area, year: Year) -> Size {
   min(surveys.of(area.plots(), year).size, surveys.of(area.reference.plots(), year).size)
 }
 
-fn figures_in(surveys: Surveys, area: Area, year: Year, limit: Size? = none) -> Figures {
+pub fn figures_in(surveys: Surveys, area: Area, year: Year, limit: Size? = none) -> Figures {
   own = surveys.of(area.plots(), year)
   reference = surveys.of(area.reference.plots(), year)
   figures.of(own, reference, limit: limit) else panic("both sides were surveyed")
@@ -222,7 +222,7 @@ fn baseline(surveys: Surveys, area: Area, year: Year) -> Year? {
   none
 }
 
-// Whether a selection's figures can be held to the targets. Each stand needs its own five plots, or
+// Whether a selection's figures are worth comparing. Each stand needs its own five plots, or
 // some of the ground would be held against bush that isn't near it.
 pub fn has_enough_plots(surveys: Surveys, selected: Selection, year: Year) -> Bool {
   spec has_references = every stand in selected.sample(surveys, year).stands {
@@ -247,6 +247,7 @@ pub proof fn a_pass_is_earned_on_the_sheets(
   spec own = surveys.filed_for(area.plots().keys(), year)
   spec reference = surveys.filed_for(area.reference.plots().keys(), year)
   spec is_earned = own.size >= 5
+    and 2 * own.size > area.plot_count
     and reference.size >= 5
     and share_reaches(own, reference, none, targets.richness, 100)
     and likeness_reaches(own, reference, targets.likeness, 100)

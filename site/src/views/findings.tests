@@ -16,8 +16,7 @@ test "the page opens on the whole mine in the latest year" {
   expect readings(tab) == ["92.7%", "59.9%", "36.7%", "11.4%"]
   expect tab.texts(css(".target"))
     == ["Target ≥ 70%", "Target ≥ 50%", "Target ≥ 45%", "Target ≤ 10%"]
-  expect tab.texts(css(".standing")) == ["on target", "on target", "8.3 short", "1.4 over"]
-  expect tab.texts(css(".standing.missed")) == ["8.3 short", "1.4 over"]
+  expect tab.texts(css(".standing")) == [5, 4, 2, 4].map(met => "{met} of 8 areas on target")
 }
 
 test "clicking a treatment redraws the figures, and it stays selected in another year" {

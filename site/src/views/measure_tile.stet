@@ -1,5 +1,6 @@
 // One measure of the selection, against its target.
 import ../rules/figures { Measure }
+import ../rules/standing
 import ../state
 import ./trend { Trend }
 import ./words
@@ -15,13 +16,8 @@ pub view MeasureTile(measure: Measure) {
     <h3>{measure.label}</h3>
     <p class="reading">
       if state.measured is some(found) {
-        shortfall = state.goals.shortfall(found, measure)
         <strong>{words.percent(found.get(measure))}</strong>
-        if not state.has_enough_plots {
-          <span class="standing unsure">"too few plots"</span>
-        } else {
-          <span class="standing" class.missed={shortfall > 0}>{standing(measure, shortfall)}</span>
-        }
+        <StandingNote measure={measure}/>
       } else {
         <strong class="muted">"–"</strong>
       }
@@ -31,7 +27,20 @@ pub view MeasureTile(measure: Measure) {
   </article>
 }
 
-fn standing(measure: Measure, shortfall: Int) -> Text {
+view StandingNote(measure: Measure) {
+  match standing.of(state.surveys, state.selected, state.year, state.goals, measure) {
+    :too_few_plots => <span class="standing unsure">"too few plots"</span>
+    :not_whole_areas => {}
+    :one_area(shortfall) => <span class="standing" class.missed={shortfall > 0}>
+      {describe(measure, shortfall)}
+    </span>
+    :areas(on_target, selected) => <span class="standing" class.missed={on_target < selected}>
+      "{on_target} of {selected} areas on target"
+    </span>
+  }
+}
+
+fn describe(measure: Measure, shortfall: Int) -> Text {
   side = if measure.is_ceiling { "over" } else { "short" }
   if shortfall == 0 { "on target" } else { "{words.points(shortfall)} {side}" }
 }

@@ -49,6 +49,12 @@ view Method() {
     <dd>
       "All four targets are met in that year's own survey. Figures are rounded against the area."
     </dd>
+    <dt>"On target"</dt>
+    <dd>
+      "Only a whole area is held to a target, since pooling ground raises its count of species. "
+      "For several whole areas, a tile counts those that can be judged and whose own figure meets "
+      "the target. Any other selection has just its figures."
+    </dd>
     <dt>"Stalled"</dt>
     <dd>
       "An area's gap is the percentage points by which it misses its targets, added up. "
