@@ -1,5 +1,8 @@
 // These open the page on surveys with gaps that the invented ones don't have.
-import test_tabs { css, open_tab, role }
+import test_tabs { BrowserTab, css, open_tab, role }
+import ./rules/examples { sheet }
+import ./rules/mine { Area, Stand, Year }
+import ./rules/surveys { Cover }
 
 // The invented surveys, with only so many plots of West pit and of its reference visited in 2026.
 data Shortened { restored: Int, reference: Int }
@@ -78,4 +81,37 @@ test "the page asks for most of an area, five plots of a treatment, and five in 
   tab.click("Treatments")
   expect tab.has_text(css("tbody"), "Fresh topsoil") == (restored >= 5 and reference >= 5)
   expect tab.has_text(css("tbody"), "Stored topsoil") == (reference >= 5)
+}
+
+// Every plot of Gravel pit and of its reference, with this much jarrah in each year.
+fn jarrah_alone(covers: [(Year, Cover)]) -> Surveys {
+  var filed = Surveys { sheets: Map() }
+  for (year, cover) in covers {
+    for plot in Area.gravel_pit.plots().union(Stand.creek.plots()) {
+      filed.sheets[(year, plot)] = sheet([(:jarrah, cover)])
+    }
+  }
+
+  filed
+}
+
+fn open_gravel_pit(filed: Surveys) -> BrowserTab {
+  Archive.surveys.answer_next(filed)
+  tab = open_tab("/")
+  tab.click(css(".area[aria-label^='Gravel pit:']"))
+  tab
+}
+
+fn explanation(tab: BrowserTab) -> Text { tab.texts(css("#explanation")).join("") }
+
+test "twenty years on, an area that has just halved its gap is recovering"
+    with test_tabs, Archive = InventedArchive {} {
+  (cover, verdict, gap) = each((250, "Recovering", "20.0"), (249, "Stalled", "20.1"))
+  tab = open_gravel_pit(jarrah_alone([(2006, 50), (2026, cover)]))
+  expect explanation(tab)
+    == "{verdict}. It misses on native cover. Its gap to the targets was 40.0 points in 2006, "
+      + "and is now {gap}, with species counted in 7 plots."
+
+  // The trends run from 2017, so they have no place for the baseline.
+  expect tab.count(css("#tile-native_cover circle")) == 1
 }

@@ -26,7 +26,9 @@ pub live judged: Map<Area, Verdict> =
 pub live selected = @previewed else @settled
 pub live sample = @selected.sample(@surveys, @year)
 pub live measured = @sample.figures()
-pub live history = @selected.history(@surveys)
+
+// A survey from before the timeline can be a baseline, but the trends have no place to draw it.
+pub live history = @selected.history(@surveys).filter(reading => reading.year >= first_year)
 
 pub fn pick(picked: Selection, toggles: Bool = false) { @settled = after_picking(picked, toggles) }
 

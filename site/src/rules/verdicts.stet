@@ -18,6 +18,9 @@ pub const stall_years = 3
 // An area has stalled if it closes less than this percentage of its gap in an average year.
 pub const slowest_pace = 5
 
+// The pace doesn't compound, so without a limit a long break would ask for the whole gap, or more.
+pub const most_pace_years = 10
+
 pub table Verdict | label: Str {
   meets           | "Meets targets"
   recovering      | "Recovering"
@@ -33,7 +36,7 @@ pub fn Gaps.is_closing(self, years: Int) -> Bool {
   claim result == keeps_pace(self, years)
 
   closed = @then - @now
-  closed > 0 and 100 * closed >= slowest_pace * years * @then
+  closed > 0 and 100 * closed >= slowest_pace * min(years, most_pace_years) * @then
 }
 
 // The gaps to all four targets and to the three native ones, with species counted at `plots`.
@@ -54,8 +57,10 @@ spec fn has_five_sheets(surveys: Surveys, plots: Set<Plot>, year: Year) -> Bool 
 }
 
 spec fn keeps_pace(gaps: Gaps, years: Int) -> Bool {
-  gaps.now < gaps.then and 20 * (gaps.then - gaps.now) >= years * gaps.then
+  gaps.now < gaps.then and 20 * (gaps.then - gaps.now) >= min(years, 10) * gaps.then
 }
+
+spec fn has_halved(gaps: Gaps) -> Bool { gaps.then > 0 and 2 * gaps.now <= gaps.then }
 
 spec fn is_mostly_surveyed(surveys: Surveys, area: Area, year: Year) -> Bool {
   2 * area.plots().count(plot => surveys.sheets.has((year, plot))) > area.plot_count
@@ -130,6 +135,11 @@ pub fn judge(surveys: Surveys, area: Area, year: Year, targets: Targets) -> Verd
     native_gap_in(surveys, area, year, targets, made.plots) is some(now)
       and native_gap_in(surveys, area, made.since, targets, made.plots) is some(then)
       and now < then
+  }
+
+  // However old its baseline, an area that had both gaps and has halved them hasn't stalled.
+  claim if measured is some(made) and has_halved(made.overall) and has_halved(made.natives) {
+    result != :stalled
   }
 
   if surveys.of(area.plots(), year).is_empty() { return :not_surveyed }

@@ -113,9 +113,11 @@ test "the first and last years that there can be are judged like any others" {
   expect verdict(surveys, 65532) == :stalled and verdict(surveys, 65535) == :recovering
 }
 
-test "twenty years after its baseline, an area has to have closed all of its gap" {
-  expect verdict(history([(2000, 100), (2019, 499)]), 2019) == :recovering
-  expect verdict(history([(2000, 100), (2020, 499)]), 2020) == :stalled
+test "from ten years after its baseline on, an area has to have halved its gap" {
+  expect verdict(history([(2000, 100), (2009, 280)]), 2009) == :recovering
+  year: Year = each(2010, 2011, 2020, 9999)
+  expect verdict(history([(2000, 100), (year, 300)]), year) == :recovering
+  expect verdict(history([(2000, 100), (year, 299)]), year) == :stalled
 }
 
 const species_only = Targets { richness: 100, likeness: 0, native_cover: 0, weed_cover: 100 }

@@ -1,6 +1,6 @@
 import icons { Icon }
 import widgets/dialog
-import ../rules/verdicts { fewest_plots, slowest_pace, stall_years }
+import ../rules/verdicts { fewest_plots, most_pace_years, slowest_pace, stall_years }
 
 pub view MethodButton() {
   var is_open = false
@@ -60,6 +60,7 @@ view Method() {
       "An area's gap is the percentage points by which it misses its targets, added up. "
       "It has stalled if it has closed less than {slowest_pace}% of that gap a year, since the "
       "latest survey that's at least {stall_years} years old and large enough to judge. "
+      "At most {most_pace_years} years are counted, and the pace doesn't compound. "
       "If it misses a native target, its gap to those three has to close as fast, without the "
       "weeds. Both years' species are counted at the same number of plots. "
       "Slipping backward counts too."
