@@ -15,6 +15,7 @@
   --recovering: light-dark(#235f94, #9cc8f0);
   --recovering-soft: light-dark(#d8e8f6, #22394e);
   --stalled: light-dark(#b8451a, #f29468);
+  --slipping: light-dark(#8c1630, #ff8fa6);
   scroll-padding-top: 4.5rem;
 }
 

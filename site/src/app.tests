@@ -11,6 +11,14 @@ test "closing the method with Escape keeps the selection" {
   expect tab.count(css("dialog")) == 0 and tab.texts(css("#selected")) == ["Compost"]
 }
 
+test "the method gives the limits that the verdicts go by" {
+  tab = open_tab("/")
+  tab.click("Method")
+  for limit in ["more than half of its plots", "by 5.0 points or more", "At most 10 years"] {
+    expect tab.has_text(css("dialog"), limit)
+  }
+}
+
 test "the page fits a phone, whichever table is open" {
   tab = open_tab("/")
   tab.resize(360, 740)
@@ -28,7 +36,7 @@ test "random use never breaks the page" {
 
 test "Escape drops an area that was picked in the scorecard" {
   tab = open_tab("/")
-  tab.click("Ore pad in 2023: Recovering")
+  tab.click("Ore pad in 2023: Slipping")
   tab.press("escape")
   expect tab.texts(css("#selected")) == ["All restored ground"]
 }
@@ -39,13 +47,13 @@ test "wherever the focus is, Escape drops the selection if it has nothing else t
   for (open, control) in [
     ("Scorecard", "2020"),
     ("Scorecard", "Plots to compare at"),
-    ("Scorecard", "Ore pad in 2023: Recovering"),
+    ("Scorecard", "Ore pad in 2023: Slipping"),
     ("Treatments", role(:tab, "Treatments")),
     ("Treatments", role(:button, "Seeded")),
     ("Species", "Find Marri"),
     ("Species", "Next page"),
   ] {
-    tab.click("Ore pad: Stalled")
+    tab.click("Ore pad: Slipping")
     tab.click(role(:tab, open))
     tab.press_in(control, "escape")
     expect tab.texts(css("#selected")) == ["All restored ground"]

@@ -115,3 +115,43 @@ test "twenty years on, an area that has just halved its gap is recovering"
   // The trends run from 2017, so they have no place for the baseline.
   expect tab.count(css("#tile-native_cover circle")) == 1
 }
+
+test "a gap that grows by 5.0 points is a slip, and one that grows by 4.9 isn't"
+    with test_tabs, Archive = InventedArchive {} {
+  expect explanation(open_gravel_pit(jarrah_alone([(2025, 300), (2026, 250)])))
+    == "Slipping. It misses on native cover. Its gap to the targets was 15.0 points in 2025, "
+      + "and is now 20.0, with species counted in 7 plots."
+  expect explanation(open_gravel_pit(jarrah_alone([(2025, 300), (2026, 251)])))
+    == "Recovering. It misses on native cover. It's too soon to tell whether it has stalled."
+}
+
+test "clearing the weeds doesn't hide a slip in the natives"
+    with test_tabs, Archive = InventedArchive {} {
+  var filed = jarrah_alone([(2025, 300), (2026, 250)])
+  for plot in Area.gravel_pit.plots() {
+    filed.sheets[(2025, plot)] = sheet([(:jarrah, 300), (:capeweed, 400)])
+  }
+
+  expect explanation(open_gravel_pit(filed))
+    == "Slipping. It misses on native cover. "
+      + "Its gap to the native targets was 15.0 points in 2025, and is now 20.0, "
+      + "with species counted in 7 plots."
+}
+
+test "three stalls and three slips are counted and not named"
+    with test_tabs, Archive = InventedArchive {} {
+  var filed = Surveys { sheets: Map() }
+  for plot in mine.all_plots() {
+    cover: Cover = match plot.land {
+      :restored(:west_pit | :east_pit | :north_dump) => 300
+      :restored(:south_dump | :gravel_pit | :ore_pad) => 200
+      else => 450
+    }
+
+    filed.sheets[(2023, plot)] = sheet([(:jarrah, 300)])
+    filed.sheets[(2026, plot)] = sheet([(:jarrah, cover)])
+  }
+
+  expect open_gravel_pit(filed).texts(css("#headline"))
+    == ["In 2026, 2 of 8 areas meet every target. 3 have stalled. 3 are slipping."]
+}

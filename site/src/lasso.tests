@@ -133,7 +133,7 @@ test "an area that's lassoed in two goes has its own figures and verdict, even b
   tab.key_down("shift")
   start_drawing(tab, [(545.0, 86.0), (740.0, 86.0), (740.0, 120.0), (545.0, 120.0)])
   expect tab.texts(css(".tile strong")) == ["78.7%", "49.8%", "32.1%", "37.5%"]
-  expect tab.count(css("#explanation .mark.is-stalled")) == 1
+  expect tab.count(css("#explanation .mark.is-slipping")) == 1
 }
 
 // Touches a point of the plan, and slides so many of the screen's pixels before letting go.

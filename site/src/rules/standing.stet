@@ -8,7 +8,10 @@ import ./targets { Targets }
 import ./verdicts { can_judge, has_enough_plots, unvisited }
 
 pub type Standing =
-  too_few_plots | not_whole_areas | one_area(shortfall: Int) | areas(on_target: Int, selected: Int)
+  | too_few_plots
+  | not_whole_areas
+  | one_area(shortfall: Int)
+  | areas(on_target: Int, selected: Int)
 
 spec fn own_shortfall(
   surveys: Surveys,
@@ -46,11 +49,15 @@ pub fn of(
   claim if result is :areas(on_target, all) {
     all == whole.size
       and all >= 2
-      and on_target == whole.count(area => own_shortfall(surveys, area, year, targets, measure) == 0)
+      and on_target
+        == whole.count(area => own_shortfall(surveys, area, year, targets, measure) == 0)
   }
 
   // An area is never on target, alone or among others, when half or more of its plots were missed.
-  claim if result is :one_area(_) { 2 * unvisited(surveys, whole[0], year) < whole[0].plots().size }
+  claim if result is :one_area(_) {
+    2 * unvisited(surveys, whole[0], year) < whole[0].plots().size
+  }
+
   claim if result is :areas(on_target, _) {
     on_target <= whole.count(area => 2 * unvisited(surveys, area, year) < area.plots().size)
   }

@@ -1,4 +1,4 @@
-// Decides which areas meet the targets in a year, and which have stalled.
+// Decides which areas meet the targets in a year, and which have stalled or are slipping.
 import ./cover { likeness_reaches }
 import ./figures { Figures }
 import ./mine { Area, Plot, Year }
@@ -21,10 +21,14 @@ pub const slowest_pace = 5
 // The pace doesn't compound, so without a limit a long break would ask for the whole gap, or more.
 pub const most_pace_years = 10
 
+// An area is slipping if a gap grows by this many tenths of a point from one survey to the next.
+pub const smallest_slip = 50
+
 pub table Verdict | label: Str {
   meets           | "Meets targets"
   recovering      | "Recovering"
   stalled         | "Stalled"
+  slipping        | "Slipping"
   too_few_plots   | "Too few plots"
   not_surveyed    | "Not surveyed"
 }
@@ -37,6 +41,12 @@ pub fn Gaps.is_closing(self, years: Int) -> Bool {
 
   closed = @then - @now
   closed > 0 and 100 * closed >= slowest_pace * min(years, most_pace_years) * @then
+}
+
+pub fn Gaps.has_slipped(self) -> Bool {
+  claim result == grew_five_points(self)
+
+  @now - @then >= smallest_slip
 }
 
 // The gaps to all four targets and to the three native ones, with species counted at `plots`.
@@ -59,6 +69,8 @@ spec fn has_five_sheets(surveys: Surveys, plots: Set<Plot>, year: Year) -> Bool 
 spec fn keeps_pace(gaps: Gaps, years: Int) -> Bool {
   gaps.now < gaps.then and 20 * (gaps.then - gaps.now) >= min(years, 10) * gaps.then
 }
+
+spec fn grew_five_points(gaps: Gaps) -> Bool { gaps.now >= gaps.then + 50 }
 
 spec fn has_halved(gaps: Gaps) -> Bool { gaps.then > 0 and 2 * gaps.now <= gaps.then }
 
@@ -115,17 +127,33 @@ pub fn judge(surveys: Surveys, area: Area, year: Year, targets: Targets) -> Verd
   claim (result == :not_surveyed) == not was_visited
   claim (result == :too_few_plots) == (was_visited and not can_judge(surveys, area, year))
 
-  // An area that misses its targets has stalled if its gap hasn't kept pace, or if it misses a
-  // native target and its gap to those hasn't. Otherwise, or with no baseline yet, it's recovering.
+  // An area that misses its targets is slipping if either gap has grown by five points since it
+  // was last judged.
   spec misses =
     can_judge(surveys, area, year) and (gap_in(surveys, area, year, targets, none) else 0) > 0
+  spec latest = latest_change(surveys, area, year, targets)
+  spec has_fallen = latest is some(change)
+    and (grew_five_points(change.overall) or grew_five_points(change.natives))
+  claim (result == :slipping) == (misses and has_fallen)
+
+  // Whatever its weeds have done, they can't hide such a fall from the native targets.
+  claim if misses
+      and latest is some(change)
+      and native_gap_in(surveys, area, change.since, targets, change.plots) is some(then)
+      and native_gap_in(surveys, area, year, targets, change.plots) is some(now)
+      and now - then >= 50 {
+    result == :slipping
+  }
+
+  // Any other that misses has stalled if its gap hasn't kept pace, or if it misses a native target
+  // and its gap to those hasn't. Otherwise, or with no baseline yet, it's recovering.
   spec misses_natives = (native_gap_in(surveys, area, year, targets, none) else 0) > 0
   spec measured = progress(surveys, area, year, targets)
   spec is_slow = measured is some(made)
     and (not keeps_pace(made.overall, year - made.since)
       or (misses_natives and not keeps_pace(made.natives, year - made.since)))
-  claim (result == :stalled) == (misses and is_slow)
-  claim (result == :recovering) == (misses and not is_slow)
+  claim (result == :stalled) == (misses and not has_fallen and is_slow)
+  claim (result == :recovering) == (misses and not has_fallen and not is_slow)
 
   // Whatever the pace, an area whose gap hasn't shrunk is never said to be recovering.
   claim if result == :recovering and measured is some(made) { made.overall.now < made.overall.then }
@@ -146,6 +174,10 @@ pub fn judge(surveys: Surveys, area: Area, year: Year, targets: Targets) -> Verd
   if not is_judged(surveys, area, year) { return :too_few_plots }
   found = figures_in(surveys, area, year)
   if targets.gap(found) == 0 { return :meets }
+  if latest_change(surveys, area, year, targets) is some(change) {
+    if change.overall.has_slipped() or change.natives.has_slipped() { return :slipping }
+  }
+
   made = progress(surveys, area, year, targets) else return :recovering
   years = Int(year) - Int(made.since)
 
@@ -172,11 +204,43 @@ pub fn figures_in(surveys: Surveys, area: Area, year: Year, limit: Size? = none)
   figures.of(own, reference, limit: limit) else panic("both sides were surveyed")
 }
 
-// Measures an area against its baseline. A share of species moves with the number of plots, so both
-// years are counted at the smallest side of either.
+// Measures an area against its baseline.
 pub fn progress(surveys: Surveys, area: Area, year: Year, targets: Targets) -> Progress? {
+  claim result == change_over(surveys, area, year, targets, 3)
+
+  change_over(surveys, area, year, targets, stall_years)
+}
+
+// Measures an area against the last year in which it was judged, however near or far that is.
+pub fn latest_change(surveys: Surveys, area: Area, year: Year, targets: Targets) -> Progress? {
+  claim if result is some(change) {
+    change.since < year and can_judge(surveys, area, change.since)
+  }
+
+  claim every other: Year {
+    if other < year and can_judge(surveys, area, other) and can_judge(surveys, area, year) {
+      result is some(change) and other <= change.since
+    }
+  }
+
+  change_over(surveys, area, year, targets, 1)
+}
+
+// Measures an area against a survey that's at least `min_years` old. A share of species moves with
+// the number of plots, so both years are counted at the smallest side of either.
+fn change_over(
+  surveys: Surveys,
+  area: Area,
+  year: Year,
+  targets: Targets,
+  min_years: Size,
+) -> Progress? {
   claim result?.since
-    == if can_judge(surveys, area, year) { baseline(surveys, area, year) } else { none }
+    == if can_judge(surveys, area, year) {
+      last_judged(surveys, area, year, min_years)
+    } else {
+      none
+    }
 
   claim if result is some(made) {
     made.plots == min(
@@ -196,7 +260,7 @@ pub fn progress(surveys: Surveys, area: Area, year: Year, targets: Targets) -> P
   }
 
   if not is_judged(surveys, area, year) { return none }
-  since = try baseline(surveys, area, year)
+  since = try last_judged(surveys, area, year, min_years)
   plots = min(plots_in_both(surveys, area, since), plots_in_both(surveys, area, year))
   then = figures_in(surveys, area, since, limit: plots)
   now = figures_in(surveys, area, year, limit: plots)
@@ -208,13 +272,13 @@ pub fn progress(surveys: Surveys, area: Area, year: Year, targets: Targets) -> P
   }
 }
 
-// Finds the latest survey that's old enough, and large enough, to measure progress from.
-fn baseline(surveys: Surveys, area: Area, year: Year) -> Year? {
-  claim if result is some(then) { then + 3 <= year and can_judge(surveys, area, then) }
+// Finds the latest survey that's old enough, and large enough, to measure a change from.
+fn last_judged(surveys: Surveys, area: Area, year: Year, min_years: Size) -> Year? {
+  claim if result is some(then) { then + min_years <= year and can_judge(surveys, area, then) }
 
   // No such survey is passed over, whether for an older one or for none.
   claim every other: Year {
-    if other + 3 <= year and can_judge(surveys, area, other) {
+    if other + min_years <= year and can_judge(surveys, area, other) {
       result is some(then) and other <= then
     }
   }
@@ -225,7 +289,7 @@ fn baseline(surveys: Surveys, area: Area, year: Year) -> Year? {
   }
 
   for earlier in reverse years {
-    if Int(earlier) + stall_years > year { continue }
+    if Int(earlier) + min_years > year { continue }
     if is_judged(surveys, area, earlier) { return earlier }
   }
 

@@ -79,7 +79,7 @@ test "early growth doesn't hide a later stall, whatever order the surveys were e
   expect verdict(history([(2023, 400), (2020, 400), (2017, 10), (2026, 10)]), 2023) == :stalled
 }
 
-test "an area that slips back has stalled, and one that holds its targets hasn't" {
+test "an area that falls a point short has stalled, and one that holds its targets hasn't" {
   expect verdict(history([(2020, 600), (2023, 490)]), 2023) == :stalled
   expect verdict(history([(2020, 600), (2023, 500)]), 2023) == :meets
 }
@@ -191,13 +191,13 @@ test "ground that hasn't changed is never recovering, however many plots are vis
 }
 
 test "spraying the weeds doesn't make ground recover whose natives have halved, or never came" {
-  (before, after) = each(
-    (sheet([(:jarrah, 300), (:capeweed, 600)]), sheet([(:jarrah, 150)])),
-    (sheet([(:capeweed, 600)]), sheet([])),
+  (before, after, expected) = each(
+    (sheet([(:jarrah, 300), (:capeweed, 600)]), sheet([(:jarrah, 150)]), Verdict.slipping),
+    (sheet([(:capeweed, 600)]), sheet([]), Verdict.stalled),
   )
   bush = List.filled(5, sheet([(:jarrah, 600)]))
   surveys = filed([(2020, List.filled(8, before), bush), (2023, List.filled(8, after), bush)])
-  expect judge(surveys, :west_pit, 2023, Targets {}) == :stalled
+  expect judge(surveys, :west_pit, 2023, Targets {}) == expected
 }
 
 test "ground that misses only on weeds is recovering while they fall, and stalled if they don't" {
@@ -207,4 +207,36 @@ test "ground that misses only on weeds is recovering while they fall, and stalle
   surveys = filed([(2020, weedy, bush), (2023, sprayed, bush), (2026, sprayed, bush)])
   expect judge(surveys, :west_pit, 2023, Targets {}) == :recovering
   expect judge(surveys, :west_pit, 2026, Targets {}) == :stalled
+}
+
+test "a slip comes before a stall or a recovery, and needs no baseline" {
+  expect verdict(history([(2020, 400), (2021, 350)]), 2021) == :slipping
+  expect verdict(history([(2020, 10), (2022, 400), (2023, 350)]), 2023) == :slipping
+  expect verdict(history([(2020, 10), (2022, 400), (2023, 351)]), 2023) == :recovering
+  expect verdict(history([(0, 400), (65535, 350)]), 65535) == :slipping
+  expect verdict(history([(0, 400), (65535, 351)]), 65535) == :stalled
+}
+
+test "a slip is measured from the survey before, and not from a better or a later one" {
+  surveys = history([(2021, 360), (2023, 490), (2022, 320), (2020, 400)])
+  expect verdict(surveys, each(2020, 2021, 2022)) == :recovering
+}
+
+test "a survey of half the area neither hides a slip nor makes one" {
+  (before, between, expected) = each((400, 300, Verdict.slipping), (300, 400, Verdict.recovering))
+  var surveys = history([(2020, before), (2021, between), (2022, 300)])
+  surveys.sheets.retain((key, _) => key.0 != 2021 or key.1.number <= 7)
+  expect verdict(surveys, 2022) == expected
+}
+
+test "weeds alone can make an area slip" {
+  bush = List.filled(8, sheet([(:jarrah, 600)]))
+  weedy = List.filled(8, sheet([(:jarrah, 600), (:capeweed, 150)]))
+  surveys = filed([(2020, bush, bush), (2021, weedy, bush)])
+  expect judge(surveys, :west_pit, 2021, Targets {}) == :slipping
+}
+
+test "surveying less of the forest doesn't make unchanged ground slip" {
+  surveys = filed([(2020, patchy(12, 2), forest(12)), (2021, patchy(12, 2), forest(5))])
+  expect judge(surveys, :west_pit, 2021, species_only) == :recovering
 }

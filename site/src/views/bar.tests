@@ -9,7 +9,7 @@ fn percent_full(tab: BrowserTab, bar: Str) -> List<Text> {
 
 test "a species' bars are its share of each side's own plots" {
   tab = open_tab("/")
-  tab.click("Ore pad: Stalled")
+  tab.click("Ore pad: Slipping")
   tab.click(role(:tab, "Species"))
   tab.type(css("input[type=search]"), "bearded oat")
   expect percent_full(tab, ".tone-weed") == ["100"]

@@ -43,11 +43,11 @@ test "an area that passed last year has no pass and no figures in a year with no
 
 test "Shift adds and removes areas, and removing the last goes back to the whole mine" {
   tab = open_tab("/")
-  tab.click("Ore pad: Stalled")
+  tab.click("Ore pad: Slipping")
   tab.key_down("shift")
   tab.click("Tailings dam: Stalled")
   expect tab.texts(css("#selected")) == ["22 plots in Ore pad and Tailings dam"]
-  tab.click("Ore pad: Stalled")
+  tab.click("Ore pad: Slipping")
   expect readings(tab) == ["58.2%", "26.2%", "14.8%", "7.2%"]
   tab.click("Tailings dam: Stalled")
   expect tab.texts(css("#selected")) == ["All restored ground"]

@@ -12,4 +12,5 @@
 .is-meets { background: var(--meets); }
 .is-recovering { background: var(--recovering-soft); color: var(--recovering); }
 .is-stalled { background: var(--stalled); border-radius: 25%; }
+.is-slipping { background: var(--slipping); border-radius: 12% 12% 50% 50%; }
 .is-too_few_plots, .is-not_surveyed { border: 1px dashed; color: var(--muted-foreground); }

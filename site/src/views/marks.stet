@@ -8,6 +8,7 @@ pub view Mark(verdict: Verdict) {
       :meets => <Icon name={icons.check}/>
       :recovering => <Icon name={icons.arrow_up_right}/>
       :stalled => <Icon name={icons.equal}/>
+      :slipping => <Icon name={icons.arrow_down}/>
       :too_few_plots => <Icon name={icons.ellipsis}/>
       :not_surveyed => <Icon name={icons.minus}/>
     }

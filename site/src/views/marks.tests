@@ -10,7 +10,7 @@ const verdicts_by_year: List<(Text, Text)> = [
   ("North dump", "RRR-RRRRRR"),
   ("South dump", "----RRRRRR"),
   ("Gravel pit", "RRR-RRRRMM"),
-  ("Ore pad", "RRRRRRRSSS"),
+  ("Ore pad", "RRRRRRvvvv"),
   ("Mill site", "---RRR?RRR"),
   ("Tailings dam", "RRR-SSSSSS"),
 ]
@@ -19,6 +19,7 @@ table letter(verdict: Verdict) -> Text {
   :meets         => "M"
   :recovering    => "R"
   :stalled       => "S"
+  :slipping      => "v"
   :too_few_plots => "?"
   :not_surveyed  => "-"
 }
@@ -64,6 +65,6 @@ test "an area's explanation has its mark, and a selection of several areas has n
 test "each verdict has a shape of its own, and only a pass has the tick" {
   tab = open_tab("/")
   shapes = Verdict.all.map(verdict => tab.attribute(css(".legend .is-{verdict.name} path"), "d"))
-  expect Set.of(shapes).size == 5
+  expect Set.of(shapes).size == 6
   expect shapes[Int(Verdict.meets)] == "M20 6 9 17l-5-5"
 }

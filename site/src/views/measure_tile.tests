@@ -60,7 +60,7 @@ test "a plot less than an area, or a plot more, isn't held to the targets" {
 
 test "one whole area is on target, short or over" {
   tab = open_tab("/")
-  tab.click("Ore pad: Stalled")
+  tab.click("Ore pad: Slipping")
   expect standings(tab) == ["on target", "0.2 short", "12.9 short", "27.5 over"]
   expect tab.texts(css(".standing.missed")) == ["0.2 short", "12.9 short", "27.5 over"]
 }

@@ -1,6 +1,7 @@
 import icons { Icon }
 import widgets/dialog
-import ../rules/verdicts { fewest_plots, most_pace_years, slowest_pace, stall_years }
+import ../rules/verdicts { fewest_plots, most_pace_years, slowest_pace, smallest_slip, stall_years }
+import ./words
 
 pub view MethodButton() {
   var is_open = false
@@ -55,15 +56,22 @@ view Method() {
       "For several whole areas, a tile counts those that can be judged and whose own figure meets "
       "the target. Any other selection has just its figures."
     </dd>
-    <dt>"Stalled"</dt>
+    <dt>"Slipping"</dt>
     <dd>
       "An area's gap is the percentage points by which it misses its targets, added up. "
-      "It has stalled if it has closed less than {slowest_pace}% of that gap a year, since the "
-      "latest survey that's at least {stall_years} years old and large enough to judge. "
-      "At most {most_pace_years} years are counted, and the pace doesn't compound. "
-      "If it misses a native target, its gap to those three has to close as fast, without the "
-      "weeds. Both years' species are counted at the same number of plots. "
-      "Slipping backward counts too."
+      "One that misses is slipping if that gap, or its gap to the three native targets, has grown "
+      "by {words.points(smallest_slip)} points or more since it was last judged, however long ago. "
+      "Both years' species are counted at the same number of plots."
     </dd>
+    <dt>"Stalled"</dt>
+    <dd>
+      "Any other area that misses has stalled if it has closed less than {slowest_pace}% of its gap "
+      "a year, since the latest survey that's at least {stall_years} years old and large enough to "
+      "judge. At most {most_pace_years} years are counted, and the pace doesn't compound. "
+      "If it misses a native target, its gap to those three has to close as fast, without the "
+      "weeds. Here too, species are counted at one number of plots."
+    </dd>
+    <dt>"Recovering"</dt>
+    <dd>"It misses a target, but isn't slipping, and hasn't stalled or is too new to tell."</dd>
   </dl>
 }

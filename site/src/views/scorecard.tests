@@ -14,14 +14,15 @@ test "a missed year breaks a run of passes" {
   tab = open_tab("/")
   expect record_of(tab, "West pit")
     == ["Meets targets", "Not surveyed", "Meets targets", "Meets targets"]
-  expect record_of(tab, "Ore pad") == ["Recovering", "Stalled", "Stalled", "Stalled"]
+  expect record_of(tab, "Ore pad") == ["Slipping", "Slipping", "Slipping", "Slipping"]
   expect tab.count(css(".year-mark .is-meets")) == 9
-  expect tab.count(css(".year-mark .is-stalled")) == 9
+  expect tab.count(css(".year-mark .is-stalled")) == 6
+  expect tab.count(css(".year-mark .is-slipping")) == 4
 }
 
 test "a mark opens its area and its year" {
   tab = open_tab("/")
-  tab.click("Ore pad in 2023: Recovering")
+  tab.click("Ore pad in 2023: Slipping")
   expect tab.texts(css(".tile strong")) == ["78.9%", "56.3%", "34.3%", "17.5%"]
 }
 

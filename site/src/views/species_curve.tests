@@ -22,7 +22,7 @@ test "70 restored plots are compared with 34 undisturbed ones at 34" {
 
 test "the slider moves the comparison along both curves" {
   tab = open_tab("/")
-  tab.click("Ore pad: Stalled")
+  tab.click("Ore pad: Slipping")
   expect tab.texts(css("#compared")) == ["At 8 plots each: 24.0 restored, 30.5 undisturbed"]
   tab.type("Plots to compare at", "1")
   expect tab.texts(css("#compared")) == ["At 1 plot each: 9.0 restored, 12.7 undisturbed"]
@@ -49,7 +49,7 @@ test "there's no curve for ground that wasn't surveyed" {
 
 test "the slider never moves the figure, and once it's back at the top it stays there" {
   tab = open_tab("/")
-  tab.click("Ore pad: Stalled")
+  tab.click("Ore pad: Slipping")
   tab.type("Plots to compare at", "1")
   expect tab.texts(css("#tile-richness strong")) == ["78.7%"]
   tab.type("Plots to compare at", "8")

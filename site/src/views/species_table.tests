@@ -4,7 +4,7 @@ with test_tabs
 
 test "a species has one row, however many plots hold it" {
   tab = open_tab("/")
-  tab.click("Ore pad: Stalled")
+  tab.click("Ore pad: Slipping")
   tab.click(role(:tab, "Species"))
   expect tab.texts(css("#species-found"))
     == ["The selected plots held 24 natives and 9 weeds in 2026."]

@@ -1,7 +1,7 @@
 // Says in sentences how the mine is doing, and why an area has the verdict that it has.
 import ../rules/figures { Measure }
 import ../rules/mine { Area }
-import ../rules/verdicts { Verdict }
+import ../rules/verdicts { Progress, Verdict }
 import ../state
 import ./marks { Mark }
 import ./words
@@ -28,14 +28,20 @@ fn areas_that(verdict: Verdict) -> List<Text> {
 
 fn headline() -> Text {
   passing = areas_that(:meets).size
-  stalled = areas_that(:stalled)
   meet = if passing == 1 { "meets" } else { "meet" }
   opening = "In {state.year}, {passing} of {Area.all.size} areas {meet} every target."
-  match stalled.size {
-    0 => opening
-    1 => "{opening} {stalled[0]} has stalled."
-    2 => "{opening} {words.listed(stalled)} have stalled."
-    else => "{opening} {stalled.size} have stalled."
+  opening
+    + mention(areas_that(:stalled), "has stalled", "have stalled")
+    + mention(areas_that(:slipping), "is slipping", "are slipping")
+}
+
+// A sentence to follow another, which names one or two areas and counts any more.
+fn mention(areas: [Text], singular: Str, plural: Str) -> Text {
+  match areas.size {
+    0 => ""
+    1 => " {areas[0]} {singular}."
+    2 => " {words.listed(areas)} {plural}."
+    else => " {areas.size} {plural}."
   }
 }
 
@@ -60,6 +66,7 @@ fn reason(area: Area, verdict: Verdict) -> Text {
     :meets =>
       "All four are met, {Int(state.year - area.seeded).with_noun("year", "years")} after seeding."
     :recovering | :stalled => "It misses on {words.listed(missed())}. {progress(area, verdict)}"
+    :slipping => "It misses on {words.listed(missed())}. {slip(area)}"
     :too_few_plots =>
       "A verdict needs {verdicts.plots_needed(area)} of its {area.plot_count} plots surveyed, "
         + "and at least {verdicts.fewest_plots} in {area.reference.label}."
@@ -86,7 +93,17 @@ fn progress(area: Area, verdict: Verdict) -> Text {
   made = verdicts.progress(state.surveys, area, state.year, state.goals)
     else return "It's too soon to tell whether it has stalled."
   natives_stalled_it = verdict == :stalled and made.overall.is_closing(state.year - made.since)
-  (name, gaps) = if natives_stalled_it {
+  gaps_then_and_now(made, of_natives: natives_stalled_it)
+}
+
+fn slip(area: Area) -> Text {
+  change = verdicts.latest_change(state.surveys, area, state.year, state.goals)
+    else panic("an area that's slipping was judged before")
+  gaps_then_and_now(change, of_natives: not change.overall.has_slipped())
+}
+
+fn gaps_then_and_now(made: Progress, of_natives: Bool) -> Text {
+  (name, gaps) = if of_natives {
     ("native targets", made.natives)
   } else {
     ("targets", made.overall)

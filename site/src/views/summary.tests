@@ -7,10 +7,10 @@ fn explanation(tab: BrowserTab, area: Str) -> Text {
   tab.texts(css("#explanation")).join("")
 }
 
-test "the headline counts the passes and names the stalls" {
+test "the headline counts the passes and names the stalls and slips" {
   tab = open_tab("/")
   expect tab.is_visible(
-    "In 2026, 2 of 8 areas meet every target. Ore pad and Tailings dam have stalled."
+    "In 2026, 2 of 8 areas meet every target. Tailings dam has stalled. Ore pad is slipping."
   )
   tab.click("2021")
   expect tab.is_visible("In 2021, 1 of 8 areas meets every target. Tailings dam has stalled.")
@@ -22,10 +22,14 @@ test "each verdict is explained" {
   tab = open_tab("/")
   expect explanation(tab, "West pit: Meets targets")
     == "Meets targets. All four are met, 11 years after seeding."
-  expect explanation(tab, "Ore pad: Stalled")
-    == "Stalled. It misses on likeness, native cover and weed cover. "
-      + "Its gap to the targets was 18.2 points in 2023, and is now 40.6, "
+  expect explanation(tab, "Ore pad: Slipping")
+    == "Slipping. It misses on likeness, native cover and weed cover. "
+      + "Its gap to the targets was 33.6 points in 2025, and is now 40.6, "
       + "with species counted in 8 plots."
+  expect explanation(tab, "Tailings dam: Stalled")
+    == "Stalled. It misses on native species, likeness and native cover. "
+      + "Its gap to the targets was 69.6 points in 2023, and is now 65.8, "
+      + "with species counted in 10 plots."
   expect explanation(tab, "North dump: Recovering")
     == "Recovering. It misses on native cover and weed cover. "
       + "Its gap to the targets was 22.8 points in 2023, and is now 2.2, "
@@ -57,9 +61,21 @@ test "six plots are too few for West pit's fourteen, and enough for East pit's e
   expect tab.is_visible("East pit: Recovering")
 }
 
-test "three stalls are counted and not named" {
+test "a gap that has nearly doubled is a slip, and one that has grown by 2.9 points isn't" {
+  tab = open_tab("/")
+  tab.click("2023")
+  expect explanation(tab, "Ore pad: Slipping")
+    == "Slipping. It misses on native cover and weed cover. "
+      + "Its gap to the targets was 9.5 points in 2022, and is now 18.2, "
+      + "with species counted in 8 plots."
+  expect tab.is_visible("Tailings dam: Stalled")
+}
+
+test "two stalls and two slips are named" {
   tab = open_tab("/")
   tab.click("Targets")
   tab.type("Native species target", "100")
-  expect tab.is_visible("In 2026, 0 of 8 areas meet every target. 3 have stalled.")
+  expect tab.texts(css("#headline")).join("")
+    == "In 2026, 0 of 8 areas meet every target. West pit and Tailings dam have stalled. "
+      + "Gravel pit and Ore pad are slipping."
 }

@@ -56,7 +56,7 @@ test "an area that's exactly on its species target meets it" {
   expect tab.is_visible("East pit: Meets targets")
   expect tab.is_visible("East pit in 2024: Meets targets")
   expect tab.texts(css("#headline"))
-    == ["In 2024, 1 of 8 areas meets every target. Ore pad and Tailings dam have stalled."]
+    == ["In 2024, 1 of 8 areas meets every target. Tailings dam has stalled. Ore pad is slipping."]
 }
 
 test "an area that's exactly a point under its species target is a point short" {
@@ -103,7 +103,7 @@ test "saved targets that are damaged or out of range give way to the team's" {
     ),
   )
   tab.reload()
-  expect tab.is_visible("Ore pad: Stalled")
+  expect tab.is_visible("Ore pad: Slipping")
   expect tab.texts(css(".target"))
     == ["Target ≥ 70%", "Target ≥ 50%", "Target ≥ 45%", "Target ≤ 10%"]
 }
