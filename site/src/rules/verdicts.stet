@@ -106,6 +106,26 @@ spec fn native_gap_in(
   targets.natives_missed_by(try figures.of(own, reference, limit: limit))
 }
 
+// Its gaps are those of the two years' sheets, with species counted at the smallest side of either.
+spec fn is_at_equal_plots(
+  made: Progress,
+  surveys: Surveys,
+  area: Area,
+  year: Year,
+  targets: Targets,
+) -> Bool {
+  own = min(surveys.of(area.plots(), made.since).size, surveys.of(area.plots(), year).size)
+  reference = min(
+    surveys.of(area.reference.plots(), made.since).size,
+    surveys.of(area.reference.plots(), year).size,
+  )
+  made.plots == min(own, reference)
+    and gap_in(surveys, area, made.since, targets, made.plots) == made.overall.then
+    and gap_in(surveys, area, year, targets, made.plots) == made.overall.now
+    and native_gap_in(surveys, area, made.since, targets, made.plots) == made.natives.then
+    and native_gap_in(surveys, area, year, targets, made.plots) == made.natives.now
+}
+
 pub fn judge(surveys: Surveys, area: Area, year: Year, targets: Targets) -> Verdict {
   spec own = surveys.of(area.plots(), year)
   spec reference = surveys.of(area.reference.plots(), year)
@@ -174,11 +194,12 @@ pub fn judge(surveys: Surveys, area: Area, year: Year, targets: Targets) -> Verd
   if not is_judged(surveys, area, year) { return :too_few_plots }
   found = figures_in(surveys, area, year)
   if targets.gap(found) == 0 { return :meets }
-  if latest_change(surveys, area, year, targets) is some(change) {
+  if change_over(surveys, area, year, targets, found, min_years: 1) is some(change) {
     if change.overall.has_slipped() or change.natives.has_slipped() { return :slipping }
   }
 
-  made = progress(surveys, area, year, targets) else return :recovering
+  made =
+    change_over(surveys, area, year, targets, found, min_years: stall_years) else return :recovering
   years = Int(year) - Int(made.since)
 
   // Weeds never count toward native targets, so clearing them can't make up for the natives.
@@ -206,24 +227,24 @@ pub fn figures_in(surveys: Surveys, area: Area, year: Year, limit: Size? = none)
 
 // Measures an area against its baseline.
 pub fn progress(surveys: Surveys, area: Area, year: Year, targets: Targets) -> Progress? {
-  claim result == change_over(surveys, area, year, targets, 3)
+  claim result?.since
+    == if can_judge(surveys, area, year) { last_judged(surveys, area, year, 3) } else { none }
 
-  change_over(surveys, area, year, targets, stall_years)
+  claim if result is some(made) { is_at_equal_plots(made, surveys, area, year, targets) }
+
+  if not is_judged(surveys, area, year) { return none }
+  change_over(surveys, area, year, targets, figures_in(surveys, area, year), min_years: stall_years)
 }
 
 // Measures an area against the last year in which it was judged, however near or far that is.
 pub fn latest_change(surveys: Surveys, area: Area, year: Year, targets: Targets) -> Progress? {
-  claim if result is some(change) {
-    change.since < year and can_judge(surveys, area, change.since)
-  }
+  claim result?.since
+    == if can_judge(surveys, area, year) { last_judged(surveys, area, year, 1) } else { none }
 
-  claim every other: Year {
-    if other < year and can_judge(surveys, area, other) and can_judge(surveys, area, year) {
-      result is some(change) and other <= change.since
-    }
-  }
+  claim if result is some(change) { is_at_equal_plots(change, surveys, area, year, targets) }
 
-  change_over(surveys, area, year, targets, 1)
+  if not is_judged(surveys, area, year) { return none }
+  change_over(surveys, area, year, targets, figures_in(surveys, area, year), min_years: 1)
 }
 
 // Measures an area against a survey that's at least `min_years` old. A share of species moves with
@@ -233,37 +254,20 @@ fn change_over(
   area: Area,
   year: Year,
   targets: Targets,
+  found: Figures,
   min_years: Size,
 ) -> Progress? {
-  claim result?.since
-    == if can_judge(surveys, area, year) {
-      last_judged(surveys, area, year, min_years)
-    } else {
-      none
-    }
+  proved require can_judge(surveys, area, year) and found == figures_in(surveys, area, year)
+  claim result?.since == last_judged(surveys, area, year, min_years)
+  claim if result is some(made) { is_at_equal_plots(made, surveys, area, year, targets) }
 
-  claim if result is some(made) {
-    made.plots == min(
-      min(surveys.of(area.plots(), made.since).size, surveys.of(area.plots(), year).size),
-      min(
-        surveys.of(area.reference.plots(), made.since).size,
-        surveys.of(area.reference.plots(), year).size,
-      ),
-    )
-  }
-
-  claim if result is some(made) {
-    gap_in(surveys, area, made.since, targets, made.plots) == made.overall.then
-      and gap_in(surveys, area, year, targets, made.plots) == made.overall.now
-      and native_gap_in(surveys, area, made.since, targets, made.plots) == made.natives.then
-      and native_gap_in(surveys, area, year, targets, made.plots) == made.natives.now
-  }
-
-  if not is_judged(surveys, area, year) { return none }
   since = try last_judged(surveys, area, year, min_years)
   plots = min(plots_in_both(surveys, area, since), plots_in_both(surveys, area, year))
   then = figures_in(surveys, area, since, limit: plots)
-  now = figures_in(surveys, area, year, limit: plots)
+
+  // A slider judges the whole scorecard as it moves, so this year is only recounted if it must be.
+  is_cut_down = plots < plots_in_both(surveys, area, year)
+  now = if is_cut_down { figures_in(surveys, area, year, limit: plots) } else { found }
   Progress {
     since,
     plots,
