@@ -6,6 +6,7 @@ import ./rules/figures { Measure }
 import ./rules/flora { Species }
 import ./rules/mine { Area, Year }
 import ./rules/selection { Selection }
+import ./rules/standing
 import ./rules/targets { Percent, Targets }
 import ./rules/verdicts { Verdict }
 
@@ -26,6 +27,7 @@ pub live judged: Map<Area, Verdict> =
 pub live selected = @previewed else @settled
 pub live sample = @selected.sample(@surveys, @year)
 pub live measured = @sample.figures()
+pub live held_to_targets = standing.of(@surveys, @selected, @year)
 
 // A survey from before the timeline can be a baseline, but the trends have no place to draw it.
 pub live history = @selected.history(@surveys).filter(reading => reading.year >= first_year)

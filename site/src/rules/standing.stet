@@ -1,82 +1,71 @@
-// What may be said of one of a selection's figures. Pooling ground raises its richness, and part of
-// an area may be its best part, so only a whole area's own figure is held to a target.
-import ./figures { Measure }
+// Which figures a selection is held to the targets by. Pooling ground raises its richness, and part
+// of an area may be its best part, so only a whole area's own figures will do.
+import ./figures { Figures, Measure }
 import ./mine { Area, Year }
 import ./selection { Selection }
 import ./surveys { Surveys }
 import ./targets { Targets }
 import ./verdicts { can_judge, has_enough_plots, unvisited }
 
-pub type Standing =
-  | too_few_plots
-  | not_whole_areas
-  | one_area(shortfall: Int)
-  | areas(on_target: Int, selected: Int)
+// Among several areas, one that can't be judged that year has no figures.
+pub type Standing = too_few_plots | not_whole_areas | one_area(Figures) | areas(List<Figures?>)
 
-spec fn own_shortfall(
-  surveys: Surveys,
-  area: Area,
-  year: Year,
-  targets: Targets,
-  measure: Measure,
-) -> Int? {
+spec fn own_figures(surveys: Surveys, area: Area, year: Year) -> Figures? {
   if not can_judge(surveys, area, year) { return none }
-  found = try figures.of(surveys.of(area.plots(), year), surveys.of(area.reference.plots(), year))
-  max(0, match measure {
-    :richness => 10 * targets.richness - found.richness
-    :likeness => 10 * targets.likeness - found.likeness
-    :native_cover => 10 * targets.native_cover - found.native_cover
-    :weed_cover => found.weed_cover - 10 * targets.weed_cover
-  })
+  figures.of(surveys.of(area.plots(), year), surveys.of(area.reference.plots(), year))
 }
 
-pub fn of(
-  surveys: Surveys,
-  selected: Selection,
-  year: Year,
-  targets: Targets,
-  measure: Measure,
-) -> Standing {
+pub fn of(surveys: Surveys, selected: Selection, year: Year) -> Standing {
   spec whole = selected.whole_areas()
   spec is_too_few = not has_enough_plots(surveys, selected, year)
     or (whole.size == 1 and not can_judge(surveys, whole[0], year))
   claim (result == :too_few_plots) == is_too_few
   claim (result == :not_whole_areas) == (not is_too_few and whole.is_empty())
-  claim if result is :one_area(points) {
-    whole.size == 1 and own_shortfall(surveys, whole[0], year, targets, measure) == points
+  claim if result is :one_area(own) {
+    whole.size == 1 and own_figures(surveys, whole[0], year) == own
   }
 
-  claim if result is :areas(on_target, all) {
-    all == whole.size
-      and all >= 2
-      and on_target
-        == whole.count(area => own_shortfall(surveys, area, year, targets, measure) == 0)
+  claim if result is :areas(by_area) { by_area.size == whole.size and whole.size >= 2 }
+  claim if result is :areas(by_area) {
+    every i, area in whole { by_area[i] == own_figures(surveys, area, year) }
   }
 
-  // An area is never on target, alone or among others, when half or more of its plots were missed.
-  claim if result is :one_area(_) {
-    2 * unvisited(surveys, whole[0], year) < whole[0].plots().size
-  }
-
-  claim if result is :areas(on_target, _) {
-    on_target <= whole.count(area => 2 * unvisited(surveys, area, year) < area.plots().size)
+  // Alone or among others, an area isn't held to a target if half or more of its plots were missed.
+  claim if result is :one_area(_) { 2 * unvisited(surveys, whole[0], year) < whole[0].plots().size }
+  claim if result is :areas(by_area) {
+    every i, area in whole {
+      by_area[i] is none or 2 * unvisited(surveys, area, year) < area.plots().size
+    }
   }
 
   if not has_enough_plots(surveys, selected, year) { return :too_few_plots }
-  areas = selected.whole_areas()
-  if areas.is_empty() { return :not_whole_areas }
-  if areas is [only] {
-    points = shortfall(surveys, only, year, targets, measure) else return :too_few_plots
-    return :one_area(points)
+  by_area = selected.whole_areas().map(area => judged_figures(surveys, area, year))
+  match by_area {
+    [] => :not_whole_areas
+    [none] => :too_few_plots
+    [some(own)] => :one_area(own)
+    else => :areas(by_area)
   }
-
-  :areas(areas.count(area => shortfall(surveys, area, year, targets, measure) == 0), areas.size)
 }
 
-// This is none in a year when the area can't be judged.
-fn shortfall(surveys: Surveys, area: Area, year: Year, targets: Targets, measure: Measure) -> Int? {
-  claim result == own_shortfall(surveys, area, year, targets, measure)
+fn judged_figures(surveys: Surveys, area: Area, year: Year) -> Figures? {
+  claim result == own_figures(surveys, area, year)
 
   if not verdicts.is_judged(surveys, area, year) { return none }
-  targets.shortfall(verdicts.figures_in(surveys, area, year), measure)
+  verdicts.figures_in(surveys, area, year)
+}
+
+spec fn is_on_target(own: Figures, targets: Targets, measure: Measure) -> Bool {
+  match measure {
+    :richness => own.richness >= 10 * targets.richness
+    :likeness => own.likeness >= 10 * targets.likeness
+    :native_cover => own.native_cover >= 10 * targets.native_cover
+    :weed_cover => own.weed_cover <= 10 * targets.weed_cover
+  }
+}
+
+pub fn count_on_target(by_area: [Figures?], targets: Targets, measure: Measure) -> Int {
+  claim result == by_area.count(area => area is some(own) and is_on_target(own, targets, measure))
+
+  by_area.count(area => area is some(own) and targets.shortfall(own, measure) == 0)
 }

@@ -28,15 +28,19 @@ pub view MeasureTile(measure: Measure) {
 }
 
 view StandingNote(measure: Measure) {
-  match standing.of(state.surveys, state.selected, state.year, state.goals, measure) {
+  match state.held_to_targets {
     :too_few_plots => <span class="standing unsure">"too few plots"</span>
     :not_whole_areas => {}
-    :one_area(shortfall) => <span class="standing" class.missed={shortfall > 0}>
-      {describe(measure, shortfall)}
-    </span>
-    :areas(on_target, selected) => <span class="standing" class.missed={on_target < selected}>
-      "{on_target} of {selected} areas on target"
-    </span>
+    :one_area(own) => {
+      shortfall = state.goals.shortfall(own, measure)
+      <span class="standing" class.missed={shortfall > 0}>{describe(measure, shortfall)}</span>
+    }
+    :areas(by_area) => {
+      on_target = standing.count_on_target(by_area, state.goals, measure)
+      <span class="standing" class.missed={on_target < by_area.size}>
+        "{on_target} of {by_area.size} areas on target"
+      </span>
+    }
   }
 }
 
