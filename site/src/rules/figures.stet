@@ -144,3 +144,13 @@ pub proof fn order_never_counts(restored: [Sheet], shuffled: [Sheet], reference:
   pool.order_is_ignored(restored, shuffled, :native)
   pool.order_is_ignored(restored, shuffled, :weed)
 }
+
+pub proof fn a_limit_of_every_plot_changes_nothing(
+  restored: [Sheet],
+  reference: [Sheet],
+  limit: Size,
+) {
+  claim if limit >= min(restored.size, reference.size) {
+    of(restored, reference, limit: limit) == of(restored, reference)
+  }
+}

@@ -63,6 +63,7 @@ pub spec fn Plot.exists(self) -> Bool {
 pub fn Land.plots(self) -> Set<Plot> {
   claim every plot in result { plot.land == self }
   claim every plot: Plot { result.has(plot) == (plot.land == self and plot.exists()) }
+  claim if self is :restored(area) { result.size == area.plot_count }
 
   count = match self {
     :restored(area) => area.plot_count

@@ -80,8 +80,8 @@ pub fn Selection.whole_areas(self) -> List<Area> {
   claim result.all_distinct(area => area)
 
   areas = Area.all.filter(area => @plots.has_all(area.plots()))
-  covered = Set.of(areas.flat_map(area => area.plots().into_list()))
-  if covered.has_all(@plots) { areas } else { [] }
+  covered = areas.map(area => area.plots())
+  if @plots.all(plot => covered.any(plots => plots.has(plot))) { areas } else { [] }
 }
 
 pub fn Selection.treatment(self) -> Treatment? {

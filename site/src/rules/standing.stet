@@ -31,7 +31,10 @@ pub fn of(surveys: Surveys, selected: Selection, year: Year) -> Standing {
   }
 
   // Alone or among others, an area isn't held to a target if half or more of its plots were missed.
-  claim if result is :one_area(_) { 2 * unvisited(surveys, whole[0], year) < whole[0].plots().size }
+  claim if result is :one_area(_) {
+    2 * unvisited(surveys, whole[0], year) < whole[0].plots().size
+  }
+
   claim if result is :areas(by_area) {
     every i, area in whole {
       by_area[i] is none or 2 * unvisited(surveys, area, year) < area.plots().size
@@ -50,6 +53,7 @@ pub fn of(surveys: Surveys, selected: Selection, year: Year) -> Standing {
 
 fn judged_figures(surveys: Surveys, area: Area, year: Year) -> Figures? {
   claim result == own_figures(surveys, area, year)
+  claim result is none or 2 * unvisited(surveys, area, year) < area.plots().size
 
   if not verdicts.is_judged(surveys, area, year) { return none }
   verdicts.figures_in(surveys, area, year)

@@ -257,7 +257,9 @@ fn change_over(
   found: Figures,
   min_years: Size,
 ) -> Progress? {
-  proved require can_judge(surveys, area, year) and found == figures_in(surveys, area, year)
+  spec own = surveys.of(area.plots(), year)
+  spec reference = surveys.of(area.reference.plots(), year)
+  proved require can_judge(surveys, area, year) and figures.of(own, reference) == found
   claim result?.since == last_judged(surveys, area, year, min_years)
   claim if result is some(made) { is_at_equal_plots(made, surveys, area, year, targets) }
 
@@ -267,6 +269,7 @@ fn change_over(
 
   // A slider judges the whole scorecard as it moves, so this year is only recounted if it must be.
   is_cut_down = plots < plots_in_both(surveys, area, year)
+  proof figures.a_limit_of_every_plot_changes_nothing(own, reference, plots)
   now = if is_cut_down { figures_in(surveys, area, year, limit: plots) } else { found }
   Progress {
     since,
