@@ -50,7 +50,7 @@ Two limits remain:
   species curve, likeness, native cover and weed cover follow as you draw. Shift adds plots, or
   removes them if they're all selected already. Escape drops a lasso, and then the selection. A loop
   can't begin on an area's label, which is a button.
-- **Pick a year,** or press Play. Each area's label shows whether it meets the targets or has stalled.
+- **Pick a year,** or press Play. Each area's label shows its verdict for that year.
 - **The tables** give every verdict by year, compare the treatments, and list the selection's
   species. Click a species to find it on the plan.
 - **Targets** tries other targets, which the browser remembers. **Field sheets** downloads the data
@@ -70,7 +70,8 @@ These are proved for any surveys and any targets, not just the ones on the page.
 - Selecting an area, a treatment or the whole mine gives just its plots, and adding or removing
   plots leaves the rest alone. An undisturbed plot can never be selected as restored ground.
 - **A whole area has the figures that it's judged on,** in whatever order its plots were picked. A
-  selection counts as an area just when it has all of that area's plots and no others.
+  selection counts as an area just when it has all of that area's plots and no others, and as
+  several just when it has all of theirs and no others.
 - A selection's history has each year that has figures, once and in order, and marks the years
   when a plot was missed.
 - A selection has *enough plots* just when five of its own were surveyed, and five in each stand
@@ -98,20 +99,34 @@ These are proved for any surveys and any targets, not just the ones on the page.
 **The verdicts**
 
 - **An area never passes on a year it wasn't surveyed.** It passes just when that year's sheets meet
-  all four targets, with at least five of its own plots and five of its reference's.
+  all four targets, and it *can be judged*: more than half of its own plots were surveyed, at least
+  five of them, and five of its reference's.
 - **An area exactly on a target meets that target,** and one that misses it, by however little,
   doesn't.
 - It's *Not surveyed* just when none of its plots has a sheet that year. It has *Too few plots* just
-  when some have, but either side has fewer than five.
+  when some have, but it can't be judged.
 - Its *gap* is the points by which its four rounded figures miss their targets, added up. Its
-  *baseline* is the latest year, at least three years back, that has five plots on each side.
-- **Progress is measured at equal numbers of plots.** In the two gaps that are compared, species are
-  counted at the smallest side of either year.
-- **An area that misses has *Stalled*** if it has closed none of its baseline's gap, or less than 5%
-  for each year since. If it misses a native target, the same goes for its gap to those three
-  alone. Otherwise, or with no baseline yet, it's *Recovering*.
+  *baseline* is the latest year, at least three years back, in which it can be judged.
+- **Progress and slips are measured at equal numbers of plots.** In the two gaps that are compared,
+  species are counted at the smallest side of either year.
+- **An area that misses is *Slipping*** just when its gap, or its gap to the three native targets, has
+  grown by 5.0 points or more since the latest earlier year in which it can be judged. So clearing
+  weeds can't hide such a fall in the natives.
+- **Any other that misses has *Stalled*** if it has closed none of its baseline's gap, or less than 5%
+  for each year since, up to ten. If it misses a native target, the same goes for its gap to those
+  three alone. Otherwise, or with no baseline yet, it's *Recovering*. One that has halved both gaps
+  hasn't Stalled, though a gap that was zero can't be halved.
 - So one whose gap hasn't shrunk since its baseline is never called Recovering. Nor is one that
   misses a native target and has come no closer to them since, **whatever its weeds have done.**
+
+**The tiles**
+
+- A selection has *too few plots* just when it doesn't have enough, or is one area that can't be
+  judged. Otherwise **it's held to the targets just when it's made of whole areas,** and then by
+  each area's own figures.
+- Among several areas, the count on target is of those that can be judged and whose own figure meets
+  that target, out of all that are selected.
+- **An area never passes, or counts as on target, when half or more of its plots were missed.**
 
 ### Where the proofs stop
 
@@ -123,10 +138,10 @@ figure. Saved targets are checked as they're read, and the team's are used if on
 These are only tested:
 
 - All that the page draws, and that it gives the rules the right selection, year and targets. That
-  includes putting each treatment's counts in its row, and that a tile says "on target", or a
-  treatment is listed, only with enough plots. Page tests read back figures, curves, bars, tables
-  and every area's mark in every year, against answers from a separate calculation in exact
-  fractions.
+  includes putting each treatment's counts in its row, listing a treatment only with enough plots,
+  the words on the tiles and in the headline, and which gaps an explanation gives. Page tests read
+  back figures, curves, bars, tables and every area's mark in every year, against answers from a
+  separate calculation in exact fractions.
 - That the species trend joins two years only if they were counted at the same number of plots.
 - Turning the proved counts into the curve's points. They're compared with a slow model that tries
   every choice of plots.
@@ -146,8 +161,11 @@ The brief leaves these open, and a real team would want to set its own.
 - **An area has stalled** if it closes less than 5% of its gap to the targets a year, measured from
   the latest survey that's at least three years old and large enough to judge.
 - **Only a whole area gets a verdict,** so nobody can pass one by lassoing its best plots.
-- **A selection that spans areas** is held against the nearest stands of those that were surveyed,
-  pooled together.
+- **A selection that spans areas** is compared with the nearest stands of those that were surveyed,
+  pooled together. That gives its figures. A tile's count of areas goes by each area's own stand,
+  and is green only when all of them are on target.
+- **The trends begin in 2017,** as the timeline does. An older survey isn't drawn there, but an area
+  can still be measured against it.
 
 ## The code
 

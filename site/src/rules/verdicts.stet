@@ -303,8 +303,8 @@ fn last_judged(surveys: Surveys, area: Area, year: Year, min_years: Size) -> Yea
   none
 }
 
-// Whether a selection's figures are worth comparing. Each stand needs its own five plots, or
-// some of the ground would be held against bush that isn't near it.
+// Whether a selection's figures are worth comparing. Each stand needs its own five plots, or some
+// of the ground would be held against bush that isn't near it.
 pub fn has_enough_plots(surveys: Surveys, selected: Selection, year: Year) -> Bool {
   spec has_references = every stand in selected.sample(surveys, year).stands {
     has_five_sheets(surveys, stand.plots(), year)
