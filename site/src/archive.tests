@@ -65,7 +65,7 @@ test "the tables do without a stand that nobody visited"
 
 // In 2026, West pit is all that was surveyed of Fresh topsoil. Stored topsoil has 20 plots, and is
 // held against Ridge forest and all of Creek forest.
-test "the page asks for most of an area, five plots of a treatment, and five in each of their stands"
+test "the page asks for most of an area, five plots of a treatment, and five in each stand"
     with test_tabs, Archive = Shortened { restored: 0, reference: 0 } {
   set_time_limit(120s)
   (restored, reference) = (each(0, 4, 5, 8), each(0, 4, 5))

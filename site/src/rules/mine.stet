@@ -71,7 +71,15 @@ pub fn Land.plots(self) -> Set<Plot> {
   }
 
   var plots = Set<Plot>()
-  for number in 1..=Int(count) { plots.add(Plot { land: self, number }) }
+  for number in 1..=Int(count) {
+    invariant plots.size == number - 1
+    invariant every plot: Plot {
+      plots.has(plot) == (plot.land == self and 1 <= plot.number < number)
+    }
+
+    plots.add(Plot { land: self, number })
+  }
+
   plots
 }
 

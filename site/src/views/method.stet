@@ -65,9 +65,9 @@ view Method() {
     </dd>
     <dt>"Stalled"</dt>
     <dd>
-      "Any other area that misses has stalled if it has closed less than {slowest_pace}% of its gap "
-      "a year, since the latest survey that's at least {stall_years} years old and large enough to "
-      "judge. At most {most_pace_years} years are counted, and the pace doesn't compound. "
+      "Any other area that misses has stalled if it has closed less than {slowest_pace}% of its "
+      "gap a year, since the latest survey that's at least {stall_years} years old and large "
+      "enough to judge. At most {most_pace_years} years are counted, and the pace doesn't compound. "
       "If it misses a native target, its gap to those three has to close as fast, without the "
       "weeds. Here too, species are counted at one number of plots."
     </dd>

@@ -45,7 +45,8 @@ test "three plots have figures, but none of them is called on target" {
   tab = open_tab("/")
   tab.click("2023")
   expect explanation(tab, "Mill site: Too few plots")
-    == "Too few plots. A verdict needs 5 of its 7 plots surveyed, and at least 5 in Wandoo woodland."
+    == "Too few plots. A verdict needs 5 of its 7 plots surveyed, "
+      + "and at least 5 in Wandoo woodland."
   expect tab.texts(css(".tile strong")) == ["36.6%", "14.2%", "5.3%", "7.7%"]
   expect tab.texts(css("#tile-weed_cover .standing")) == ["too few plots"]
 }
