@@ -37,12 +37,45 @@ These must always hold:
 - An area that misses its targets, and has fallen 5.0 points or more further from the native ones
   since it was last judged, is Slipping, whatever its weeds have done.
 
-Two limits remain:
+The owner has accepted that small losses never add up to Slipping, that a zero gap can't be halved,
+that every trend shades its target, and that a treatment needs only five plots. Two limits remain:
 
 - **Two years that are compared may have different plots.** Species are counted at equal numbers,
   but visiting other plots can still look like progress, or like a slip.
 - **The Treatments table pools its areas.** Pooling different ground raises richness, so a treatment
   can look better there than any of its areas does.
+
+## Loading the crew's sheets
+
+**Load sheets** takes a CSV file in UTF-8, such as Field sheets downloads.
+
+1. **The file.** Line 1 names the columns year, plot, species and cover_percent, once each and in any
+   order, and others are ignored. Letter case, surrounding spaces, quoting, line endings, a byte-order
+   mark and rows of empty cells don't matter. A plot's rows for one year make its sheet.
+2. **A row** has a year from 2017 to 2040, and after the seeding if the ground is restored. It has a
+   plot on the plan, a species on the list by either name, and a cover from 0.1 to 100 with at most
+   one decimal. A sheet has a species once, and totals at most 100. A bare plot has just one row,
+   with no species and a cover of zero.
+3. **One faulty line refuses the file.** Each is checked against the good lines above it. The page
+   counts them and lists the first twenty. A bad heading, no sheets or another encoding refuses it too.
+4. **A preview comes first.** It counts each year's new, replaced and unchanged sheets, and lists
+   every scorecard mark that would change under the current targets.
+5. **A sheet replaces the whole of that plot's sheet for the year.** The page moves to the file's
+   latest year, and keeps the selection and the targets.
+6. **The years run from 2017 to the latest with a sheet,** with any empty ones between, and the page
+   opens on the latest. The timeline and the scorecard bring the year on show into view.
+7. **The browser keeps loaded sheets,** or the page says that it couldn't. The page counts those that
+   are new or differ from the built-in ones. **Remove loaded sheets** asks, and then restores those.
+
+These must always hold:
+
+- A load is all or nothing. Afterward, each of the file's sheets is exactly as written, and every
+  other is as before. A refused or canceled file changes nothing.
+- The marks that a load changes are exactly those that its preview listed.
+- Loading a fresh Field sheets download changes no sheet.
+
+Its limits are that **a file can't add plots or species,** and that **cover can't be layered above
+100%,** as it would be if a crew counted both a canopy and the ground under it.
 
 ## Using it
 
