@@ -1,5 +1,5 @@
 // These open the page on surveys with gaps that the invented ones don't have.
-import test_tabs { BrowserTab, css, open_tab, role }
+import test_tabs { BrowserTab, css, open_tab, role, wait }
 import ./rules/examples { sheet }
 import ./rules/mine { Area, Stand, Year }
 import ./rules/surveys { Cover }
@@ -154,4 +154,25 @@ test "three stalls and three slips are counted and not named"
 
   expect open_gravel_pit(filed).texts(css("#headline"))
     == ["In 2026, 2 of 8 areas meet every target. 3 have stalled. 3 are slipping."]
+}
+
+test "the years run from 2017 to the latest with a sheet, through the empty ones"
+    with test_tabs, Archive = InventedArchive {} {
+  tab = open_gravel_pit(jarrah_alone([(2006, 50), (2023, 300), (2029, 450)]))
+  years = List.filled_by(13, i => "{2017 + i}")
+  expect tab.texts(css(".years button")) == years
+  expect tab.texts(css("thead th"))[1..] == years + ["Soil treatment", "Held against"]
+  expect tab.texts(css(".years [aria-pressed=true]")) == ["2029"]
+  expect tab.is_visible("Gravel pit in 2028: Not surveyed")
+
+  // The trend's axis runs from 6 to 234, and 2023 is halfway along it.
+  expect tab.texts(css("#tile-likeness footer span")) == ["2017", "Target ≥ 50%", "2029"]
+  expect tab.attribute(css("#tile-likeness [data-tip$='2023']"), "cx") == "120"
+
+  tab.click("2026")
+  tab.click("Play the years")
+  wait(1500ms)
+  expect tab.texts(css(".years [aria-pressed=true]")) == ["2027"]
+  wait(10s)
+  expect tab.texts(css(".years [aria-pressed=true]")) == ["2029"]
 }

@@ -1,17 +1,17 @@
 // What the person is looking at. Everything else on the page is worked out from this.
 import storage
 import ./archive { Archive }
-import ./invented/fieldwork { first_year, last_year }
 import ./rules/figures { Measure }
 import ./rules/flora { Species }
-import ./rules/mine { Area, Year }
+import ./rules/mine { Area, Year, first_year }
 import ./rules/selection { Selection }
 import ./rules/standing
 import ./rules/targets { Percent, Targets }
 import ./rules/verdicts { Verdict }
 
 pub var surveys = Archive.surveys()
-pub var year: Year = last_year
+pub live last_year = @surveys.last_year()
+pub var year: Year = @last_year
 pub var is_playing = false
 pub var spotlight: Species? = none
 var settled = selection.everything()
@@ -65,13 +65,13 @@ pub fn show_year(chosen: Year) {
 
 pub fn play_or_pause() {
   @is_playing = not @is_playing
-  if @is_playing and @year == last_year { @year = first_year }
+  if @is_playing and @year == @last_year { @year = first_year }
 }
 
 task play_through_the_years {
   run while @is_playing
 
-  while @year < last_year {
+  while @year < @last_year {
     await sleep(1s)
     @year += 1
   }

@@ -1,12 +1,11 @@
 // Ten years of invented surveys. They come from a fixed seed, so everyone sees the same ones.
 import random
 import ../rules/flora { Species }
-import ../rules/mine { Plot, Year }
+import ../rules/mine { Plot, Year, first_year }
 import ../rules/surveys { Cover, Sheet, Surveys, whole }
 import ./ecology
 
-pub const first_year: Year = 2017
-pub const last_year: Year = 2026
+const last_year: Year = 2026
 const seed = 1
 
 // As in any real program, some visits were missed. Most were in 2020, when the crew was short.

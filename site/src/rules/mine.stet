@@ -2,6 +2,8 @@
 
 pub type Year = u16
 
+pub const first_year: Year = 2017
+
 pub table Treatment | label: Str       | description: Str {
   fresh_topsoil     | "Fresh topsoil"  | "Spread the day it was stripped, with its seed still alive."
   stored_topsoil    | "Stored topsoil" | "Spread after years in a stockpile, and then seeded."

@@ -1,7 +1,7 @@
 // What was written down in the field.
 import ./cover { on_sheet }
 import ./flora { Origin, Species }
-import ./mine { Plot, Year }
+import ./mine { Plot, Year, first_year }
 
 // Every share is counted in tenths of a percent, so this is 100%.
 pub const whole = 1000
@@ -64,6 +64,15 @@ pub fn Surveys.years(self) -> List<Year> {
   }
 
   Set.of(@sheets.map((visit, _) => visit.0)).into_list().sorted()
+}
+
+// Where the timeline ends.
+pub fn Surveys.last_year(self) -> Year {
+  claim every visit, _ in @sheets { visit.0 <= result }
+  claim result >= 2017
+  claim result == 2017 or any visit, _ in @sheets { visit.0 == result }
+
+  max(first_year, @years().last() else first_year)
 }
 
 pub proof fn the_same_plots_have_the_same_sheets(

@@ -1,7 +1,7 @@
 // Every area's verdict in every year.
 import fields
 import extra/data_table
-import ../rules/mine { Area, Year }
+import ../rules/mine { Area, Year, first_year }
 import ../rules/selection
 import ../rules/verdicts
 import ../state
@@ -15,9 +15,10 @@ fn row_for(area: Area) -> Row {
 }
 
 pub view Scorecard() {
-  live years = state.surveys.years()
-    .map(year => data_table.column("{year}", "{year}", width: 72, has_data: false))
-  live columns = [data_table.column("name", "Area")].list() + @years + [
+  live years = List.filled_by(state.last_year - first_year + 1, i => Year(first_year + i))
+  live year_columns =
+    @years.map(year => data_table.column("{year}", "{year}", width: 72, has_data: false))
+  live columns = [data_table.column("name", "Area")].list() + @year_columns + [
     data_table.column("treatment", "Soil treatment"),
     data_table.column("reference", "Held against"),
   ]
@@ -26,7 +27,7 @@ pub view Scorecard() {
   <p class="muted">"Each area is judged afresh on each year's survey. Click a mark to see why."</p>
   <data_table.Table table={@table} label="Verdicts by year" cards={false} class="pin-first">
     view cell(row, field) {
-      if state.surveys.years().first_where(year => "{year}" == field) is some(year) {
+      if @years.first_where(year => "{year}" == field) is some(year) {
         <YearMark area={row.area} year={year}/>
       } else {
         "{@table.cell_text(row, field)}"

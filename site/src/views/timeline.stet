@@ -1,5 +1,5 @@
 import icons { Icon }
-import ../invented/fieldwork { first_year, last_year }
+import ../rules/mine { first_year }
 import ../state
 
 pub view Timeline() {
@@ -15,7 +15,7 @@ pub view Timeline() {
       </span>
     </button>
     <div class="years" role="group" aria-label="Survey year">
-      for year in first_year..=last_year {
+      for year in first_year..=state.last_year {
         <button
           class="plain"
           aria-label="{year}"

@@ -1,8 +1,8 @@
 // One measure over the years. The line breaks where there was no survey, and a dot is hollow if
 // only some of the selected plots were visited.
-import ../invented/fieldwork { first_year, last_year }
 import ../map/shapes { Point }
 import ../rules/figures { Measure }
+import ../rules/mine { first_year }
 import ../rules/selection { Reading }
 import ../state
 import ./frame { Frame }
@@ -16,7 +16,7 @@ pub view Trend(measure: Measure) {
     right: 234.0,
     top: 6.0,
     bottom: 54.0,
-    x_max: F64(last_year - first_year),
+    x_max: F64(state.last_year - first_year),
     y_max: F64(max(@highest, @goal + 200)),
   }
 
@@ -61,7 +61,7 @@ pub view Trend(measure: Measure) {
   <footer>
     <span>"{first_year}"</span>
     <span class="target">"Target {words.target(measure, state.goals)}"</span>
-    <span>"{last_year}"</span>
+    <span>"{state.last_year}"</span>
   </footer>
 }
 

@@ -1,5 +1,6 @@
 import test_tabs { BrowserTab, css, open_tab }
 import ../rules/mine { Area }
+import ../invented/fieldwork
 
 with test_tabs
 
