@@ -6,6 +6,7 @@ import ../rules/selection
 import ../rules/verdicts
 import ../state
 import ./marks { Mark }
+import ./year_in_view { YearInView }
 
 data Row { area: Area, name: Text, treatment: Text, reference: Text }
 Row is fields.Fields
@@ -25,7 +26,13 @@ pub view Scorecard() {
   live table = data_table.table(Area.all.map(row_for), row => row.name, @columns)
 
   <p class="muted">"Each area is judged afresh on each year's survey. Click a mark to see why."</p>
-  <data_table.Table table={@table} label="Verdicts by year" cards={false} class="pin-first">
+  <data_table.Table
+    table={@table}
+    id="scorecard"
+    label="Verdicts by year"
+    cards={false}
+    class="pin-first"
+  >
     view cell(row, field) {
       if @years.first_where(year => "{year}" == field) is some(year) {
         <YearMark area={row.area} year={year}/>
@@ -34,6 +41,7 @@ pub view Scorecard() {
       }
     }
   </data_table.Table>
+  <YearInView id="scorecard" start="table" year="td:has(.this-year)" pinned="th"/>
 }
 
 view YearMark(area: Area, year: Year) {

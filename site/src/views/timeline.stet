@@ -1,6 +1,7 @@
 import icons { Icon }
 import ../rules/mine { first_year }
 import ../state
+import ./year_in_view { YearInView }
 
 pub view Timeline() {
   <div class="timeline">
@@ -14,7 +15,7 @@ pub view Timeline() {
         if state.is_playing { "Pause" } else { "Play" }
       </span>
     </button>
-    <div class="years" role="group" aria-label="Survey year">
+    <div id="years" class="years" role="group" aria-label="Survey year">
       for year in first_year..=state.last_year {
         <button
           class="plain"
@@ -27,5 +28,6 @@ pub view Timeline() {
         </button>
       }
     </div>
+    <YearInView id="years" start="button" year="[aria-pressed=true]"/>
   </div>
 }
