@@ -55,7 +55,7 @@ pub fn Plot.area(self) -> Area? {
 }
 
 // Whether the tables above have such a plot.
-pub spec fn Plot.exists(self) -> Bool {
+pub fn Plot.exists(self) -> Bool {
   match @land {
     :restored(area) => 1 <= @number <= area.plot_count
     :undisturbed(stand) => 1 <= @number <= stand.plot_count
