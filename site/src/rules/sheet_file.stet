@@ -1,0 +1,139 @@
+// Reads a CSV file of field sheets. It gives all of them, or says why it gives none.
+import csv
+import unicode
+import ./batch { Batch, Entry, Misfit, Plant }
+import ./flora { Species }
+import ./mine { Plot, Year }
+import ./surveys { Cover }
+
+pub type Column = year | plot | species | cover_percent
+
+pub type Refusal =
+  | not_utf8
+  | bad_heading(missing: List<Column>, repeated: List<Column>)
+  | no_sheets
+  | faulty_lines(List<FaultyLine>)
+
+pub data FaultyLine { key number: Int, fault: Fault }
+
+pub type Fault = bad_quotes | extra_cells | bad_cell(column: Column, written: Text) | misfit(Misfit)
+
+// A row, with the number of the line that it starts on. It has no cells if it isn't valid CSV.
+data Row { number: Int, cells: List<Text>? }
+
+data Line { number: Int, says: Reading }
+type Reading = entry(Entry) | fault(Fault)
+
+const plots_by_code = Map.of(mine.all_plots(), plot => (plot.code().lower_ascii(), plot))
+
+const species_by_name = Map.of_pairs(Species.all.flat_map(one => [
+  (one.label.lower_ascii(), one),
+  (one.latin.lower_ascii(), one),
+]))
+
+pub fn read(bytes: [u8]) -> Batch {
+  text = bytes.utf8() else fail Refusal.not_utf8
+  rows = filled_rows(text)
+  heading = (rows.first()?.cells else []).map(name => name.lower_ascii())
+  missing = Column.all.filter(column => not heading.has(column.name))
+  repeated = Column.all.filter(column => heading.count(name => name == column.name) > 1)
+  if not missing.is_empty() or not repeated.is_empty() {
+    fail Refusal.bad_heading(missing, repeated)
+  }
+
+  gather(rows[1..].map(row => {
+    says = Reading.entry(read_entry(row, heading)) catch fault { Reading.fault(fault) }
+    Line { number: row.number, says }
+  }))
+}
+
+// Checks each line against the good lines above it.
+fn gather(lines: [Line]) -> Batch {
+  // All or nothing: the sheets have every row of the file, and no other.
+  claim if succeeds {
+    every line in lines { line.says is :entry(_) }
+  }
+
+  claim if succeeds {
+    every entry: Entry {
+      result.holds(entry) == any line in lines { line.says == :entry(entry) }
+    }
+  }
+
+  if lines.is_empty() { fail Refusal.no_sheets }
+  var batch = Batch(), faulty = List<FaultyLine>()
+  for line in lines {
+    match line.says {
+      :entry(entry) => batch.add(entry) catch misfit {
+        faulty.push(FaultyLine { number: line.number, fault: :misfit(misfit) })
+      }
+      :fault(fault) => faulty.push(FaultyLine { number: line.number, fault })
+    }
+  }
+
+  if not faulty.is_empty() { fail Refusal.faulty_lines(faulty) }
+  batch
+}
+
+// The rows that have anything in them, with their cells trimmed. A quote that's out of place costs
+// only its own line, so that the lines below it are still checked.
+fn filled_rows(text: Str) -> List<Row> {
+  plain = (text.strip_prefix("\u{feff}") else text).replace("\r\n", "\n").replace("\r", "\n")
+  repaired = csv.repair(plain, ',', csv.Leniency { quotes: :allow_stray, trim_around_quotes: true })
+  var reader = csv.line_reader(','), unread = repaired.lines().reversed(), rows = List<Row>()
+  (reader.reread_after_error, reader.max_row_bytes) = (true, repaired.size + 1)
+  loop {
+    step = if reader.reread_next() is some(again) {
+      again
+    } else if unread.pop() is some(line) {
+      reader.add_line(line)
+    } else if reader.is_mid_row() {
+      reader.end()
+    } else {
+      return rows
+    }
+
+    match step {
+      :row => {
+        cells = reader.row.map(cell => Text(unicode.trim(cell)))
+        if cells.any(cell => not cell.is_empty()) { rows.push(Row { number: reader.line, cells }) }
+      }
+      :invalid(_) => rows.push(Row { number: reader.line, cells: none })
+      :need_input => {}
+    }
+  }
+}
+
+fn read_entry(row: Row, heading: [Text]) -> Entry fails Fault {
+  cells = row.cells else fail :bad_quotes
+
+  // A cover that's written as 5,5 mustn't be taken for 5.
+  if cells.size > heading.size and cells[heading.size..].any(cell => not cell.is_empty()) {
+    fail :extra_cells
+  }
+
+  [year_cell, plot_cell, species_cell, cover_cell] = Column.all.map(column => {
+    position = heading.find(column.name) else panic("the heading has every column")
+    Text(cells.get(position) else "")
+  }) else panic("there are four columns")
+
+  year = read_year(year_cell) else fail :bad_cell(:year, year_cell)
+  plot = plots_by_code.get(plot_cell.lower_ascii()) else fail :bad_cell(:plot, plot_cell)
+  tenths = read_tenths(cover_cell)
+  if species_cell.is_empty() and tenths == 0 { return Entry { year, plot, plant: none } }
+  species =
+    species_by_name.get(species_cell.lower_ascii()) else fail :bad_cell(:species, species_cell)
+  cover = (if tenths is some(number) { Cover.of(number) } else { none })
+    else fail :bad_cell(:cover_percent, cover_cell)
+  Entry { year, plot, plant: Plant { species, cover } }
+}
+
+fn read_year(cell: Str) -> Year? { Year.of(try cell.parse_digits(10)) }
+
+// Reads digits with at most one decimal, as in 12, 12.5 or .5.
+fn read_tenths(cell: Str) -> Int? {
+  (units, decimals) = cell.cut('.')
+  tenth = decimals else "0"
+  if cell.is_empty() or tenth.size != 1 { return none }
+  "{units}{tenth}".parse_digits(10)
+}
