@@ -71,3 +71,42 @@ pub fn Batch.add(edit self, entry: Entry) {
   edit sheet = @sheets.get_or_insert(visit, Sheet { cover: Map() })
   if entry.plant is some(plant) { sheet.cover[plant.species] = plant.cover }
 }
+
+pub spec fn Batch.sheet_over(self, surveys: Surveys, visit: (Year, Plot)) -> Sheet? {
+  if @sheets.has(visit) { @sheets.get(visit) } else { surveys.sheets.get(visit) }
+}
+
+// The surveys, with each of these sheets in place of the whole of any that they had for that visit.
+pub fn Batch.over(self, surveys: Surveys) -> Surveys {
+  claim every visit: (Year, Plot) {
+    identical(result.sheets.get(visit), @sheet_over(surveys, visit))
+  }
+
+  var sheets = copy surveys.sheets
+  for visit, sheet in @sheets { sheets[visit] = sheet }
+  Surveys { sheets }
+}
+
+// What has been loaded, once `file` has been too. It leaves out what's built in already.
+pub fn Batch.followed_by(self, file: Batch, built_in: Surveys) -> Batch {
+  // Each of the file's sheets is then exactly as written, and every other is as it was.
+  claim every visit, sheet in file.sheets { result.sheet_over(built_in, visit) == sheet }
+  claim every visit: (Year, Plot) {
+    file.sheets.has(visit) or result.sheet_over(built_in, visit) == @sheet_over(built_in, visit)
+  }
+
+  var sheets = file.over(Surveys { sheets: @sheets }).sheets
+  sheets.retain((visit, sheet) => built_in.sheets.get(visit) != sheet)
+  Batch { sheets }
+}
+
+// How many of these sheets are new, or differ from the built-in ones.
+pub fn Batch.count_differing(self, built_in: Surveys) -> Int {
+  // The page never shows other sheets than the built-in ones without saying so.
+  claim (result == 0)
+    == every visit: (Year, Plot) { @sheet_over(built_in, visit) == built_in.sheets.get(visit) }
+
+  @sheets.count((visit, sheet) => built_in.sheets.get(visit) != sheet)
+}
+
+pub fn Batch.years(self) -> List<Year> { Surveys { sheets: @sheets }.years() }
