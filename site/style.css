@@ -58,6 +58,8 @@ main { display: grid; grid-template-columns: minmax(0, 1fr); gap: 1rem; padding-
   background: var(--card);
 }
 
+dialog.sheet-file { display: grid; gap: 0.75rem; width: 36rem; }
+
 .panel tr { --row-background: var(--card); }
 .panel thead th { background: var(--card); }
 

@@ -4,6 +4,7 @@ import widgets/tooltips
 import ./archive { Archive, InventedArchive }
 import ./lasso
 import ./views/findings { Findings }
+import ./views/load_sheets { LoadSheetsButton }
 import ./views/method { MethodButton }
 import ./views/site_plan { SitePlan }
 import ./views/summary { Headline }
@@ -34,6 +35,7 @@ view Page() {
             <Icon name={icons.sliders_horizontal}/>
             "Targets"
           </button>
+          <LoadSheetsButton/>
           <MethodButton/>
         </div>
       </header>

@@ -1,6 +1,7 @@
 // What the person is looking at. Everything else on the page is worked out from this.
 import storage
 import ./archive { Archive }
+import ./rules/batch { Batch }
 import ./rules/figures { Measure }
 import ./rules/flora { Species }
 import ./rules/mine { Area, Year, first_year }
@@ -9,7 +10,9 @@ import ./rules/standing
 import ./rules/targets { Percent, Targets }
 import ./rules/verdicts { Verdict }
 
-pub var surveys = Archive.surveys()
+pub var built_in = Archive.surveys()
+pub var loaded = Batch()
+pub live surveys = @loaded.over(@built_in)
 pub live last_year = @surveys.last_year()
 pub var year: Year = @last_year
 pub var is_playing = false
@@ -55,6 +58,11 @@ pub fn set_goal(measure: Measure, percent: Percent) {
 }
 
 pub fn reset_goals() { @saved_goals.set(Targets {}) }
+
+pub fn load(file: Batch) {
+  @loaded = @loaded.followed_by(file, @built_in)
+  show_year(file.years().last() else panic("a file with no sheets is refused"))
+}
 
 pub fn spotlight_on(species: Species?) { @spotlight = species }
 

@@ -11,7 +11,7 @@ pub data Plant { species: Species, cover: Cover }
 
 // Why a row can't join the rows before it.
 pub type Misfit =
-  | year_out_of_range
+  | year_out_of_range(Year)
   | no_such_plot
   | before_seeding(Area)
   | already_bare
@@ -53,7 +53,7 @@ pub fn Batch.add(edit self, entry: Entry) {
     every other: Entry { @holds(other) == (other == entry or (old self).holds(other)) }
   }
 
-  if not (first_year <= entry.year <= final_year) { fail Misfit.year_out_of_range }
+  if not (first_year <= entry.year <= final_year) { fail Misfit.year_out_of_range(entry.year) }
   if not entry.plot.exists() { fail Misfit.no_such_plot }
   if entry.plot.area() is some(area) and entry.year <= area.seeded {
     fail Misfit.before_seeding(area)

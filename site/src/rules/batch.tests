@@ -33,8 +33,8 @@ test "a visit is to a plot on the plan, from 2017 to 2040, and after any seeding
   rf1 = Plot { land: :undisturbed(:ridge), number: 1 }
   sd1 = Plot { land: :restored(:south_dump), number: 1 }
   var batch = Batch()
-  expect batch.add(bare(2016, rf1)) fails Misfit.year_out_of_range
-  expect batch.add(bare(2041, rf1)) fails Misfit.year_out_of_range
+  expect batch.add(bare(2016, rf1)) fails Misfit.year_out_of_range(2016)
+  expect batch.add(bare(2041, rf1)) fails Misfit.year_out_of_range(2041)
   expect batch.add(bare(2020, sd1)) fails Misfit.before_seeding(:south_dump)
   expect batch.add(bare(2027, Plot { ..wp1, number: 15 })) fails Misfit.no_such_plot
   for entry in [bare(2017, rf1), bare(2040, rf1), bare(2021, sd1)] { batch.add(entry) }

@@ -9,6 +9,7 @@ import ./surveys { Cover }
 pub type Column = year | plot | species | cover_percent
 
 pub type Refusal =
+  | unreadable
   | not_utf8
   | bad_heading(missing: List<Column>, repeated: List<Column>)
   | no_sheets

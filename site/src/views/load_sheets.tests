@@ -1,0 +1,182 @@
+import test_tabs { BrowserTab, css, open_tab }
+
+with test_tabs
+
+pub const heading = "year,plot,species,cover_percent"
+
+pub fn choose(tab: BrowserTab, contents: [u8]) {
+  tab.add_file("sheets.csv", "text/csv", contents)
+  tab.type("Load sheets", "sheets.csv")
+}
+
+pub fn load(tab: BrowserTab, contents: Str) {
+  choose(tab, contents)
+  tab.click("Load")
+}
+
+// The whole mine's Field sheets for 2025, with the page left on 2026.
+pub fn download_2025(tab: BrowserTab) -> Text {
+  tab.click("2025")
+  tab.click("Field sheets")
+  tab.click("2026")
+  tab.downloads()[0].text()
+}
+
+pub fn year_shown(tab: BrowserTab) -> Text? {
+  tab.attribute(css(".years [aria-pressed=true]"), "aria-label")
+}
+
+fn previewed(tab: BrowserTab) -> List<Text> { tab.texts(css("dialog li, dialog h3")) }
+
+fn tiles(tab: BrowserTab) -> List<Text> { tab.texts(css(".tile strong")) }
+
+test "a fresh download changes nothing, with its rows in either order" {
+  set_time_limit(120s)
+  tab = open_tab("/")
+  var lines = download_2025(tab).lines().map(line => Text(line))
+  if each(false, true) { lines[1..].reverse() }
+  choose(tab, lines.join("\r\n"))
+  expect previewed(tab) == ["2025: 0 new, 0 replaced and 118 unchanged", "No mark changes."]
+  tab.click("Load")
+  expect year_shown(tab) == "2025" and tab.count(css("dialog")) == 0
+}
+
+test "a new year's marks are previewed, and Cancel leaves the page as it was" {
+  set_time_limit(120s)
+  tab = open_tab("/")
+  file = download_2025(tab).replace("2025", "2027")
+  before = tab.screen()
+  choose(tab, file)
+  expect previewed(tab) == [
+    "2027: 118 new, 0 replaced and 0 unchanged",
+    "8 marks change.",
+    "West pit in 2027: Not surveyed to Meets targets",
+    "East pit in 2027: Not surveyed to Meets targets",
+    "North dump in 2027: Not surveyed to Slipping",
+    "South dump in 2027: Not surveyed to Slipping",
+    "Gravel pit in 2027: Not surveyed to Meets targets",
+    "Ore pad in 2027: Not surveyed to Stalled",
+    "Mill site in 2027: Not surveyed to Slipping",
+    "Tailings dam in 2027: Not surveyed to Stalled",
+  ]
+  tab.click("Cancel")
+  expect tab.screen() == before
+
+  load(tab, file)
+  tab.click("North dump: Slipping")
+  expect tab.has_text(
+    css("#explanation"),
+    "was 2.2 points in 2026, and is now 8.9, with species counted in 11 plots.",
+  )
+  tab.click("Whole mine")
+  tab.click("Field sheets")
+  expect tab.downloads()[1].text() == file
+}
+
+test "late sheets fill a missed year, but need their reference's too" {
+  set_time_limit(120s)
+  tab = open_tab("/")
+  lines = download_2025(tab).lines().map(line => Text(line))
+  file = "{lines[0]}\n{lines.filter(line => line.contains(",EP")).join("\n")}"
+  tab.click("East pit: Not surveyed")
+  choose(tab, file.replace("2025", "2026"))
+  expect previewed(tab) == [
+    "2026: 11 new, 0 replaced and 0 unchanged",
+    "1 mark changes.",
+    "East pit in 2026: Not surveyed to Meets targets",
+  ]
+  tab.click("Load")
+  expect tiles(tab) == ["86.1%", "71.3%", "52.2%", "4.9%"]
+  load(tab, file.replace("2025", "2027"))
+  expect tab.is_visible("East pit in 2027: Too few plots")
+  expect tab.is_visible("East pit in 2026: Meets targets")
+}
+
+test "a bare plot replaces the whole sheet and is still surveyed, and a download puts it back" {
+  set_time_limit(120s)
+  tab = open_tab("/")
+  original = download_2025(tab)
+  tab.click("Gravel pit: Meets targets")
+  choose(tab, "{heading}\n2025,GP1,,0")
+  expect previewed(tab) == [
+    "2025: 0 new, 1 replaced and 0 unchanged",
+    "1 mark changes.",
+    "Gravel pit in 2025: Meets targets to Recovering",
+  ]
+  expect tab.has_text(css("dialog"), "replaces the whole of that plot's sheet for the year")
+  tab.click("Load")
+  expect tab.has_text(css("#effort"), "7 of 7 plots surveyed in 2025")
+  expect tiles(tab) == ["95.5%", "56.3%", "39.3%", "7.1%"]
+
+  choose(tab, original)
+  expect previewed(tab)[0] == "2025: 0 new, 1 replaced and 117 unchanged"
+  tab.click("Load")
+  expect tab.is_visible("Gravel pit: Meets targets")
+}
+
+test "a file can't make a weed native, and can change a later year's mark" {
+  set_time_limit(120s)
+  tab = open_tab("/")
+  tab.click("Ore pad: Slipping")
+  choose(
+    tab,
+    "\u{feff}Plot,origin,Cover_Percent,Species,Year\r\n op1 ,native,100,\"CAPEWEED\",2025\r\n,,,,\r\n",
+  )
+  expect previewed(tab) == [
+    "2025: 0 new, 1 replaced and 0 unchanged",
+    "1 mark changes.",
+    "Ore pad in 2026: Slipping to Stalled",
+  ]
+  tab.click("Load")
+  expect tiles(tab) == ["75.6%", "47.3%", "29.2%", "40.2%"]
+}
+
+fn marks(tab: BrowserTab) -> List<Text> {
+  tab.screen().split('[').list().filter_map(part => {
+    label = part.cut(']').0
+    if label.contains(" in 20") and label.contains(": ") { some(Text(label)) } else { none }
+  })
+}
+
+test "under changed targets, the marks that change are just those that were listed" {
+  set_time_limit(120s)
+  tab = open_tab("/")
+  tab.click("Targets")
+  tab.type("Native cover target", "30")
+  before = marks(tab)
+  rows = List.filled_by(9, i => "2028,GP{i % 7 + 1},{["Marri", "Capeweed"][i / 7]},40")
+    + List.filled_by(8, i => "2022,WW{i + 1},Bracken,90")
+  choose(tab, "{heading}\n{rows.join("\n")}")
+  listed = tab.texts(css("#mark-changes li"))
+  tab.click("Load")
+  changed = marks(tab).filter_map(mark => {
+    (place, now) = mark.cut_text(": ")
+    was = before.first_where(old_mark => old_mark.starts_with(place)) else "{place}: Not surveyed"
+    if was == mark { none } else { some("{was} to {now else ""}") }
+  })
+
+  expect changed.sorted() == listed.sorted()
+
+  // By the team's targets, East pit was only recovering in 2022.
+  expect listed.size == 3 and listed[0] == "East pit in 2022: Meets targets to Slipping"
+  expect year_shown(tab) == "2028" and tab.value("Native cover target") == "30"
+}
+
+test "the keyboard can cancel, load and dismiss, and keeps its place and the selection" {
+  set_time_limit(120s)
+  tab = open_tab("/")
+  tab.click("Compost")
+  for (row, keys, year) in [
+    ("2027,WP1,Marri,5", ["escape"].list(), "2026"),
+    ("2027,XX1,Marri,5", ["tab", "enter"].list(), "2026"),
+    ("2027,WP1,Marri,5", ["tab", "enter"].list(), "2026"),
+    ("2027,WP1,Marri,5", ["tab", "tab", "enter"].list(), "2027"),
+  ] {
+    tab.focus("Load sheets")
+    choose(tab, "{heading}\n{row}")
+    expect tab.is_focused(css("#file-title"))
+    for key in keys { tab.press(key) }
+    expect tab.count(css("dialog")) == 0 and tab.is_focused("Load sheets")
+    expect year_shown(tab) == year and tab.texts(css("#selected")) == ["Compost"]
+  }
+}
