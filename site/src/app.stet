@@ -1,8 +1,10 @@
 import icons { Icon }
+import widgets/dialog
 import widgets/toasts
 import widgets/tooltips
 import ./archive { Archive, InventedArchive }
 import ./lasso
+import ./state
 import ./views/findings { Findings }
 import ./views/load_sheets { LoadSheetsButton }
 import ./views/method { MethodButton }
@@ -14,6 +16,8 @@ import ./views/timeline { Timeline }
 import ./views/treatment_picker { TreatmentPicker }
 
 with Archive = InventedArchive {}
+
+claim before state.remove_loaded() { dialog.confirm returned true }
 
 view Page() {
   var shows_targets = false
@@ -49,6 +53,7 @@ view Page() {
       </div>
       <Tables/>
     </main>
+    <dialog.ConfirmDialog/>
     <tooltips.Tooltips/>
     <toasts.ToastList/>
   </div>

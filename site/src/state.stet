@@ -10,8 +10,13 @@ import ./rules/standing
 import ./rules/targets { Percent, Targets }
 import ./rules/verdicts { Verdict }
 
+live saved_sheets =
+  storage.slot("sheets", Batch(), shows_notice: false, on.outside_change: stay_on_the_timeline())
+pub live loaded = @saved_sheets.value
+pub live has_unsaved_sheets = @saved_sheets.has_failed
+pub live has_unreadable_sheets = @saved_sheets.is_unreadable
+
 pub var built_in = Archive.surveys()
-pub var loaded = Batch()
 pub live surveys = @loaded.over(@built_in)
 pub live last_year = @surveys.last_year()
 pub var year: Year = @last_year
@@ -59,10 +64,26 @@ pub fn set_goal(measure: Measure, percent: Percent) {
 
 pub fn reset_goals() { @saved_goals.set(Targets {}) }
 
-pub fn load(file: Batch) {
-  @loaded = @loaded.followed_by(file, @built_in)
-  show_year(file.years().last() else panic("a file with no sheets is refused"))
+// Returns false, and loads nothing, if another tab has saved sheets that this one hadn't heard of.
+// The preview would have been of other surveys than those that the file went into.
+pub fn load(file: Batch) -> Bool {
+  (seen, next) = (@loaded, @loaded.followed_by(file, @built_in))
+  is_loaded = @saved_sheets.change(saved => {
+    if saved != seen { return false }
+    saved = copy next
+    true
+  })
+
+  if is_loaded { show_year(file.years().last() else panic("a file with no sheets is refused")) }
+  is_loaded
 }
+
+pub fn remove_loaded() {
+  @saved_sheets.set(Batch())
+  stay_on_the_timeline()
+}
+
+fn stay_on_the_timeline() { @year = min(@year, @last_year) }
 
 pub fn spotlight_on(species: Species?) { @spotlight = species }
 
@@ -82,6 +103,7 @@ task play_through_the_years {
   while @year < @last_year {
     await sleep(1s)
     @year += 1
+    stay_on_the_timeline()  // The years ahead may have been removed during the wait.
   }
 
   @is_playing = false

@@ -1,4 +1,5 @@
 // Sheets that a crew has handed in, built up a row at a time.
+import json { Json }
 import ./flora { Species }
 import ./mine { Area, Plot, Year, first_year }
 import ./surveys { Cover, Sheet, Surveys, whole }
@@ -24,8 +25,12 @@ pub type Batch { pub readonly sheets: Map<(Year, Plot), Sheet> }
     could_be_visited(visit.1, visit.0) and sheet.cover.values().sum() <= 1000
   }
 
-spec fn could_be_visited(plot: Plot, year: Year) -> Bool {
-  2017 <= year <= 2040 and plot.exists() and if plot.land is :restored(area) { year > area.seeded }
+// The page saves one. The claim above is checked as that's read back.
+pub Batch is Json
+
+fn could_be_visited(plot: Plot, year: Year) -> Bool {
+  if plot.land is :restored(area) and year <= area.seeded { return false }
+  2017 <= year <= 2040 and plot.exists()
 }
 
 pub fn Batch.new() -> Batch { Batch { sheets: Map() } }

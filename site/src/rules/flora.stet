@@ -1,5 +1,6 @@
 // The plants that the surveys record. They're real species of the jarrah forest in south-western
 // Australia, though everything that the page says about where they grow is invented.
+import json { Json }
 
 pub type Origin = native | weed
 pub type Form = tree | shrub | climber | herb | grass
@@ -51,5 +52,7 @@ pub table Species  | label: Str            | latin: Str                  | form:
   veldt_grass      | "Veldt grass"         | "Ehrharta calycina"         | :grass     | :weed
   cottonbush       | "Cottonbush"          | "Gomphocarpus fruticosus"   | :shrub     | :weed
 }
+
+pub Species is Json
 
 pub const native_count = Species.all.count(species => species.origin == :native)

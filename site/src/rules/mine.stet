@@ -1,4 +1,5 @@
 // The mine's restored areas, the undisturbed stands that they're held against, and their plots.
+import json { Json }
 
 pub type Year = u16
 
@@ -42,6 +43,11 @@ pub fn Land.label(self) -> Str {
 
 // Plots are fixed, all of one size, and numbered from 1 on each piece of land.
 pub data Plot { land: Land, number: Int }
+
+pub Stand is Json
+pub Area is Json
+pub Land is Json
+pub Plot is Json
 
 pub fn Plot.code(self) -> Text {
   match @land {

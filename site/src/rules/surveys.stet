@@ -1,4 +1,5 @@
 // What was written down in the field.
+import json { Json }
 import ./cover { on_sheet }
 import ./flora { Origin, Species }
 import ./mine { Plot, Year, first_year }
@@ -12,6 +13,7 @@ pub type Cover = Int where 1 <= it <= whole
 // The record of one visit to one plot. An empty sheet means bare ground, which is not the same as
 // a plot that nobody visited. That has no sheet at all.
 pub data Sheet { cover: Map<Species, Cover> }
+pub Sheet is Json
 
 pub fn Sheet.has(self, species: Species) -> Bool {
   claim result == (@cover_of(species) > 0)  // The least trace of a species counts.

@@ -2,6 +2,7 @@
 import icons { Icon }
 import uploads
 import widgets/dialog
+import widgets/toasts
 import ../rules/batch { Batch }
 import ../rules/preview
 import ../rules/sheet_file { Refusal }
@@ -25,6 +26,14 @@ pub view LoadSheetsButton() {
     }
   }
 
+  fn load(file: Batch) {
+    if state.load(file) {
+      @chosen = none
+    } else {
+      toasts.show("Another tab has changed the sheets. Check the preview again.", kind: :warning)
+    }
+  }
+
   <uploads.FileButton
     id="load-sheets"
     class="ghost"
@@ -43,15 +52,7 @@ pub view LoadSheetsButton() {
           <Preview file={file}/>
           <footer>
             <button on.click={@chosen = none}>"Cancel"</button>
-            <button
-              class="primary"
-              on.click={
-                state.load(file)
-                @chosen = none
-              }
-            >
-              "Load"
-            </button>
+            <button class="primary" on.click={load(file)}>"Load"</button>
           </footer>
         }
         :refused(refusal) => {

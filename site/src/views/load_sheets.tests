@@ -38,7 +38,7 @@ test "a fresh download changes nothing, with its rows in either order" {
   choose(tab, lines.join("\r\n"))
   expect previewed(tab) == ["2025: 0 new, 0 replaced and 118 unchanged", "No mark changes."]
   tab.click("Load")
-  expect year_shown(tab) == "2025" and tab.count(css("dialog")) == 0
+  expect year_shown(tab) == "2025" and tab.count(css("dialog, #loaded")) == 0
 }
 
 test "a new year's marks are previewed, and Cancel leaves the page as it was" {
@@ -90,6 +90,7 @@ test "late sheets fill a missed year, but need their reference's too" {
   load(tab, file.replace("2025", "2027"))
   expect tab.is_visible("East pit in 2027: Too few plots")
   expect tab.is_visible("East pit in 2026: Meets targets")
+  expect tab.is_visible("Includes 22 loaded sheets.")
 }
 
 test "a bare plot replaces the whole sheet and is still surveyed, and a download puts it back" {
@@ -107,11 +108,12 @@ test "a bare plot replaces the whole sheet and is still surveyed, and a download
   tab.click("Load")
   expect tab.has_text(css("#effort"), "7 of 7 plots surveyed in 2025")
   expect tiles(tab) == ["95.5%", "56.3%", "39.3%", "7.1%"]
+  expect tab.texts(css("#loaded")) == ["Includes 1 loaded sheet."]
 
   choose(tab, original)
   expect previewed(tab)[0] == "2025: 0 new, 1 replaced and 117 unchanged"
   tab.click("Load")
-  expect tab.is_visible("Gravel pit: Meets targets")
+  expect tab.is_visible("Gravel pit: Meets targets") and tab.count(css("#loaded")) == 0
 }
 
 test "a file can't make a weed native, and can change a later year's mark" {

@@ -3,12 +3,14 @@ import ../rules/figures { Measure }
 import ../rules/mine { Area }
 import ../rules/verdicts { Progress, Verdict }
 import ../state
+import ./loaded_note { LoadedNote }
 import ./marks { Mark }
 import ./words
 
 pub view Headline() {
   <hgroup>
     <h2 id="headline" aria-live="polite">{headline()}</h2>
+    <LoadedNote/>
     <p class="muted">
       // Changed targets outlast a reload, so the page has to say that they aren't the team's.
       if state.has_own_goals {
