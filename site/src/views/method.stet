@@ -1,7 +1,16 @@
 import icons { Icon }
 import widgets/dialog
+import ../rules/batch { final_year }
+import ../rules/mine { first_year }
 import ../rules/verdicts { fewest_plots, most_pace_years, slowest_pace, smallest_slip, stall_years }
 import ./words
+
+const example_file = """
+  year,plot,species,cover_percent
+  2027,WP1,Jarrah,32.5
+  2027,WP1,Corymbia calophylla,10
+  2027,WP2,,0
+  """
 
 pub view MethodButton() {
   var is_open = false
@@ -26,7 +35,7 @@ view Method() {
     <dd>
       "Each spring, a crew lists the plants in fixed 10 m plots, and how much ground each covers. "
       "An area is held against the nearest undisturbed stand, in the same year. "
-      "The species are real, but the mine and its surveys are invented."
+      "The species are real, but the mine and its built-in surveys are invented."
     </dd>
     <dt>"Native species"</dt>
     <dd>
@@ -73,5 +82,23 @@ view Method() {
     </dd>
     <dt>"Recovering"</dt>
     <dd>"It misses a target, but isn't slipping, and hasn't stalled or is too new to tell."</dd>
+    <dt>"Loading sheets"</dt>
+    <dd>
+      "Load sheets takes a CSV file in UTF-8, such as Field sheets downloads. Line 1 names the "
+      "columns year, plot, species and cover_percent, in any order, and others are ignored. "
+      "A plot's rows for one year make its sheet. Here WP1 has two species, and WP2 is bare."
+      <pre>{example_file}</pre>
+    </dd>
+    <dd>
+      "The year is from {first_year} to {final_year}, and after seeding for restored ground. The "
+      "plot is any on the plan. The species is one that this page knows, by its Latin or common "
+      "name, and is on a sheet only once. Cover is from 0.1 to 100, with at most one decimal, and a "
+      "sheet totals at most 100. A bare plot has just one row, with no species and a cover of zero."
+    </dd>
+    <dd>
+      "One faulty line refuses the whole file. Otherwise you see which marks would change before "
+      "you load it. A sheet replaces the whole of that plot's sheet for the year. Loaded sheets are "
+      "kept in this browser alone, until you remove them."
+    </dd>
   </dl>
 }
