@@ -45,7 +45,7 @@ h3 { font: 600 0.95rem var(--font-sans); }
 
 main { display: grid; grid-template-columns: minmax(0, 1fr); gap: 1rem; padding-block: 1rem 2rem; }
 .opening { display: flex; flex-wrap: wrap; gap: 0.6rem 1rem; align-items: center; }
-.opening hgroup { flex: 1 1 46rem; }
+.opening hgroup { flex: 1 1 54rem; }
 .workbench { display: grid; grid-template-columns: minmax(0, 3fr) minmax(0, 2fr); gap: 1rem; }
 
 .panel {
@@ -62,6 +62,9 @@ dialog.sheet-file { display: grid; gap: 0.75rem; width: 36rem; }
 
 .panel tr { --row-background: var(--card); }
 .panel thead th { background: var(--card); }
+
+/* A margin beside the pinned column would show the years that have scrolled under it. */
+#scorecard { margin-inline: 0; padding-inline: 0; }
 
 tbody button.link {
   display: inline-flex;
