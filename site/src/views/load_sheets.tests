@@ -1,4 +1,6 @@
-import test_tabs { BrowserTab, css, open_tab }
+import test_tabs { BrowserTab, css, open_tab, role }
+import ../rules/flora { Species }
+import ../rules/mine
 
 with test_tabs
 
@@ -181,4 +183,40 @@ test "the keyboard can cancel, load and dismiss, and keeps its place and the sel
     expect tab.count(css("dialog")) == 0 and tab.is_focused("Load sheets")
     expect year_shown(tab) == year and tab.texts(css("#selected")) == ["Compost"]
   }
+}
+
+test "the page does without natives, on either side" {
+  set_time_limit(120s)
+  tab = open_tab("/")
+  rows = mine.all_plots().flat_map(plot => [
+    "2027,{plot.code()},,0",
+    "2028,{plot.code()},{if plot.area() is none { "Capeweed" } else { "Marri" }},100",
+  ])
+  load(tab, "{heading}\n{rows.join("\n")}")
+  for (year, figures) in [("2027", "0.0% 0.0% 0.0% 0.0%"), ("2028", "0.0% 0.0% 100.0% 0.0%")] {
+    tab.click(year)
+    expect tiles(tab).join(" ") == figures
+    for (name, count) in [("Treatments", 4), ("Species", if year == "2027" { 0 } else { 2 })] {
+      tab.click(role(:tab, name))
+      expect tab.count(css("tbody tr")) == count
+    }
+
+    expect tab.is_visible("The plots that were surveyed in {year} were bare.") == (year == "2027")
+  }
+}
+
+test "the largest file, with every species in every plot and year, loads and is kept" {
+  set_time_limit(300s)
+  var file = "{heading}\n"
+  for plot in mine.all_plots() {
+    for year in max(2017, (plot.area()?.seeded else 0) + 1)..=2040 {
+      for species in Species.all { file.add("{year},{plot.code()},{species.latin},2.2\n") }
+    }
+  }
+
+  tab = open_tab("/")
+  load(tab, file)
+  tab.reload()
+  expect tab.texts(css("#loaded")) == ["Includes 2,764 loaded sheets."]
+  expect tiles(tab) == ["100.0%", "100.0%", "79.2%", "19.8%"]
 }

@@ -73,7 +73,13 @@ pub view SpeciesTable() {
   <data_table.Table
     table={@table}
     label="Species found"
-    empty="None of the selected plots were surveyed in {state.year}."
+    empty={
+      if state.sample.restored.is_empty() {
+        "None of the selected plots were surveyed in {state.year}."
+      } else {
+        "The plots that were surveyed in {state.year} were bare."
+      }
+    }
   >
     view cell(row, field) {
       match field {
