@@ -1,14 +1,15 @@
 # Mine Land Recovery
 
 A dashboard for a team that has to show that native plants are returning to a closed mine. It holds
-eight restored areas against the nearest undisturbed bush over ten years, and corrects species
-counts for how much surveying was done. The species are real. The mine and its surveys are invented.
+eight restored areas against the nearest undisturbed bush year by year, and corrects species
+counts for how much surveying was done. The species are real. The mine and its ten years of surveys
+are invented, and a team can load more.
 
 It's a web page with no server, written in Stet. Stet's pages are experimental, and this one has
 been tried only in Chromium.
 
     stet run --watch    # serves it, and needs Node 22.15 or later
-    stet test           # runs the tests, some of them in Chromium
+    stet test           # runs the tests, the page's in Chromium
     stet prove          # proves the claims
     stet release        # writes the site to site/dist
 
@@ -161,12 +162,26 @@ These are proved for any surveys and any targets, not just the ones on the page.
   that target, out of all that are selected.
 - **An area never passes, or counts as on target, when half or more of its plots were missed.**
 
+**Loading sheets**
+
+- A row joins a file's sheets just when its year is from 2017 to 2040 and after any seeding, its
+  plot is on the plan, and its sheet has room: no species twice, at most 100% in all, and one row
+  if it's bare. A row that's refused leaves them as they were, for the next to be checked against.
+- **A file is all or nothing.** If it's accepted, none of its rows was faulty, and its sheets have
+  every one of its rows and no other. Reading those rows from the file's text is only tested.
+- **After a load, each of the file's sheets is as written, and every other is as before.**
+- **The preview has a mark just when the load changes its verdict,** for any area and any year, with
+  the old verdict and the new. Its counts of new, replaced and unchanged sheets are right.
+- The count of loaded sheets is zero just when every sheet is the built-in one.
+- The timeline ends at the latest year that has a sheet.
+- The page calls for the loaded sheets to be removed only after a yes.
+
 ### Where the proofs stop
 
 They run from the field sheets to the figures and verdicts, in site/src/rules, and cover only the
 calls that return. Overflow is checked as the page runs, and would panic and not give a wrong
 figure. Saved targets are checked as they're read, and the team's are used if one isn't from 0% to
-100%.
+100%. So are saved sheets, which are all left out, with a warning, if one breaks the file's rules.
 
 These are only tested:
 
@@ -178,7 +193,11 @@ These are only tested:
 - That the species trend joins two years only if they were counted at the same number of plots.
 - Turning the proved counts into the curve's points. They're compared with a slow model that tries
   every choice of plots.
-- That the Field sheets download reads back as the sheets behind the figures.
+- That the Field sheets download reads back as the sheets behind the figures, so that **loading a
+  fresh one changes no sheet.** That's tried on every built-in year, and on generated sheets.
+- Reading a file's heading and cells, that a good file isn't refused, and which lines are listed as
+  faulty. So is that the page loads the file that it previewed, changes nothing on a refusal or on
+  Cancel, saves what it loads, and scrolls to the year on show.
 - Which plots a lasso or a click catches, and that each area's reference is its nearest stand.
 
 Which species are weeds, and which treatment each area had, are tables, and are taken on trust.
@@ -199,15 +218,25 @@ The brief leaves these open, and a real team would want to set its own.
   and is green only when all of them are on target.
 - **The trends begin in 2017,** as the timeline does. An older survey isn't drawn there, but an area
   can still be measured against it.
+- **A cover is digits with at most one decimal,** so .5 is read, and 5.50, 5% and 5,5 are faulty. So is
+  any row with more filled cells than the heading has columns. A line is listed with its first fault.
+- **Lines are numbered as a text editor would,** with the empty ones. A row that spans lines goes by
+  its first, and empty rows above the heading are skipped.
+- **Sheets that the browser can't save are still loaded,** until a reload, and the page warns of that.
+- **Tabs share their loaded sheets.** An open preview follows another tab's load. If it has missed
+  one, Load brings it up to date and asks again.
 
 ## The code
 
 In site/src, rules/ has the measures, the verdicts and their claims, with no vars or views. There,
 picks.stet and cover.stet define the figures from the sheets alone, for the claims to be stated in.
-invented/ makes the surveys from a fixed seed, and the page gets them through archive.stet. map/ has
-the plan's geometry, state.stet and lasso.stet have the state, and views/ draws it.
+sheet_file.stet reads a file into a `Batch`, and preview.stet says what that would change.
+invented/ makes the built-in surveys from a fixed seed, and the page gets them through archive.stet.
+map/ has the plan's geometry, state.stet and lasso.stet have the state, and views/ draws it.
 
-It uses Stet's look, data table, tabs, dialog, toasts, tooltips and icons. It leaves extra/zoomable,
-whose drag would fight the lasso, and widgets/shortcuts, since Escape is the only key. Plots are
-picked from a table and not widgets/combobox, so that their cover can be read too. Stet has no part
-for charts here, so those are plain SVG.
+It uses Stet's look, data table, tabs, dialog, toasts, tooltips and icons, and the file button from
+uploads, though not its queue, since nothing is sent. A preview and a refusal are lists to read from
+top to bottom, so they aren't data tables. It leaves extra/zoomable, whose drag would fight the
+lasso, and widgets/shortcuts, since Escape is the only key. Plots are picked from a table and not
+widgets/combobox, so that their cover can be read too. Stet has no part for charts here, so those
+are plain SVG.
