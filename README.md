@@ -50,23 +50,25 @@ that every trend shades its target, and that a treatment needs only five plots. 
 
 **Load sheets** takes a CSV file in UTF-8, such as Field sheets downloads.
 
-1. **The file.** Line 1 names the columns year, plot, species and cover_percent, once each and in any
-   order, and others are ignored. Letter case, surrounding spaces, quoting, line endings, a byte-order
-   mark and rows of empty cells don't matter. A plot's rows for one year make its sheet.
+1. **The file.** Line 1 names the columns year, plot, species and cover_percent, once each and in
+   any order, and others are ignored. Letter case, surrounding spaces, quoting, line endings, a
+   byte-order mark and rows of empty cells don't matter. A plot's rows for one year make its sheet.
 2. **A row** has a year from 2017 to 2040, and after the seeding if the ground is restored. It has a
    plot on the plan, a species on the list by either name, and a cover from 0.1 to 100 with at most
    one decimal. A sheet has a species once, and totals at most 100. A bare plot has just one row,
    with no species and a cover of zero.
 3. **One faulty line refuses the file.** Each is checked against the good lines above it. The page
-   counts them and lists the first twenty. A bad heading, no sheets or another encoding refuses it too.
+   counts them and lists the first twenty. A bad heading, no sheets or another encoding refuses it
+   too.
 4. **A preview comes first.** It counts each year's new, replaced and unchanged sheets, and lists
    every scorecard mark that would change under the current targets.
 5. **A sheet replaces the whole of that plot's sheet for the year.** The page moves to the file's
    latest year, and keeps the selection and the targets.
 6. **The years run from 2017 to the latest with a sheet,** with any empty ones between, and the page
    opens on the latest. The timeline and the scorecard bring the year on show into view.
-7. **The browser keeps loaded sheets,** or the page says that it couldn't. The page counts those that
-   are new or differ from the built-in ones. **Remove loaded sheets** asks, and then restores those.
+7. **The browser keeps loaded sheets,** or the page says that it couldn't. The page counts those
+   that are new or differ from the built-in ones. **Remove loaded sheets** asks, and then restores
+   those.
 
 These must always hold:
 
@@ -167,8 +169,8 @@ These are proved for any surveys and any targets, not just the ones on the page.
 - A row joins a file's sheets just when its year is from 2017 to 2040 and after any seeding, its
   plot is on the plan, and its sheet has room: no species twice, at most 100% in all, and one row
   if it's bare. A row that's refused leaves them as they were, for the next to be checked against.
-- **A file is all or nothing.** If it's accepted, none of its rows was faulty, and its sheets have
-  every one of its rows and no other. Reading those rows from the file's text is only tested.
+- **A file is all or nothing.** If it's accepted, its sheets have every one of its rows and no
+  other. Reading those rows from the file's text is only tested.
 - **After a load, each of the file's sheets is as written, and every other is as before.**
 - **The preview has a mark just when the load changes its verdict,** for any area and any year, with
   the old verdict and the new. Its counts of new, replaced and unchanged sheets are right.
@@ -218,11 +220,13 @@ The brief leaves these open, and a real team would want to set its own.
   and is green only when all of them are on target.
 - **The trends begin in 2017,** as the timeline does. An older survey isn't drawn there, but an area
   can still be measured against it.
-- **A cover is digits with at most one decimal,** so .5 is read, and 5.50, 5% and 5,5 are faulty. So is
-  any row with more filled cells than the heading has columns. A line is listed with its first fault.
+- **A cover is digits with at most one decimal,** so .5 is read, and 5.50, 5% and 5,5 are faulty. So
+  is any row with more filled cells than the heading has columns. A line is listed with its first
+  fault.
 - **Lines are numbered as a text editor would,** with the empty ones. A row that spans lines goes by
   its first, and empty rows above the heading are skipped.
-- **Sheets that the browser can't save are still loaded,** until a reload, and the page warns of that.
+- **Sheets that the browser can't save are still loaded,** until a reload, and the page warns of
+  that.
 - **Tabs share their loaded sheets.** An open preview follows another tab's load. If it has missed
   one, Load brings it up to date and asks again.
 

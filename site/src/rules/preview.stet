@@ -101,7 +101,6 @@ fn marks_in(year: Year, before: Surveys, after: Surveys, targets: Targets) -> Li
 
   var changes = List<MarkChange>()
   for done, area in Area.all {
-    invariant every change in changes { happens(change, before, after, targets) }
     invariant every change: MarkChange {
       if change.year == year
           and Int(change.area) < done

@@ -1,4 +1,12 @@
-.timeline { display: flex; flex: 1; gap: 0.5rem; align-items: center; justify-content: end; min-width: 0; }
+.timeline {
+  display: flex;
+  flex: 1;
+  gap: 0.5rem;
+  align-items: center;
+  justify-content: end;
+  min-width: 0;
+}
+
 .primary { flex: none; min-width: 5.5rem; border-radius: 2rem; }
 
 .years {
