@@ -221,8 +221,7 @@ The brief leaves these open, and a real team would want to set its own.
 - **The trends begin in 2017,** as the timeline does. An older survey isn't drawn there, but an area
   can still be measured against it.
 - **A cover is digits with at most one decimal,** so .5 is read, and 5.50, 5% and 5,5 are faulty. So
-  is any row with more filled cells than the heading has columns. A line is listed with its first
-  fault.
+  is a row with anything past the heading's last column. A line is listed with its first fault.
 - **Lines are numbered as a text editor would,** with the empty ones. A row that spans lines goes by
   its first, and empty rows above the heading are skipped.
 - **Sheets that the browser can't save are still loaded,** until a reload, and the page warns of
