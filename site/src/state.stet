@@ -12,6 +12,7 @@ import ./rules/verdicts { Verdict }
 
 live saved_sheets =
   storage.slot("sheets", Batch(), shows_notice: false, on.outside_change: stay_on_the_timeline())
+
 pub live loaded = @saved_sheets.value
 pub live has_unsaved_sheets = @saved_sheets.has_failed
 pub live has_unreadable_sheets = @saved_sheets.is_unreadable
@@ -74,7 +75,10 @@ pub fn load(file: Batch) -> Bool {
     true
   })
 
-  if is_loaded { show_year(file.years().last() else panic("a file with no sheets is refused")) }
+  if is_loaded {
+    show_year(file.years().last() else panic("a file with no sheets is refused"))
+  }
+
   is_loaded
 }
 
