@@ -46,6 +46,29 @@ that every trend shades its target, and that a treatment needs only five plots. 
 - **The Treatments table pools its areas.** Pooling different ground raises richness, so a treatment
   can look better there than any of its areas does.
 
+## More natives than last time?
+
+The **Species** tab says how many natives the selected plots held in the year on show, and compares
+that with their *previous survey*. That's the latest earlier year in which any of them has a sheet,
+built-in or loaded, even a bare one. Weeds and the undisturbed plots play no part.
+
+| When | It says |
+|-|-|
+| As many of the plots were surveyed in both years | "That's 2 more natives than in 2024.", "That's 1 fewer native than in 2025." or "That's as many natives as in 2023." |
+| One year has more plots | "At 6 plots each, that's 1.5 more natives than in 2020.", or "about as many" if that rounds to 0.0 |
+| There's no previous survey | "This is their first survey." |
+| None of the plots was surveyed in the year on show | Neither the count nor the comparison |
+
+**The second row departs from the ticket, and is for the owner to confirm.** The ticket subtracts
+the two counts, but the brief says that richness is compared only at equal numbers of plots. A crew
+that visits more plots finds more species, even if nothing has changed. So the larger survey is cut
+down to the smaller's size, as on the curve, and the difference is given to the nearest tenth.
+
+These must always hold:
+
+- The sentence never names a year in which none of the selected plots was surveyed.
+- It compares two years only at equal numbers of plots, though they may be different plots.
+
 ## Loading the crew's sheets
 
 **Load sheets** takes a CSV file in UTF-8, such as Field sheets downloads.
@@ -69,6 +92,9 @@ that every trend shades its target, and that a treatment needs only five plots. 
 7. **The browser keeps loaded sheets,** or the page says that it couldn't. The page counts those
    that are new or differ from the built-in ones. **Remove loaded sheets** asks, and then restores
    those.
+8. **Restored plots can be handed in before the undisturbed ones.** Field sheets is offered whenever
+   a selected plot has a sheet that year. Where only the undisturbed sheets are missing, the tiles
+   have dashes, and the page says "There's no curve until the undisturbed plots are surveyed too."
 
 These must always hold:
 
