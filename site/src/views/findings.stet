@@ -18,7 +18,7 @@ pub view Findings() {
       <button
         class="ghost small"
         data-tip="Download the sheets behind these figures, as CSV"
-        disabled={state.measured is none}
+        disabled={state.sample.restored.is_empty()}
         on.click={download_sheets()}
       >
         <Icon name={icons.download}/>

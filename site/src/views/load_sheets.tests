@@ -95,6 +95,39 @@ test "late sheets fill a missed year, but need their reference's too" {
   expect tab.is_visible("Includes 22 loaded sheets.")
 }
 
+test "restored plots that come in before the undisturbed ones have no curve yet, but download" {
+  set_time_limit(120s)
+  tab = open_tab("/")
+  load(tab, "{heading}\n2029,WP1,Jarrah,50")
+  tab.click(role(:tab, "Plots"))
+  tab.type(css("input[type=search]"), "WP1")
+  tab.click("Plot WP1")
+  expect tab.texts(css("figure .blank"))
+    == ["There's no curve until the undisturbed plots are surveyed too."]
+  expect tiles(tab) == ["–", "–", "–", "–"]
+  tab.click("Field sheets")
+  file = tab.downloads()[0].text()
+  expect file.lines() == [
+    "year,land,treatment,plot,species,origin,cover_percent",
+    "2029,West pit,Fresh topsoil,WP1,Eucalyptus marginata,native,50.0",
+  ]
+  choose(tab, file)
+  expect previewed(tab) == ["2029: 0 new, 0 replaced and 1 unchanged", "No mark changes."]
+}
+
+test "undisturbed sheets alone, or another area's, give a selection nothing to download" {
+  set_time_limit(120s)
+  tab = open_tab("/")
+  load(tab, "{heading}\n2029,RF1,Jarrah,50\n2029,GP1,,0")
+  tab.click("West pit: Not surveyed")
+  expect tab.is_disabled("Field sheets")
+  expect tab.texts(css("figure .blank")) == ["There's no curve without a survey. Try another year."]
+  tab.click("Gravel pit: Too few plots")
+  expect not tab.is_disabled("Field sheets")
+  expect tab.texts(css("figure .blank"))
+    == ["There's no curve until the undisturbed plots are surveyed too."]
+}
+
 test "a bare plot replaces the whole sheet and is still surveyed, and a download puts it back" {
   set_time_limit(120s)
   tab = open_tab("/")

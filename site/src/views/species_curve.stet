@@ -19,8 +19,10 @@ pub view SpeciesCurve() {
 
   <figure>
     <h3>"Native species found as plots are added"</h3>
-    if @in_both == 0 {
+    if state.sample.restored.is_empty() {
       <p class="blank">"There's no curve without a survey. Try another year."</p>
+    } else if state.sample.reference.is_empty() {
+      <p class="blank">"There's no curve until the undisturbed plots are surveyed too."</p>
     } else {
       <Chart restored={@restored} reference={@reference} compared={@compared}/>
       <figcaption>
