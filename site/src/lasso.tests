@@ -33,6 +33,15 @@ test "the figures follow a lasso while it's drawn, and stay when it's let go" {
   expect tab.texts(css(".tile strong")) == ["113.8%", "65.1%", "62.4%", "4.1%"]
 }
 
+test "the comparison with last time follows a lasso while it's drawn" {
+  tab = open_tab("/")
+  tab.click("2021")
+  tab.click(role(:tab, "Species"))
+  start_drawing(tab, three_plots)
+  expect tab.texts(css("#selected, #last-time"))
+    == ["3 plots in West pit", "That's 2 more natives than in 2020."]
+}
+
 test "a new lasso replaces the last, and one with Shift adds each plot once" {
   tab = open_tab("/")
   draw(tab, ore_pad)

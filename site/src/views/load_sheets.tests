@@ -252,4 +252,6 @@ test "the largest file, with every species in every plot and year, loads and is 
   tab.reload()
   expect tab.texts(css("#loaded")) == ["Includes 2,764 loaded sheets."]
   expect tiles(tab) == ["100.0%", "100.0%", "79.2%", "19.8%"]
+  tab.click(role(:tab, "Species"))
+  expect tab.texts(css("#last-time")) == ["That's as many natives as in 2039."]
 }

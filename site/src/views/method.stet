@@ -43,6 +43,14 @@ view Method() {
       "The curve is the average count over every way of picking that many plots, which is called "
       "rarefaction. A species counts once, however many plots hold it."
     </dd>
+    <dt>"More natives than last time"</dt>
+    <dd>
+      "The Species tab compares the selection's natives with its previous survey, which is the "
+      "latest earlier year in which any of the selected plots was surveyed, on built-in or loaded "
+      "sheets. If one year has more plots, it's cut down to the other's size, as on the curve. The "
+      "sentence then gives that number of plots and the average difference, which may not be what "
+      "you'd get by subtracting the two counts."
+    </dd>
     <dt>"Likeness"</dt>
     <dd>
       "The share of native cover that the two sides have in common, species by species "

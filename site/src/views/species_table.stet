@@ -3,11 +3,14 @@ import fields
 import icons { Icon }
 import extra/data_table
 import ../rules/flora { Origin, Species }
+import ../rules/last_time
 import ../rules/pool { Pool }
+import ../rules/richness
 import ../rules/selection { Sample }
 import ../state
 import ./bar { Bar }
 import ./toolbar { Toolbar }
+import ./words
 
 data Row {
   species: Species,
@@ -44,6 +47,23 @@ table standing(origin: Origin, is_here: Bool) -> Str {
   :native | false => "Not found"
 }
 
+fn against_last_time() -> Text {
+  since = last_time.previous_survey(state.surveys, state.selected, state.year)
+    else return "This is their first survey."
+  change = last_time.change(state.surveys, state.selected, since, state.year)
+  more = if change.gain > 0 { "more" } else { "fewer" }
+  if change.is_cut_down {
+    opening = "At {change.plots.with_noun("plot", "plots")} each, that's"
+    average = words.species(change.gain.abs())
+    if average == "0.0" { return "{opening} about as many natives as in {since}." }
+    return "{opening} {average} {more} natives than in {since}."
+  }
+
+  count = change.gain.abs() / richness.one
+  if count == 0 { return "That's as many natives as in {since}." }
+  "That's {count.with_noun("{more} native", "{more} natives")} than in {since}."
+}
+
 pub view SpeciesTable() {
   live rows = Origin.all.flat_map(origin => rows_for(state.sample, origin))
   live columns = [
@@ -66,6 +86,8 @@ pub view SpeciesTable() {
         "The selected plots held {found(:native).with_noun("native", "natives")} and "
         "{found(:weed).with_noun("weed", "weeds")} in {state.year}."
       </span>
+      " "
+      <span id="last-time">{against_last_time()}</span>
       " A larger selection will tend to hold more. Click a name to find it on the plan."
     </p>
   }

@@ -1,4 +1,5 @@
-import test_tabs { css, open_tab, role }
+import test_tabs { BrowserTab, css, open_tab, role }
+import ./load_sheets { heading, load }
 
 with test_tabs
 
@@ -36,6 +37,7 @@ test "with no survey, no species is called missing" {
   tab.click("East pit: Not surveyed")
   tab.click(role(:tab, "Species"))
   expect tab.is_visible("None of the selected plots were surveyed in 2026.")
+  expect tab.count(css("#species-found, #last-time")) == 0
 }
 
 test "Escape closes a filter and keeps the selection" {
@@ -48,4 +50,112 @@ test "Escape closes a filter and keeps the selection" {
   expect not tab.is_visible(role(:checkbox))
   tab.press_in(css("input[type=search]"), "escape")
   expect tab.texts(css("#selected")) == ["Compost"]
+}
+
+fn open_species() -> BrowserTab {
+  tab = open_tab("/")
+  tab.click(role(:tab, "Species"))
+  tab
+}
+
+fn pick_area(tab: BrowserTab, area: Str) { tab.click(css(".area[aria-label^='{area}:']")) }
+
+fn pick_plot(tab: BrowserTab, code: Str) {
+  tab.click(role(:tab, "Plots"))
+  tab.type(css("input[type=search]"), code)
+  tab.click("Plot {code}")
+  tab.click(role(:tab, "Species"))
+}
+
+// Goes to a year, and returns the natives that were held and how that compares.
+fn natives_in(tab: BrowserTab, year: Str) -> (Text, Text) {
+  tab.click(year)
+  [found, compared] = tab.texts(css("#species-found, #last-time")) else panic("there are two")
+  held = found.strip_prefix("The selected plots held ") else panic("that's how it opens")
+  (held.cut_text(" and ").0, compared)
+}
+
+test "the comparison follows the count, and the year on show, and skips a year with no survey" {
+  set_time_limit(120s)
+  tab = open_species()
+  pick_area(tab, "Gravel pit")
+  expect tab.has_text(
+    role(:tabpanel),
+    "The selected plots held 28 natives and 9 weeds in 2026. That's 1 fewer native than in 2025. A",
+  )
+  expect natives_in(tab, "2025") == ("29 natives", "That's 2 more natives than in 2024.")
+  expect natives_in(tab, "2021") == ("22 natives", "That's 6 more natives than in 2019.")
+  pick_area(tab, "West pit")
+  expect natives_in(tab, "2025") == ("33 natives", "That's as many natives as in 2023.")
+  pick_area(tab, "South dump")
+  expect natives_in(tab, "2021") == ("19 natives", "This is their first survey.")
+}
+
+test "the whole mine, a treatment and one plot are compared with last time too" {
+  set_time_limit(120s)
+  tab = open_species()
+  expect natives_in(tab, "2022") == ("36 natives", "That's as many natives as in 2021.")
+  tab.click("Compost")
+  expect natives_in(tab, "2025") == ("32 natives", "That's 2 more natives than in 2024.")
+  pick_plot(tab, "WP1")
+  expect natives_in(tab, "2026") == ("13 natives", "That's 1 more native than in 2025.")
+}
+
+test "losing a weed isn't losing a native" {
+  tab = open_species()
+  pick_area(tab, "Ore pad")
+  tab.click("2021")
+  expect tab.is_visible("The selected plots held 24 natives and 9 weeds in 2021.")
+  tab.click("2022")
+  expect tab.texts(css("#species-found, #last-time")) == [
+    "The selected plots held 24 natives and 8 weeds in 2022.",
+    "That's as many natives as in 2021.",
+  ]
+}
+
+// A separate calculation in exact fractions gives -0.746, -1.714, 3.019 and 1.667 for these.
+test "two years with different numbers of plots are compared at the smaller" {
+  set_time_limit(120s)
+  tab = open_species()
+  expect natives_in(tab, "2026")
+    == ("35 natives", "At 70 plots each, that's 0.7 fewer natives than in 2025.")
+  expect natives_in(tab, "2024")
+    == ("34 natives", "At 70 plots each, that's 1.7 fewer natives than in 2023.")
+
+  // West pit held 27 in 2019, when all 14 of its plots were visited.
+  pick_area(tab, "West pit")
+  expect natives_in(tab, "2020")
+    == ("24 natives", "At 6 plots each, that's 3.0 more natives than in 2019.")
+  expect natives_in(tab, "2021")
+    == ("33 natives", "At 6 plots each, that's 1.7 more natives than in 2020.")
+}
+
+test "a second plot isn't called a gain, though it doubles the count" {
+  set_time_limit(120s)
+  tab = open_species()
+  load(tab, "{heading}\n2027,WP1,Jarrah,50\n2028,WP1,Jarrah,50\n2028,WP2,Marri,50")
+  expect natives_in(tab, "2028")
+    == ("2 natives", "At 1 plot each, that's about as many natives as in 2027.")
+}
+
+test "a loaded bare sheet is a survey to compare with, until it's removed" {
+  set_time_limit(120s)
+  tab = open_tab("/")
+  load(tab, "{heading}\n2025,GP1,,0")
+  pick_plot(tab, "GP1")
+  expect natives_in(tab, "2025") == ("0 natives", "That's 9 fewer natives than in 2024.")
+  expect natives_in(tab, "2026") == ("10 natives", "That's 10 more natives than in 2025.")
+  tab.click("Remove loaded sheets")
+  tab.click("Remove")
+  expect tab.texts(css("#last-time")) == ["That's 1 more native than in 2025."]
+}
+
+test "neither year needs its undisturbed plots, and empty years between are skipped" {
+  set_time_limit(120s)
+  tab = open_tab("/")
+  load(tab, "{heading}\n2029,WP1,Jarrah,50")
+  pick_plot(tab, "WP1")
+  expect natives_in(tab, "2029") == ("1 native", "That's 12 fewer natives than in 2026.")
+  load(tab, "{heading}\n2030,WP2,Jarrah,50\n2031,WP1,,0")
+  expect natives_in(tab, "2031") == ("0 natives", "That's 1 fewer native than in 2029.")
 }
