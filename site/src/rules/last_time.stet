@@ -43,6 +43,9 @@ pub fn change(surveys: Surveys, selected: Selection, since: Year, year: Year) ->
   claim result.gain
     == expected(Pool(after, :native), result.plots) - expected(Pool(before, :native), result.plots)
 
+  // Nobody is told of gaining more natives than they hold, or of losing more than they had.
+  claim -natives_in(before) * one <= result.gain <= natives_in(after) * one
+
   then = Pool(surveys.of(selected.plots, since), :native)
   now = Pool(surveys.of(selected.plots, year), :native)
   plots = min(then.plots, now.plots)
