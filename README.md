@@ -55,7 +55,7 @@ built-in or loaded, even a bare one. Weeds and the undisturbed plots play no par
 | When | It says |
 |-|-|
 | As many of the plots were surveyed in both years | "That's 2 more natives than in 2024.", "That's 1 fewer native than in 2025." or "That's as many natives as in 2023." |
-| One year has more plots | "At 6 plots each, that's 1.5 more natives than in 2020.", or "about as many" if that rounds to 0.0 |
+| One year has more plots | "At 6 plots each, that's 3.0 more natives than in 2019.", or "about as many" if that rounds to 0.0 |
 | There's no previous survey | "This is their first survey." |
 | None of the plots was surveyed in the year on show | Neither the count nor the comparison |
 
@@ -63,6 +63,8 @@ built-in or loaded, even a bare one. Weeds and the undisturbed plots play no par
 the two counts, but the brief says that richness is compared only at equal numbers of plots. A crew
 that visits more plots finds more species, even if nothing has changed. So the larger survey is cut
 down to the smaller's size, as on the curve, and the difference is given to the nearest tenth.
+West pit held 27 natives in 14 plots in 2019, and 24 in just 6 in 2020. Subtracting would call that
+3 fewer, where at 6 plots each it's 3.0 more.
 
 These must always hold:
 
@@ -158,6 +160,15 @@ These are proved for any surveys and any targets, not just the ones on the page.
 - **Weeds never count toward native targets.** Adding, removing or changing weeds on any sheet leaves
   native richness, likeness and native cover as they were.
 
+**Last time**
+
+- **The previous survey is the latest earlier year in which a selected plot has a sheet,** so it's
+  never a year in which none was surveyed. There's none just when there's no such year.
+- **The two years' natives are compared at equal numbers of plots.** If they have as many, the gain
+  or loss is exactly the difference in the natives found. Otherwise it's the difference in their
+  average counts at the smaller number. No gain is more than the plots hold, and no loss is more
+  than they held.
+
 **The verdicts**
 
 - **An area never passes on a year it wasn't surveyed.** It passes just when that year's sheets meet
@@ -218,6 +229,9 @@ These are only tested:
   the words on the tiles and in the headline, and which gaps an explanation gives. Page tests read
   back figures, curves, bars, tables and every area's mark in every year, against answers from a
   separate calculation in exact fractions.
+- Putting the comparison with last time into words, which includes giving it the previous survey's
+  year and rounding it to a tenth. So are when Field sheets is offered, and what's said in place of
+  a curve.
 - That the species trend joins two years only if they were counted at the same number of plots.
 - Turning the proved counts into the curve's points. They're compared with a slow model that tries
   every choice of plots.
@@ -245,7 +259,10 @@ The brief leaves these open, and a real team would want to set its own.
   pooled together. That gives its figures. A tile's count of areas goes by each area's own stand,
   and is green only when all of them are on target.
 - **The trends begin in 2017,** as the timeline does. An older survey isn't drawn there, but an area
-  can still be measured against it.
+  can still be measured against it, and it can be a selection's previous survey.
+
+The owner has accepted these, about loading sheets.
+
 - **A cover is digits with at most one decimal,** so .5 is read, and 5.50, 5% and 5,5 are faulty. So
   is a row with anything past the heading's last column. A line is listed with its first fault.
 - **Lines are numbered as a text editor would,** with the empty ones. A row that spans lines goes by
@@ -260,6 +277,7 @@ The brief leaves these open, and a real team would want to set its own.
 In site/src, rules/ has the measures, the verdicts and their claims, with no vars or views. There,
 picks.stet and cover.stet define the figures from the sheets alone, for the claims to be stated in.
 sheet_file.stet reads a file into a `Batch`, and preview.stet says what that would change.
+last_time.stet compares a selection's natives with its previous survey.
 invented/ makes the built-in surveys from a fixed seed, and the page gets them through archive.stet.
 map/ has the plan's geometry, state.stet and lasso.stet have the state, and views/ draws it.
 
