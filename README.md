@@ -130,24 +130,25 @@ These are proved for any surveys and any targets, not just the ones on the page.
 **Which sheets count**
 
 - **A selection has that year's sheet for each of its surveyed plots, once,** and no others. It's
-  held against that year's sheets from those plots' reference stands, each stand once.
+  held against that year's sheets from those plots' reference stands, each stand once. If one of
+  those stands wasn't surveyed, the figures rest on the other stands alone.
 - Selecting an area, a treatment or the whole mine gives just its plots, and adding or removing
   plots leaves the rest alone. An undisturbed plot can never be selected as restored ground.
 - **A whole area has the figures that it's judged on,** in whatever order its plots were picked. A
   selection counts as an area just when it has all of that area's plots and no others, and as
   several just when it has all of theirs and no others.
-- A selection's history has each year that has figures, once and in order, and marks the years
-  when a plot was missed.
+- A selection's history, which its trends are drawn from, has each year that has figures, once and
+  in order. A year is marked as partial just when a selected plot was missed, so missing undisturbed
+  plots don't mark it.
 - A selection has *enough plots* just when five of its own were surveyed, and five in each stand
   that it's held against.
 
 **The figures**
 
-- **A species counts once in a selection.** It's in the selection's set of species just when some
-  plot holds it. The count of natives at any number of plots is never more than the number found,
-  and with all of the plots it's exactly that.
-- That count is the average over every way of picking so many plots. It's never under the true
-  average, and is over by at most 45 billionths of a species for each plot.
+- **A species counts once in a selection,** however many of its plots hold it. With all of the plots,
+  the count of natives is exactly the number found.
+- With fewer plots, the count is the average over every way of picking that many, and is never more
+  than the number found. Rounding can only raise it, by at most 45 billionths of a species a plot.
 - **Richness is compared only at equal numbers of plots.** Both sides are counted at the smaller
   side's number, or at fewer if you ask. Several pairs, such as the treatments and their references,
   are all counted at the smallest side of any, each from its own plots.
@@ -166,8 +167,8 @@ These are proved for any surveys and any targets, not just the ones on the page.
   never a year in which none was surveyed. There's none just when there's no such year.
 - **The two years' natives are compared at equal numbers of plots.** If they have as many, the gain
   or loss is exactly the difference in the natives found. Otherwise it's the difference in their
-  average counts at the smaller number. No gain is more than the plots hold, and no loss is more
-  than they held.
+  average counts at the smaller number. A gain is never more than the natives found this time, nor
+  a loss more than those found last time.
 
 **The verdicts**
 
@@ -206,21 +207,27 @@ These are proved for any surveys and any targets, not just the ones on the page.
 - A row joins a file's sheets just when its year is from 2017 to 2040 and after any seeding, its
   plot is on the plan, and its sheet has room: no species twice, at most 100% in all, and one row
   if it's bare. A row that's refused leaves them as they were, for the next to be checked against.
-- **A file is all or nothing.** If it's accepted, its sheets have every one of its rows and no
-  other. Reading those rows from the file's text is only tested.
+- **A file is all or nothing.** If it's accepted, its sheets have every row that was read from it,
+  and no other. Reading the rows from the file's text is only tested, and REVIEWS.md has cases where
+  a row or a decimal is lost there without a warning.
 - **After a load, each of the file's sheets is as written, and every other is as before.**
 - **The preview has a mark just when the load changes its verdict,** for any area and any year, with
-  the old verdict and the new. Its counts of new, replaced and unchanged sheets are right.
+  the old verdict and the new. For each year that it lists, its counts of new, replaced and
+  unchanged sheets are right. That it lists all of the file's years is only tested.
 - The count of loaded sheets is zero just when every sheet is the built-in one.
 - The timeline ends at the latest year that has a sheet.
-- The page calls for the loaded sheets to be removed only after a yes.
+- **Remove loaded sheets** goes ahead only after a yes. That it then restores the built-in sheets
+  is only tested.
 
 ### Where the proofs stop
 
-They run from the field sheets to the figures and verdicts, in site/src/rules, and cover only the
-calls that return. Overflow is checked as the page runs, and would panic and not give a wrong
-figure. Saved targets are checked as they're read, and the team's are used if one isn't from 0% to
-100%. So are saved sheets, which are all left out, with a warning, if one breaks the file's rules.
+The proofs run from the field sheets to the figures and verdicts, in site/src/rules. They show that
+an answer is right, and not that there will always be one. A number that grew too large would stop
+the calculation, and not give a wrong figure.
+
+What the browser has saved is checked as it's read. If a target isn't from 0% to 100%, the team's
+targets are used. If a sheet breaks the file's rules, all of the saved sheets are left out, with a
+warning.
 
 These are only tested:
 
@@ -230,19 +237,21 @@ These are only tested:
   back figures, curves, bars, tables and every area's mark in every year, against answers from a
   separate calculation in exact fractions.
 - Putting the comparison with last time into words, which includes giving it the previous survey's
-  year and rounding it to a tenth. So are when Field sheets is offered, and what's said in place of
-  a curve.
+  year and rounding it to a tenth.
+- When Field sheets is offered, and what's said in place of a curve.
 - That the species trend joins two years only if they were counted at the same number of plots.
 - Turning the proved counts into the curve's points. They're compared with a slow model that tries
   every choice of plots.
 - That the Field sheets download reads back as the sheets behind the figures, so that **loading a
   fresh one changes no sheet.** That's tried on every built-in year, and on generated sheets.
 - Reading a file's heading and cells, that a good file isn't refused, and which lines are listed as
-  faulty. So is that the page loads the file that it previewed, changes nothing on a refusal or on
-  Cancel, saves what it loads, and scrolls to the year on show.
+  faulty.
+- That the page loads the file that it previewed, changes nothing on a refusal or on Cancel, saves
+  what it loads, and scrolls to the year on show.
 - Which plots a lasso or a click catches, and that each area's reference is its nearest stand.
 
-Which species are weeds, and which treatment each area had, are tables, and are taken on trust.
+Which species are weeds, and each area's plots, treatment and year of seeding, come from tables that
+are taken on trust.
 
 ## What was decided here
 
