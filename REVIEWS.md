@@ -66,3 +66,61 @@ for the owner, about ditto marks, could do more harm than either bug.
    on the list, or 80% Jarrah over 40% Bracken, refuses the whole file. So does "Paterson’s curse"
    with a curly apostrophe. The refusal is clear, but a crew could only get past the first two by
    leaving out what it found, and leaving out a new weed flatters the area.
+
+## 2027-01-08, second review, at 63cb47d
+
+I looked where the review above didn't, and found two bugs in what the page shows. No verdict or
+figure was worked out wrongly. The code hasn't changed, so the bugs and questions above still stand.
+
+**What I tried,** on the built page in Chromium:
+
+- 98 random lassos, some with Shift, against my own geometry and exact fractions. The plots caught,
+  the tiles' figures, the curve's counts and 2,250 rows of the Species table all agreed. So did the
+  Treatments table in every built-in year, and 2,880 marks under 40 sets of targets.
+- A click or a tap on each of the 84 restored plots, at five widths from 320 to 1,400 pixels.
+- Hovering, loading and removing during Play, the curve's slider as the selection changes, and the
+  tables' sorting, filters and hidden columns.
+- Saved sheets that were cut short or cleared, and Back after another tab's load.
+- Printing, dark mode and forced colors, and a target's slider with 24 years (0.2 seconds a step).
+
+### Bugs
+
+**1. A printout has no Meets targets, Stalled or Slipping marks.**
+
+- *Input.* Open the page, and print it to PDF with Chromium's default settings, which leave out
+  background graphics.
+- *Right answer.* Each verdict shows, as on the screen. SPEC.md has the page mark which areas meet
+  the targets and which have stalled. Nothing promises printing, but README.md says that a team
+  reports these marks to a regulator, and they have no download.
+- *What it did.* All 19 such marks in the scorecard are blank, and so are those on the plan and in
+  its legend. The other three kinds still print, so the only verdict left is Recovering. Ore pad has
+  six rising arrows and then nothing for its four years of Slipping. In 2026, West pit (Meets
+  targets) and Tailings dam (Stalled) have the same empty box. With background graphics on, the marks
+  print, though with sheets up to 2040 the last year runs off the paper.
+
+**2. A plot's tooltip keeps an earlier year's cover during Play.**
+
+- *Input.* Open the page, press Play, and at once rest the pointer on WP1, West pit's top left plot.
+- *Right answer.* The tooltip follows the year on show, as the ring does, or else it closes. It
+  should say "not surveyed in 2024", and "68.7% natives, 5.4% weeds" in 2026.
+- *What it did.* It says "WP1: 15.7% natives, 19.9% weeds" throughout. That's 2017's cover, but it
+  names no year. So it gives figures for 2024, when nobody visited, and is still wrong once Play has
+  stopped at 2026. It's put right only when the pointer leaves the plot and comes back.
+
+### For the owner to decide
+
+1. **Should a preview say when it goes by changed targets?** README.md says that it uses the current
+   ones, but the dialog doesn't, and they outlast a reload. Set the weed target to 20%, reload, and
+   choose a file of `2026,GP1,Jarrah,30` and `2026,GP1,Capeweed,60`. The preview says "No mark
+   changes.", though by the team's targets Gravel pit goes from Meets targets to Slipping.
+2. **Should one loaded sheet be removable?** Load `2037,GP1,Jarrah,30`, a slip for 2027, and then the
+   corrected row. The page still opens on "In 2037, 0 of 8 areas meet every target." No file can
+   take a sheet away, so the only cure is to remove every loaded sheet and load them all again.
+3. **Should a crew get back undisturbed sheets that it hands in first?** The ticket mended only the
+   other order. With just the three stands loaded for 2027, Field sheets is disabled. With Gravel pit
+   too, the whole mine's download leaves out the 24 sheets of Ridge forest and Wandoo woodland. So
+   downloading each year before Remove loaded sheets can lose those.
+4. **May a year with Too few plots be compared with another?** README.md's first rule for the marks
+   says that "no other year is compared with that one", and the verdicts keep to it. But Mill site in
+   2024 reads "At 3 plots each, that's 2.8 more natives than in 2023.", when 2023 had 3 of its 7
+   plots. That's the year that the ticket asks for, so I don't count it as a bug.
