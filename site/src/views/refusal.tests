@@ -62,3 +62,29 @@ test "a file with no sheets, a bad heading or another encoding is refused with t
     tab.click("Dismiss")
   }
 }
+
+test "ditto marks are refused, and the same rows load once their notes are closed" {
+  set_time_limit(120s)
+  tab = open_tab("/")
+  choose(tab, """
+    {heading},note
+    2026,GP1,Jarrah,30,grazed
+    2026,GP1,Marri,5,"
+    2026,GP1,Capeweed,60,"
+    """)
+  expect tab.texts(css("#refusal, #faulty-lines b"))
+    == ["The file has 2 faulty lines.", "Line 3:", "Line 4:"]
+  tab.click("Dismiss")
+
+  grazed = `"grazed, ""badly"""`
+  choose(tab, """
+    {heading},note
+    2026,GP1,Jarrah,30,{grazed}
+    2026,GP1,Marri,5,same
+    2026,GP1,Capeweed,60,same
+    """)
+  expect tab.texts(css("#mark-changes li")) == ["Gravel pit in 2026: Meets targets to Slipping"]
+  tab.click("Load")
+  tab.click("Gravel pit: Slipping")
+  expect tab.texts(css("#tile-weed_cover strong")) == ["15.4%"]
+}
