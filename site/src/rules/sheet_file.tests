@@ -118,6 +118,33 @@ test "lines are numbered as in the file, and a stray quote spoils only its own" 
   ]
 }
 
+table Key | text: Str {
+  quote   | "\""
+  comma   | ","
+  space   | " "
+  letter  | "x"
+}
+
+test "whatever is in the notes, each line is one row, or is faulty as it would be by itself" (
+  notes: List<List<Key>>,
+) {
+  rows = List.filled_by(notes.size + 1, i => {
+    note = (notes.get(i) else []).map(key => key.text).join("")
+    "{2017 + i % 24},RF{1 + i / 24},Jarrah,5,{note}"
+  })
+
+  var faulty = List<(Int, Fault)>()
+  for i, row in rows {
+    for (_, fault) in faults_in("{heading},note\n{row}") { faulty.push((i + 2, fault)) }
+  }
+
+  file = "{heading},note\n{rows.join("\n")}"
+  expect faults_in(file) == faulty
+  if faulty.is_empty() {
+    expect sheets_in(file).values() == List.filled(rows.size, sheet([(:jarrah, 50)]))
+  }
+}
+
 test "a file with a bad heading, no sheets or another encoding is refused as a whole" {
   expect read("year,plot,species,cover\n2027,WP1,Jarrah,5") fails Refusal.bad_heading(
     [:cover_percent],
