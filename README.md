@@ -77,7 +77,9 @@ These must always hold:
 
 1. **The file.** Line 1 names the columns year, plot, species and cover_percent, once each and in
    any order, and others are ignored. Letter case, surrounding spaces, quoting, line endings, a
-   byte-order mark and rows of empty cells don't matter. A plot's rows for one year make its sheet.
+   byte-order mark and rows of empty cells don't matter. A row is one line, so a line that leaves
+   a quoted cell open is faulty, and the next is read afresh. A plot's rows for one year make its
+   sheet.
 2. **A row** has a year from 2017 to 2040, and after the seeding if the ground is restored. It has a
    plot on the plan, a species on the list by either name, and a cover from 0.1 to 100 with at most
    one decimal. A sheet has a species once, and totals at most 100. A bare plot has just one row,
@@ -102,11 +104,17 @@ These must always hold:
 
 - A load is all or nothing. Afterward, each of the file's sheets is exactly as written, and every
   other is as before. A refused or canceled file changes nothing.
+- In a file that loads, every line below the heading, unless its cells are all empty, is one row of
+  its sheets.
 - The marks that a load changes are exactly those that its preview listed.
 - Loading a fresh Field sheets download changes no sheet.
 
-Its limits are that **a file can't add plots or species,** and that **cover can't be layered above
-100%,** as it would be if a crew counted both a canopy and the ground under it.
+These are its limits:
+
+- **A file can't add plots or species.**
+- **Cover can't be layered above 100%,** as it would be if a crew counted both a canopy and the
+  ground under it.
+- **A note can't span lines,** even in quotes.
 
 ## Using it
 
@@ -274,8 +282,8 @@ The owner has accepted these, about loading sheets.
 
 - **A cover is digits with at most one decimal,** so .5 is read, and 5.50, 5% and 5,5 are faulty. So
   is a row with anything past the heading's last column. A line is listed with its first fault.
-- **Lines are numbered as a text editor would,** with the empty ones. A row that spans lines goes by
-  its first, and empty rows above the heading are skipped.
+- **Lines are numbered as a text editor would,** with the empty ones. Empty rows above the heading
+  are skipped.
 - **Sheets that the browser can't save are still loaded,** until a reload, and the page warns of
   that.
 - **Tabs share their loaded sheets.** An open preview follows another tab's load. If it has missed

@@ -19,7 +19,7 @@ pub data FaultyLine { key number: Int, fault: Fault }
 
 pub type Fault = bad_quotes | extra_cells | bad_cell(column: Column, written: Text) | misfit(Misfit)
 
-// A row, with the number of the line that it starts on. It has no cells if it isn't valid CSV.
+// A row is one line of the file. It has no cells if it isn't valid CSV.
 data Row { number: Int, cells: List<Text>? }
 
 data Line { number: Int, says: Reading }
@@ -76,33 +76,23 @@ fn gather(lines: [Line]) -> Batch {
   batch
 }
 
-// The rows that have anything in them, with their cells trimmed. A quote that's out of place costs
-// only its own line, so that the lines below it are still checked.
+// The rows that have anything in them.
 fn filled_rows(text: Str) -> List<Row> {
-  plain = (text.strip_prefix("\u{feff}") else text).replace("\r\n", "\n").replace("\r", "\n")
-  repaired = csv.repair(plain, ',', csv.Leniency { quotes: :allow_stray, trim_around_quotes: true })
-  var reader = csv.line_reader(','), unread = repaired.lines().reversed(), rows = List<Row>()
-  (reader.reread_after_error, reader.max_row_bytes) = (true, repaired.size + 1)
-  loop {
-    step = if reader.reread_next() is some(again) {
-      again
-    } else if unread.pop() is some(line) {
-      reader.add_line(line)
-    } else if reader.is_mid_row() {
-      reader.end()
-    } else {
-      return rows
-    }
+  plain = text.replace("\r\n", "\n").replace("\r", "\n")
+  lines = plain.lines()
+  List
+    .filled_by(lines.size, i => Row { number: i + 1, cells: cells_in(lines[i]) })
+    .filter(row => not row.is_empty())
+}
 
-    match step {
-      :row => {
-        cells = reader.row.map(cell => Text(unicode.trim(cell)))
-        if cells.any(cell => not cell.is_empty()) { rows.push(Row { number: reader.line, cells }) }
-      }
-      :invalid(_) => rows.push(Row { number: reader.line, cells: none })
-      :need_input => {}
-    }
-  }
+fn Row.is_empty(self) -> Bool { @cells is some(cells) and cells.all(cell => cell.is_empty()) }
+
+// Each line is read by itself, so that a quote that's left open can't take in the rows below it.
+fn cells_in(line: Str) -> List<Text>? {
+  repaired = csv.repair(line, ',', csv.Leniency { quotes: :allow_stray, trim_around_quotes: true })
+  var reader = csv.reader_with_blank_lines(repaired, ',')
+  _ = reader.next() catch _ { return none }
+  reader.row.map(cell => Text(unicode.trim(cell)))
 }
 
 fn read_entry(row: Row, heading: [Text]) -> Entry fails Fault {

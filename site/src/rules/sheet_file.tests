@@ -43,8 +43,7 @@ test "case, spaces, quotes, line endings, other columns and empty rows don't mat
     ` op1 ,native,100,"CAPEWEED",2025`,
     ",,,,",
     "",
-    "\u{a0}OP2\t,a 5\" pipe, \" 7.5 \" ,\"briza MAXIMA\",\"2025\",\"two,",
-    `""lines""",,`,
+    "\u{a0}OP2\t,a 5\" pipe, \" 7.5 \" ,\"briza MAXIMA\",\"2025\",\"a, \"\"b\"\"\",,",
   ]
   ending = each("\n", "\r\n", "\r")
   found = sheets_in(each("", "\u{feff}", ",,\n") + lines.join(ending) + each("", "\n", "\r\n"))
@@ -106,9 +105,11 @@ test "lines are numbered as in the file, and a stray quote spoils only its own" 
     `2027,WP3, "Jarrah" ,5`,
     `2027,WP4,"Jarrah"s,5`,
     `2027,WP4,Jarrah,5,"never closed`,
-    "2027,WP1,Jarrah,5",
+    "2027,WP3,Jarrah,5",
   ]
   expect faults_in(lines.join(each("\n", "\r\n", "\r"))) == [
+    (3, :bad_quotes),
+    (4, :bad_cell(:year, `lines"`)),
     (5, :bad_quotes),
     (6, :bad_cell(:plot, "XX1")),
     (8, :misfit(:listed_twice(:jarrah))),

@@ -94,7 +94,8 @@ view Method() {
     <dd>
       "Load sheets takes a CSV file in UTF-8, such as Field sheets downloads. Line 1 names the "
       "columns year, plot, species and cover_percent, in any order, and others are ignored. "
-      "A plot's rows for one year make its sheet. Here WP1 has two species, and WP2 is bare."
+      "A row is one line, and a plot's rows for one year make its sheet. Here WP1 has two species, "
+      "and WP2 is bare."
       <pre>{example_file}</pre>
     </dd>
     <dd>
