@@ -130,6 +130,25 @@ test "two years with different numbers of plots are compared at the smaller" {
     == ("33 natives", "At 6 plots each, that's 1.7 more natives than in 2020.")
 }
 
+test "only the plots that were surveyed both times are compared" {
+  set_time_limit(120s)
+  tab = open_species()
+  expect natives_in(tab, "2021")
+    == ("36 natives", "The 24 plots surveyed both times held 2 more natives than in 2020.")
+  tab.click("Fresh topsoil")
+  expect natives_in(tab, "2024").1
+    == "The 11 plots surveyed both times held as many natives as in 2023."
+  pick_area(tab, "Mill site")
+  expect natives_in(tab, "2024").1
+    == "The 3 plots surveyed both times held 1 more native than in 2023."
+  tab.click("Ripped only")
+  expect natives_in(tab, "2020").1 == "None of them was surveyed in both 2019 and 2020."
+  load(tab, "{heading}\n2027,WP1,Jarrah,50")
+  pick_area(tab, "West pit")
+  expect natives_in(tab, "2027")
+    == ("1 native", "The 1 plot surveyed both times held 12 fewer natives than in 2026.")
+}
+
 test "a second plot isn't called a gain, though it doubles the count" {
   set_time_limit(120s)
   tab = open_species()
