@@ -1,5 +1,6 @@
 // Whether a selection holds more native species than it did at its previous survey.
-import ./mine { Year }
+import ./flora { Species }
+import ./mine { Plot, Year }
 import ./picks { natives_in }
 import ./pool { Pool }
 import ./richness { expected, one }
@@ -26,6 +27,21 @@ pub fn previous_survey(surveys: Surveys, selected: Selection, year: Year) -> Yea
   })
 }
 
+spec fn was_seen_twice(surveys: Surveys, plot: Plot, a: Year, b: Year) -> Bool {
+  surveys.sheets.has((a, plot)) and surveys.sheets.has((b, plot))
+}
+
+// How many natives were found in `year`, in the selected plots that have a sheet in `other` too.
+spec fn natives_held(surveys: Surveys, selected: Selection, year: Year, other: Year) -> Int {
+  Species.all.count(
+    species => species.origin == :native and any plot in selected.plots {
+      surveys.sheets.has((other, plot))
+        and surveys.sheets.get((year, plot)) is some(sheet)
+        and sheet.has(species)
+    }
+  )
+}
+
 // `gain` is in billionths of a species, with both years counted at `plots` plots. It's negative for
 // a loss. `is_cut_down` says that one of the years had more plots than that.
 pub data Change { gain: Int, plots: Size, is_cut_down: Bool }
@@ -42,6 +58,13 @@ pub fn change(surveys: Surveys, selected: Selection, since: Year, year: Year) ->
   claim result.plots == min(before.size, after.size)
   claim result.gain
     == expected(Pool(after, :native), result.plots) - expected(Pool(before, :native), result.plots)
+
+  // A plot that was surveyed in only one of the years plays no part.
+  claim result.plots == selected.plots.count(plot => was_seen_twice(surveys, plot, since, year))
+  claim result.gain
+    == one * (
+      natives_held(surveys, selected, year, since) - natives_held(surveys, selected, since, year)
+    )
 
   // Nobody is told of gaining more natives than they hold, or of losing more than they had.
   claim -natives_in(before) * one <= result.gain <= natives_in(after) * one
