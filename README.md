@@ -54,22 +54,21 @@ built-in or loaded, even a bare one. Weeds and the undisturbed plots play no par
 
 | When | It says |
 |-|-|
-| As many of the plots were surveyed in both years | "That's 2 more natives than in 2024.", "That's 1 fewer native than in 2025." or "That's as many natives as in 2023." |
-| One year has more plots | "At 6 plots each, that's 3.0 more natives than in 2019.", or "about as many" if that rounds to 0.0 |
+| Both years have just the same plots | "That's 2 more natives than in 2024.", "That's 1 fewer native than in 2025." or "That's as many natives as in 2023." |
+| They have only some plots in common | "The 24 plots surveyed both times held 2 more natives than in 2020.", with "1 plot", "1 fewer native" or "as many natives as in" where they fit |
+| They have no plot in common | "None of them was surveyed in both 2019 and 2020." |
 | There's no previous survey | "This is their first survey." |
 | None of the plots was surveyed in the year on show | Neither the count nor the comparison |
 
-**The second row departs from the ticket, and is for the owner to confirm.** The ticket subtracts
-the two counts, but the brief says that richness is compared only at equal numbers of plots. A crew
-that visits more plots finds more species, even if nothing has changed. So the larger survey is cut
-down to the smaller's size, as on the curve, and the difference is given to the nearest tenth.
-West pit held 27 natives in 14 plots in 2019, and 24 in just 6 in 2020. Subtracting would call that
-3 fewer, where at 6 plots each it's 3.0 more.
+The count is of all the selected plots that were surveyed, so in the second row the difference may
+not be what you'd get by subtracting two years' counts.
 
 These must always hold:
 
 - The sentence never names a year in which none of the selected plots was surveyed.
-- It compares two years only at equal numbers of plots, though they may be different plots.
+- It compares two years only at equal numbers of plots.
+- A plot that was surveyed in only one of two years never counts toward the gain or loss between
+  them.
 
 ## Loading the crew's sheets
 
@@ -173,10 +172,10 @@ These are proved for any surveys and any targets, not just the ones on the page.
 
 - **The previous survey is the latest earlier year in which a selected plot has a sheet,** so it's
   never a year in which none was surveyed. There's none just when there's no such year.
-- **The two years' natives are compared at equal numbers of plots.** If they have as many, the gain
-  or loss is exactly the difference in the natives found. Otherwise it's the difference in their
-  average counts at the smaller number. A gain is never more than the natives found this time, nor
-  a loss more than those found last time.
+- **The gain or loss is exactly the difference in the natives found in the selected plots that have
+  a sheet in both years,** so no other plot counts toward it. The number of those plots is right,
+  and so is whether either year had others. A gain is never more than the natives found this time,
+  nor a loss more than those found last time.
 
 **The verdicts**
 
@@ -245,7 +244,7 @@ These are only tested:
   back figures, curves, bars, tables and every area's mark in every year, against answers from a
   separate calculation in exact fractions.
 - Putting the comparison with last time into words, which includes giving it the previous survey's
-  year and rounding it to a tenth.
+  year.
 - When Field sheets is offered, and what's said in place of a curve.
 - That the species trend joins two years only if they were counted at the same number of plots.
 - Turning the proved counts into the curve's points. They're compared with a slow model that tries

@@ -1,9 +1,8 @@
 // Whether a selection holds more native species than it did at its previous survey.
 import ./flora { Species }
 import ./mine { Plot, Year }
-import ./picks { natives_in }
+import ./picks { finds, natives_in }
 import ./pool { Pool }
-import ./richness { expected, one }
 import ./selection { Selection }
 import ./surveys { Surveys }
 
@@ -31,52 +30,76 @@ spec fn was_seen_twice(surveys: Surveys, plot: Plot, a: Year, b: Year) -> Bool {
   surveys.sheets.has((a, plot)) and surveys.sheets.has((b, plot))
 }
 
-// How many natives were found in `year`, in the selected plots that have a sheet in `other` too.
-spec fn natives_held(surveys: Surveys, selected: Selection, year: Year, other: Year) -> Int {
-  Species.all.count(
-    species => species.origin == :native and any plot in selected.plots {
-      surveys.sheets.has((other, plot))
-        and surveys.sheets.get((year, plot)) is some(sheet)
-        and sheet.has(species)
-    }
-  )
+// The native was found in `year`, in a selected plot that has a sheet in `other` too.
+spec fn was_held(
+  surveys: Surveys,
+  selected: Selection,
+  species: Species,
+  year: Year,
+  other: Year,
+) -> Bool {
+  species.origin == :native and any plot in selected.plots {
+    surveys.sheets.has((other, plot))
+      and surveys.sheets.get((year, plot)) is some(sheet)
+      and sheet.has(species)
+  }
 }
 
-// `gain` is in billionths of a species, with both years counted at `plots` plots. It's negative for
-// a loss. `is_cut_down` says that one of the years had more plots than that.
-pub data Change { gain: Int, plots: Size, is_cut_down: Bool }
+spec fn natives_held(surveys: Surveys, selected: Selection, year: Year, other: Year) -> Int {
+  Species.all.count(species => was_held(surveys, selected, species, year, other))
+}
+
+// `gain` is in native species, and is negative for a loss. It's counted in the `plots` selected
+// plots that were surveyed in both years. `has_same_plots` says that neither year had any others.
+pub data Change { gain: Int, plots: Size, has_same_plots: Bool }
 
 pub fn change(surveys: Surveys, selected: Selection, since: Year, year: Year) -> Change {
   spec before = surveys.of(selected.plots, since)
   spec after = surveys.of(selected.plots, year)
-  claim result.is_cut_down == (before.size != after.size)
-  claim if not result.is_cut_down {
-    result.gain == (natives_in(after) - natives_in(before)) * one
+  claim result.has_same_plots == every plot in selected.plots {
+    surveys.sheets.has((since, plot)) == surveys.sheets.has((year, plot))
   }
 
-  // Neither year gets credit for having more plots than the other.
-  claim result.plots == min(before.size, after.size)
-  claim result.gain
-    == expected(Pool(after, :native), result.plots) - expected(Pool(before, :native), result.plots)
+  claim if result.has_same_plots { result.gain == natives_in(after) - natives_in(before) }
 
   // A plot that was surveyed in only one of the years plays no part.
   claim result.plots == selected.plots.count(plot => was_seen_twice(surveys, plot, since, year))
   claim result.gain
-    == one * (
-      natives_held(surveys, selected, year, since) - natives_held(surveys, selected, since, year)
-    )
+    == natives_held(surveys, selected, year, since) - natives_held(surveys, selected, since, year)
 
   // Nobody is told of gaining more natives than they hold, or of losing more than they had.
-  claim -natives_in(before) * one <= result.gain <= natives_in(after) * one
+  claim -natives_in(before) <= result.gain <= natives_in(after)
 
-  then = Pool(surveys.of(selected.plots, since), :native)
-  now = Pool(surveys.of(selected.plots, year), :native)
-  plots = min(then.plots, now.plots)
-  proof picks.a_pool_counts_each_native_once(before)
-  proof picks.a_pool_counts_each_native_once(after)
   Change {
-    gain: expected(now, plots) - expected(then, plots),
-    plots,
-    is_cut_down: then.plots != now.plots,
+    gain: count_natives(surveys, selected, year, since)
+      - count_natives(surveys, selected, since, year),
+    plots: selected.plots.count(plot => surveys.has(plot, since) and surveys.has(plot, year)),
+    has_same_plots: selected.plots.all(plot => surveys.has(plot, since) == surveys.has(plot, year)),
   }
+}
+
+// Counts the natives of `year`, in just those plots that were surveyed in `other` too.
+fn count_natives(surveys: Surveys, selected: Selection, year: Year, other: Year) -> Int {
+  spec all_sheets = surveys.of(selected.plots, year)
+  spec leaves_none_out = every plot in selected.plots {
+    surveys.sheets.has((other, plot)) or not surveys.sheets.has((year, plot))
+  }
+
+  claim result == natives_held(surveys, selected, year, other)
+  claim 0 <= result <= natives_in(all_sheets)
+  claim if leaves_none_out { result == natives_in(all_sheets) }
+
+  sheets = surveys.of(selected.plots.filter(plot => surveys.has(plot, other)), year)
+  proof count_same(
+    Species.all,
+    species => finds(sheets, species),
+    species => was_held(surveys, selected, species, year, other),
+  )
+  proof picks.fewer_sheets_find_no_more(sheets, all_sheets, Species.all)
+  prove if leaves_none_out { natives_in(all_sheets) <= natives_in(sheets) } by {
+    picks.fewer_sheets_find_no_more(all_sheets, sheets, Species.all)
+  }
+
+  proof picks.a_pool_counts_each_native_once(sheets)
+  Pool(sheets, :native).tallies.count(tally => tally.plots > 0)
 }

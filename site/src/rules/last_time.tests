@@ -29,7 +29,18 @@ test "the previous survey is the latest earlier one of any selected plot, even a
   expect previous_survey(filed([]), selected, 2040) is none
 }
 
-test "with as many plots in both years, each native counts once and no weed does" {
+test "with the same plots in both years, each native counts once and no weed does" {
+  surveys = filed([
+    (2020, 1, [:marri, :capeweed, :catsear]),
+    (2020, 2, [:marri]),
+    (2021, 2, [:marri, :jarrah]),
+    (2021, 1, [:balga, :jarrah]),
+  ])
+  expect change(surveys, selection.of_area(:west_pit), 2020, 2021)
+    == Change { gain: 2, plots: 2, has_same_plots: true }
+}
+
+test "as many plots aren't the same plots" {
   surveys = filed([
     (2020, 1, [:marri, :capeweed, :catsear]),
     (2020, 2, [:marri]),
@@ -37,7 +48,9 @@ test "with as many plots in both years, each native counts once and no weed does
     (2021, 3, [:balga, :jarrah]),
   ])
   expect change(surveys, selection.of_area(:west_pit), 2020, 2021)
-    == Change { gain: 2 * one, plots: 2, is_cut_down: false }
+    == Change { gain: 1, plots: 1, has_same_plots: false }
+  expect change(surveys, Selection([plot(1), plot(3)]), 2020, 2021)
+    == Change { gain: 0, plots: 0, has_same_plots: false }
 }
 
 test "visiting more plots isn't a gain, and visiting fewer isn't a loss" {
@@ -46,12 +59,12 @@ test "visiting more plots isn't a gain, and visiting fewer isn't a loss" {
     filed([(2020, 1, [:marri]), (2021, 1, [:marri]), (2021, 2, [:jarrah]), (2022, 2, [:jarrah])])
   year: Year = each(2021, 2022)
   expect change(surveys, selection.of_area(:west_pit), year - 1, year)
-    == Change { gain: 0, plots: 1, is_cut_down: true }
+    == Change { gain: 0, plots: 1, has_same_plots: false }
 }
 
 test "visiting more plots doesn't hide a loss" {
-  // The plain count rises from 2 to 3, but the average plot falls from 2 to 1.5.
+  // The plain count rises from 2 to 3, but the plot that was seen both times falls from 2 to 1.
   surveys = filed([(2020, 1, [:marri, :balga]), (2021, 1, [:marri]), (2021, 2, [:jarrah, :zamia])])
   expect change(surveys, selection.of_area(:west_pit), 2020, 2021)
-    == Change { gain: -one / 2, plots: 1, is_cut_down: true }
+    == Change { gain: -1, plots: 1, has_same_plots: false }
 }

@@ -11,7 +11,7 @@ pub spec fn every_pick(sheets: [Sheet], plots: Int) -> [[Sheet]] {
   every_pick(others, plots) + every_pick(others, plots - 1).map(pick => pick + [last])
 }
 
-spec fn finds(pick: [Sheet], species: Species) -> Bool {
+pub spec fn finds(pick: [Sheet], species: Species) -> Bool {
   species.origin == :native and pick.any(sheet => sheet.has(species))
 }
 
@@ -116,6 +116,14 @@ pub proof fn a_pool_counts_each_native_once(sheets: [Sheet]) {
 
   spec by_species = Species.all.map(species => finds(sheets, species))
   prove by_species.count(is_found => is_found) == natives_in(sheets)
+}
+
+pub proof fn fewer_sheets_find_no_more(few: [Sheet], many: [Sheet], among: [Species]) {
+  require every species in among {
+    if finds(few, species) { finds(many, species) }
+  }
+
+  claim among.count(species => finds(few, species)) <= among.count(species => finds(many, species))
 }
 
 spec fn plots_holding(sheets: [Sheet], species: Species) -> Int {

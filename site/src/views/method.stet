@@ -47,9 +47,9 @@ view Method() {
     <dd>
       "The Species tab compares the selection's natives with its previous survey, which is the "
       "latest earlier year in which any of the selected plots was surveyed, on built-in or loaded "
-      "sheets. If one year has more plots, it's cut down to the other's size, as on the curve. The "
-      "sentence then gives that number of plots and the average difference, which may not be what "
-      "you'd get by subtracting the two counts."
+      "sheets. It compares only the plots surveyed both times. If either year had others, the "
+      "sentence says how many plots it compares, and its difference may not be what you'd get by "
+      "subtracting the two counts. With no plot in common, there's no comparison."
     </dd>
     <dt>"Likeness"</dt>
     <dd>

@@ -14,4 +14,5 @@ test "the method says what last time means" with test_tabs {
   tab = open_tab("/")
   tab.click("Method")
   expect tab.has_text(css("dialog"), "latest earlier year in which any of the selected plots")
+  expect tab.has_text(css("dialog"), "compares only the plots surveyed both times")
 }

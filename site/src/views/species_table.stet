@@ -5,12 +5,10 @@ import extra/data_table
 import ../rules/flora { Origin, Species }
 import ../rules/last_time
 import ../rules/pool { Pool }
-import ../rules/richness
 import ../rules/selection { Sample }
 import ../state
 import ./bar { Bar }
 import ./toolbar { Toolbar }
-import ./words
 
 data Row {
   species: Species,
@@ -51,17 +49,19 @@ fn against_last_time() -> Text {
   since = last_time.previous_survey(state.surveys, state.selected, state.year)
     else return "This is their first survey."
   change = last_time.change(state.surveys, state.selected, since, state.year)
-  more = if change.gain > 0 { "more" } else { "fewer" }
-  if change.is_cut_down {
-    opening = "At {change.plots.with_noun("plot", "plots")} each, that's"
-    average = words.species(change.gain.abs())
-    if average == "0.0" { return "{opening} about as many natives as in {since}." }
-    return "{opening} {average} {more} natives than in {since}."
+  if change.plots == 0 {
+    return "None of them was surveyed in both {since} and {state.year}."
   }
 
-  count = change.gain.abs() / richness.one
-  if count == 0 { return "That's as many natives as in {since}." }
-  "That's {count.with_noun("{more} native", "{more} natives")} than in {since}."
+  opening = if change.has_same_plots {
+    "That's"
+  } else {
+    "The {change.plots.with_noun("plot", "plots")} surveyed both times held"
+  }
+
+  if change.gain == 0 { return "{opening} as many natives as in {since}." }
+  more = if change.gain > 0 { "more" } else { "fewer" }
+  "{opening} {change.gain.abs().with_noun("{more} native", "{more} natives")} than in {since}."
 }
 
 pub view SpeciesTable() {

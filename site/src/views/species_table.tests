@@ -113,21 +113,21 @@ test "losing a weed isn't losing a native" {
   ]
 }
 
-// A separate calculation in exact fractions gives -0.746, -1.714, 3.019 and 1.667 for these.
-test "two years with different numbers of plots are compared at the smaller" {
+// These differences are from a separate calculation, on the Field sheets downloads.
+test "two years with different numbers of plots are compared in those that they share" {
   set_time_limit(120s)
   tab = open_species()
   expect natives_in(tab, "2026")
-    == ("35 natives", "At 70 plots each, that's 0.7 fewer natives than in 2025.")
+    == ("35 natives", "The 70 plots surveyed both times held as many natives as in 2025.")
   expect natives_in(tab, "2024")
-    == ("34 natives", "At 70 plots each, that's 1.7 fewer natives than in 2023.")
+    == ("34 natives", "The 66 plots surveyed both times held as many natives as in 2023.")
 
   // West pit held 27 in 2019, when all 14 of its plots were visited.
   pick_area(tab, "West pit")
   expect natives_in(tab, "2020")
-    == ("24 natives", "At 6 plots each, that's 3.0 more natives than in 2019.")
+    == ("24 natives", "The 6 plots surveyed both times held 3 more natives than in 2019.")
   expect natives_in(tab, "2021")
-    == ("33 natives", "At 6 plots each, that's 1.7 more natives than in 2020.")
+    == ("33 natives", "The 6 plots surveyed both times held 2 more natives than in 2020.")
 }
 
 test "only the plots that were surveyed both times are compared" {
@@ -154,7 +154,7 @@ test "a second plot isn't called a gain, though it doubles the count" {
   tab = open_species()
   load(tab, "{heading}\n2027,WP1,Jarrah,50\n2028,WP1,Jarrah,50\n2028,WP2,Marri,50")
   expect natives_in(tab, "2028")
-    == ("2 natives", "At 1 plot each, that's about as many natives as in 2027.")
+    == ("2 natives", "The 1 plot surveyed both times held as many natives as in 2027.")
 }
 
 test "a loaded bare sheet is a survey to compare with, until it's removed" {
