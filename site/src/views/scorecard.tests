@@ -1,4 +1,5 @@
 import test_tabs { BrowserTab, css, open_tab }
+import ./load_sheets { heading, load }
 
 with test_tabs
 
@@ -37,4 +38,17 @@ test "each row names its area's treatment and reference" {
     "Mill site seeded Ripped only Wandoo woodland",
     "Tailings dam Ripped only Creek forest",
   ]
+}
+
+// A4 paper, less Chromium's default margins, in pixels. Letter is a little wider.
+const paper_width = 717
+
+test "with sheets up to 2040, the last year is on the paper" {
+  set_time_limit(120s)
+  tab = open_tab("/")
+  load(tab, "{heading}\n2040,GP1,Jarrah,30")
+  tab.resize(paper_width, 1046)
+  tab.set_printing(true)
+  last = tab.bounding_box(css("#scorecard thead th", text: "2040"))
+  expect last.x + last.width <= F64(paper_width)
 }
