@@ -25,4 +25,13 @@ await withPrinter(async (page) => {
       }
     }
   }
+
+  // Whatever is drawn as a background, and in whichever table, a printout mustn't go without it.
+  await page.click("[aria-label='Ore pad in 2023: Slipping']");
+  for (const tab of [1, 2, 3, 4]) {
+    await page.click(`[role=tab]:nth-of-type(${tab})`);
+    const [usual, complete] = [await page.print("*"), await page.print("*", { printBackground: true })];
+    const colored = (fills) => fills.filter((fill) => fill !== "#ffffff");
+    assert.equal(colored(usual).length, colored(complete).length, `shapes, with tab ${tab} open`);
+  }
 });

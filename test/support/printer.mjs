@@ -98,6 +98,7 @@ export async function withPrinter(check) {
         await send("Page.navigate", { url: `http://127.0.0.1:${server.address().port}/` });
         while (await run(`document.querySelector(".year-mark") === null`)) await sleep(50);
       },
+      click: (selector) => run(`document.querySelector(${JSON.stringify(selector)}).click()`),
       // Prints just what the selector matches, each in its usual place, and returns the fills.
       async print(selector, settings = {}) {
         const css = `* { visibility: hidden } ${selector} { visibility: visible }`;

@@ -43,12 +43,18 @@ test "each row names its area's treatment and reference" {
 // A4 paper, less Chromium's default margins, in pixels. Letter is a little wider.
 const paper_width = 717
 
-test "with sheets up to 2040, the last year is on the paper" {
-  set_time_limit(120s)
+test "however many years there are, up to 2040, each has a column of its own on the paper" {
+  set_time_limit(300s)
   tab = open_tab("/")
-  load(tab, "{heading}\n2040,GP1,Jarrah,30")
   tab.resize(paper_width, 1046)
-  tab.set_printing(true)
-  last = tab.bounding_box(css("#scorecard thead th", text: "2040"))
-  expect last.x + last.width <= F64(paper_width)
+  for last_year in 2026..=2040 {
+    load(tab, "{heading}\n{last_year},GP1,Jarrah,30")
+    tab.set_printing(true)
+    years = List.filled_by(last_year - 2016, i => "{2017 + i}")
+    expect tab.texts(css("#scorecard th"))[1..] == years + ["Soil treatment", "Held against"]
+    expect tab.bounding_boxes(css("#scorecard th, #scorecard .mark"))
+      .all(box => 0.0 <= box.x and box.x + box.width <= F64(paper_width))
+    expect not tab.overflows_horizontally(css("html, #scorecard, #scorecard th, #scorecard td"))
+    tab.set_printing(false)
+  }
 }
