@@ -126,6 +126,8 @@ These are its limits:
   species. Click a species to find it on the plan.
 - **Targets** tries other targets, which the browser remembers. **Field sheets** downloads the data
   behind the figures, and **Method** says how each is worked out.
+- **A printout** has every mark and the legend's colors, even with background graphics off, and the
+  scorecard has every year.
 
 Without a pointer, the **Plots** table gives each plot's cover, and selects it with Enter. Shift and
 Enter adds or removes a plot, an area or a treatment.

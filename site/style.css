@@ -97,3 +97,10 @@ tbody button.link svg { margin: 0; }
   .workbench { grid-template-columns: minmax(0, 1fr); }
   .panel { padding: 0.7rem; }
 }
+
+@media print {
+  /* Marks, swatches and bars are backgrounds, which a browser leaves out unless it's told. */
+  :root { print-color-adjust: exact; }
+  html, body, .masthead { background: none; }
+  .panel:has(#scorecard) { break-inside: avoid; }
+}

@@ -32,6 +32,7 @@ pub view Scorecard() {
     label="Verdicts by year"
     cards={false}
     class="pin-first"
+    class.many-years={@years.size > 10}
   >
     view cell(row, field) {
       if @years.first_where(year => "{year}" == field) is some(year) {

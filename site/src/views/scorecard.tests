@@ -54,7 +54,7 @@ test "however many years there are, up to 2040, each has a column of its own on 
     expect tab.texts(css("#scorecard th"))[1..] == years + ["Soil treatment", "Held against"]
     expect tab.bounding_boxes(css("#scorecard th, #scorecard .mark"))
       .all(box => 0.0 <= box.x and box.x + box.width <= F64(paper_width))
-    expect not tab.overflows_horizontally(css("html, #scorecard, #scorecard th, #scorecard td"))
+    expect not tab.overflows_horizontally(css("html, #years, #scorecard, th, td"))
     tab.set_printing(false)
   }
 }

@@ -36,3 +36,8 @@
   .years { flex: 1; }
   .years button { flex-basis: 1.7rem; padding-inline: 0; font-size: 0.8rem; }
 }
+
+@media print {
+  .years { flex-wrap: wrap; overflow: visible; border-radius: 1rem; }
+  .years button { flex-basis: 2.6rem; }
+}
