@@ -1,6 +1,7 @@
 // The figures in the page tests were worked out from the field sheets by a separate program, in
 // exact fractions and from the textbook formulas.
-import test_tabs { BrowserTab, css, open_tab }
+import test_tabs { BrowserTab, css, open_tab, role }
+import ./load_sheets { download_2025, heading, load }
 
 with test_tabs
 
@@ -83,4 +84,49 @@ test "a share of species that's between two tenths goes down, however near the n
   tab.click(year)
   tab.click(selection)
   expect readings(tab)[0] == reading
+}
+
+// The likeness trend's words for a year, and whether its dot is hollow.
+fn dot(tab: BrowserTab, year: Int) -> (Text?, Bool) {
+  circle = "#tile-likeness [data-tip*='in {year}']"
+  (tab.attribute(css(circle), "data-tip"), tab.count(css("{circle}.partial")) == 1)
+}
+
+test "a stand isn't a source until it has a sheet, and the year is partial until it has them all" {
+  set_time_limit(120s)
+  tab = open_tab("/")
+  lines = download_2025(tab).replace("2025", "2027").lines().map(line => Text(line))
+  early = lines.filter(line => [",GP", ",OP", ",WW"].any(code => line.contains(code)))
+  load(tab, "{lines[0]}\n{early.join("\n")}")
+  tab.click("Compost")
+  expect tab.texts(css("#effort")) == [
+    "15 of 15 plots surveyed in 2027, against 12 undisturbed plots in Wandoo woodland. Creek forest wasn't surveyed.",
+  ]
+  expect readings(tab)[1] == "44.8%"
+  expect dot(tab, 2027) == ("44.8% in 2027, from some of the plots", true)
+
+  creek = lines.filter(line => line.contains(",CF"))
+  load(tab, "{lines[0]}\n{creek.filter(line => not line.contains(",CF10,")).join("\n")}")
+  expect tab.texts(css("#effort")) == [
+    "15 of 15 plots surveyed in 2027, against 21 undisturbed plots in Wandoo woodland and Creek forest.",
+  ]
+  expect dot(tab, 2027) == ("59.4% in 2027, from some of the plots", true)
+  load(tab, "{lines[0]}\n{creek.join("\n")}")
+  expect dot(tab, 2027) == ("59.4% in 2027", false)
+}
+
+test "with no stand surveyed, the plots are against nothing" {
+  set_time_limit(120s)
+  tab = open_tab("/")
+  load(tab, "{heading}\n2027,WP1,Jarrah,50\n2027,GP1,Jarrah,50")
+  expect tab.texts(css("#effort"))
+    == ["2 of 84 plots surveyed in 2027. Ridge forest and Creek forest weren't surveyed."]
+}
+
+test "WP1's 2020 is partial, since half of Ridge forest was missed" {
+  tab = open_tab("/")
+  tab.click(role(:tab, "Plots"))
+  tab.click("Plot WP1")
+  expect tab.count(css(".tile .partial[data-tip*='in 2020']")) == 4
+  expect tab.count(css(".tile [data-tip*='in 2021']:not(.partial)")) == 4
 }
