@@ -125,6 +125,12 @@ pub fn Sample.plots_in_both(self) -> Size { min(@restored.size, @reference.size)
 // The claims below use this and not `Sample.figures`, so that they check that too.
 spec fn figures_of(sample: Sample) -> Figures? { figures.of(sample.restored, sample.reference) }
 
+// The plot is selected, or is in a stand that the selection is held against that year.
+spec fn Selection.calls_for(self, plot: Plot, surveys: Surveys, year: Year) -> Bool {
+  @plots.has(plot)
+    or (plot.exists() and plot.land is :undisturbed(stand) and @sample(surveys, year).stands.has(stand))
+}
+
 // `plots` is how many the species were counted at, and `is_partial` says that some of the selected
 // plots weren't visited that year.
 pub data Reading { year: Year, figures: Figures, plots: Size, is_partial: Bool }
@@ -135,8 +141,11 @@ pub fn Selection.history(self, surveys: Surveys) -> List<Reading> {
     figures_of(@sample(surveys, reading.year)) == reading.figures
   }
 
+  // A year looks complete just when no plot that its figures should rest on was missed.
   claim every reading in result {
-    reading.is_partial == any plot in @plots { not surveys.sheets.has((reading.year, plot)) }
+    reading.is_partial == any plot: Plot {
+      @calls_for(plot, surveys, reading.year) and not surveys.sheets.has((reading.year, plot))
+    }
   }
 
   claim every reading in result {

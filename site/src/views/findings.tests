@@ -1,6 +1,7 @@
 // The figures in the page tests were worked out from the field sheets by a separate program, in
 // exact fractions and from the textbook formulas.
 import test_tabs { BrowserTab, css, open_tab, role }
+import ../rules/mine { Stand }
 import ./load_sheets { download_2025, heading, load }
 
 with test_tabs
@@ -129,4 +130,26 @@ test "WP1's 2020 is partial, since half of Ridge forest was missed" {
   tab.click("Plot WP1")
   expect tab.count(css(".tile .partial[data-tip*='in 2020']")) == 4
   expect tab.count(css(".tile [data-tip*='in 2021']:not(.partial)")) == 4
+}
+
+test "whichever stands have a sheet, the plots are against just those, and the rest are named next" {
+  set_time_limit(120s)
+
+  // Each year has one plot for each stand to be held against, and its own choice of stands.
+  choices = List.filled_by(8, bits => Stand.all.filter(stand => (bits >> Int(stand)) % 2 == 1))
+  var file = "{heading}\n"
+  for i, visited in choices {
+    for code in ["WP", "EP", "GP"] { file.add("{2027 + i},{code}1,Jarrah,50\n") }
+    for stand in visited { file.add("{2027 + i},{stand.code}2,,0\n") }
+  }
+
+  tab = open_tab("/")
+  load(tab, file)
+  for i, visited in choices {
+    tab.click("{2027 + i}")
+    (first, second) = tab.texts(css("#effort"))[0].cut_text(". ")
+    expect first.contains("against") == not visited.is_empty()
+    expect Stand.all.filter(stand => first.contains(stand.label)) == visited
+    expect Stand.all.filter(stand => not (second else "").contains(stand.label)) == visited
+  }
 }
