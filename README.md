@@ -98,6 +98,9 @@ These must always hold:
 8. **Restored plots can be handed in before the undisturbed ones.** Field sheets is offered whenever
    a selected plot has a sheet that year. Where only the undisturbed sheets are missing, the tiles
    have dashes, and the page says "There's no curve until the undisturbed plots are surveyed too."
+9. **A selection is "against" only the stands that have a sheet that year.** Any others that it's
+   held against are named next, as in "Creek forest wasn't surveyed." A trend's dot is hollow if any
+   plot was missed, in the selection or in one of those stands.
 
 These must always hold:
 
@@ -140,15 +143,16 @@ These are proved for any surveys and any targets, not just the ones on the page.
 
 - **A selection has that year's sheet for each of its surveyed plots, once,** and no others. It's
   held against that year's sheets from those plots' reference stands, each stand once. If one of
-  those stands wasn't surveyed, the figures rest on the other stands alone.
+  those stands wasn't surveyed, the figures rest on the other stands alone. A stand counts as a
+  source just when it's one of them and has a sheet that year.
 - Selecting an area, a treatment or the whole mine gives just its plots, and adding or removing
   plots leaves the rest alone. An undisturbed plot can never be selected as restored ground.
 - **A whole area has the figures that it's judged on,** in whatever order its plots were picked. A
   selection counts as an area just when it has all of that area's plots and no others, and as
   several just when it has all of theirs and no others.
 - A selection's history, which its trends are drawn from, has each year that has figures, once and
-  in order. A year is marked as partial just when a selected plot was missed, so missing undisturbed
-  plots don't mark it.
+  in order. A year is marked as partial just when a plot was missed, in the selection or in a stand
+  that it's held against that year.
 - A selection has *enough plots* just when five of its own were surveyed, and five in each stand
   that it's held against.
 
@@ -247,7 +251,8 @@ These are only tested:
   separate calculation in exact fractions.
 - Putting the comparison with last time into words, which includes giving it the previous survey's
   year.
-- When Field sheets is offered, and what's said in place of a curve.
+- When Field sheets is offered, what's said in place of a curve, and the sentences that name the
+  stands.
 - That the species trend joins two years only if they were counted at the same number of plots.
 - Turning the proved counts into the curve's points. They're compared with a slow model that tries
   every choice of plots.

@@ -88,8 +88,14 @@ pub fn Selection.treatment(self) -> Treatment? {
   Treatment.all.first_where(treatment => self == of_treatment(treatment))
 }
 
-// One year's sheets for a selection, and for the stands nearest to its surveyed plots.
-pub data Sample { restored: List<Sheet>, reference: List<Sheet>, stands: List<Stand> }
+// One year's sheets for a selection, and for the stands nearest to its surveyed plots. `sources`
+// are those of the stands that have a sheet.
+pub data Sample {
+  restored: List<Sheet>,
+  reference: List<Sheet>,
+  stands: List<Stand>,
+  sources: List<Stand>,
+}
 
 pub fn Selection.sample(self, surveys: Surveys, year: Year) -> Sample {
   claim identical(result.restored, surveys.filed_for(@plots.keys(), year))
@@ -109,12 +115,19 @@ pub fn Selection.sample(self, surveys: Surveys, year: Year) -> Sample {
     result.stands.flat_map(stand => surveys.filed_for(stand.plots().keys(), year)),
   )
 
+  claim every stand: Stand {
+    result.sources.has(stand)
+      == (result.stands.has(stand)
+        and any plot in stand.plots() { surveys.sheets.has((year, plot)) })
+  }
+
   surveyed = @plots.filter(plot => surveys.has(plot, year))
   stands = Stand.all.filter(stand => surveyed.any(plot => plot.area()?.reference == stand))
   Sample {
     restored: surveys.of(@plots, year),
     reference: stands.flat_map(stand => surveys.of(stand.plots(), year)),
     stands,
+    sources: stands.filter(stand => stand.plots().any(plot => surveys.has(plot, year))),
   }
 }
 
@@ -125,14 +138,24 @@ pub fn Sample.plots_in_both(self) -> Size { min(@restored.size, @reference.size)
 // The claims below use this and not `Sample.figures`, so that they check that too.
 spec fn figures_of(sample: Sample) -> Figures? { figures.of(sample.restored, sample.reference) }
 
-// The plot is selected, or is in a stand that the selection is held against that year.
-spec fn Selection.calls_for(self, plot: Plot, surveys: Surveys, year: Year) -> Bool {
-  @plots.has(plot)
-    or (plot.exists() and plot.land is :undisturbed(stand) and @sample(surveys, year).stands.has(stand))
+// A plot has no sheet, though it's selected or is in one of these stands.
+spec fn Selection.lacks_a_sheet(self, stands: [Stand], surveys: Surveys, year: Year) -> Bool {
+  any plot: Plot {
+    not surveys.sheets.has((year, plot))
+      and (@plots.has(plot)
+        or (plot.exists() and plot.land is :undisturbed(stand) and stands.has(stand)))
+  }
 }
 
-// `plots` is how many the species were counted at, and `is_partial` says that some of the selected
-// plots weren't visited that year.
+fn Selection.is_partial(self, stands: [Stand], surveys: Surveys, year: Year) -> Bool {
+  claim result == @lacks_a_sheet(stands, surveys, year)
+
+  is_missed = @plots.any(plot => not surveys.has(plot, year))
+  is_missed or stands.any(stand => stand.plots().any(plot => not surveys.has(plot, year)))
+}
+
+// `plots` is how many the species were counted at, and `is_partial` says that a plot was missed
+// that year, in the selection or in a stand that it's held against.
 pub data Reading { year: Year, figures: Figures, plots: Size, is_partial: Bool }
 
 // There's a reading for each year in which any of the plots were surveyed.
@@ -143,9 +166,8 @@ pub fn Selection.history(self, surveys: Surveys) -> List<Reading> {
 
   // A year looks complete just when no plot that its figures should rest on was missed.
   claim every reading in result {
-    reading.is_partial == any plot: Plot {
-      @calls_for(plot, surveys, reading.year) and not surveys.sheets.has((reading.year, plot))
-    }
+    reading.is_partial
+      == @lacks_a_sheet(@sample(surveys, reading.year).stands, surveys, reading.year)
   }
 
   claim every reading in result {
@@ -167,7 +189,7 @@ pub fn Selection.history(self, surveys: Surveys) -> List<Reading> {
       year,
       figures: try sample.figures(),
       plots: sample.plots_in_both(),
-      is_partial: sample.restored.size < @plots.size,
+      is_partial: @is_partial(sample.stands, surveys, year),
     })
   })
 }

@@ -40,6 +40,7 @@ test "a sample has one sheet for each selected plot that was visited that year, 
   surveys.sheets[(2021, Stand.ridge.plots().keys()[1])] = lush
   surveys.sheets[(2020, Stand.creek.plots().keys()[0])] = lush
   expect Selection([west[0], west[1], west[0]]).sample(surveys, 2020)
-    == Sample { restored: [thin], reference: [forest], stands: [:ridge] }
-  expect Selection([]).sample(surveys, 2020) == Sample { restored: [], reference: [], stands: [] }
+    == Sample { restored: [thin], reference: [forest], stands: [:ridge], sources: [:ridge] }
+  expect Selection([]).sample(surveys, 2020)
+    == Sample { restored: [], reference: [], stands: [], sources: [] }
 }

@@ -2,7 +2,7 @@
 import browser
 import icons { Icon }
 import ../rules/figures { Measure }
-import ../rules/mine { Area }
+import ../rules/mine { Area, Stand }
 import ../rules/records
 import ../rules/selection { Selection }
 import ../state
@@ -65,8 +65,17 @@ fn effort() -> Text {
   sample = state.sample
   if sample.restored.is_empty() { return "No plots here were surveyed in {state.year}." }
   plots = state.selected.plots.size.with_noun("plot", "plots")
-  stands = words.listed(sample.stands.map(stand => "{stand.label}"))
   undisturbed = sample.reference.size.with_noun("undisturbed plot", "undisturbed plots")
-  "{sample.restored.size} of {plots} surveyed in {state.year}, "
-    + "against {undisturbed} in {stands}."
+  against = if sample.sources.is_empty() {
+    ""
+  } else {
+    ", against {undisturbed} in {names(sample.sources)}"
+  }
+
+  opening = "{sample.restored.size} of {plots} surveyed in {state.year}{against}."
+  missed = sample.stands.filter(stand => not sample.sources.has(stand))
+  if missed.is_empty() { return opening }
+  "{opening} {names(missed)} {if missed.size == 1 { "wasn't" } else { "weren't" }} surveyed."
 }
+
+fn names(stands: [Stand]) -> Text { words.listed(stands.map(stand => "{stand.label}")) }

@@ -1,5 +1,5 @@
 // One measure over the years. The line breaks where there was no survey, and a dot is hollow if
-// only some of the selected plots were visited.
+// a plot was missed, in the selection or in a stand that it's held against.
 import ../map/shapes { Point }
 import ../rules/figures { Measure }
 import ../rules/mine { first_year }
