@@ -93,6 +93,16 @@ test "a row's other faults" {
   expect faults_in("{heading}\n{row}") == [(2, fault)]
 }
 
+test "a decimal comma is faulty, with a note column or a comma at the heading's end" {
+  file = each("{heading},note\n2027,GP1,Jarrah,30,9,", "{heading},\n2027,GP1,Jarrah,30,9")
+  expect faults_in(file).map(fault => fault.0) == [2]
+}
+
+test "a row that fits the heading is read as it stands" {
+  file = each("{heading},note\n2027,GP1,Jarrah,30,9", ",{heading}\n1,2027,GP1,Jarrah,30\n,,,,,,,")
+  expect sheets_in(file).values() == [sheet([(:jarrah, 300)])]
+}
+
 test "lines are numbered as in the file, and a stray quote spoils only its own" {
   lines = [
     "{heading},note",
