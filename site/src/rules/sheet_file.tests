@@ -103,6 +103,22 @@ test "a row that fits the heading is read as it stands" {
   expect sheets_in(file).values() == [sheet([(:jarrah, 300)])]
 }
 
+// Each Bool says whether a further column has a name, or a further cell has anything in it.
+test "a row loads just when it's no longer than the heading, and ends by its last name" (
+  columns: List<Bool>,
+  cells: List<Bool>,
+) {
+  top = heading + columns.map(is_named => if is_named { ",note" } else { ", " }).join("")
+  row = "2027,GP1,Jarrah,30" + cells.map(is_filled => if is_filled { ",9" } else { "," }).join("")
+  last_name = columns.find_last_where(is_named => is_named) else -1
+  last_cell = cells.find_last_where(is_filled => is_filled) else -1
+  if cells.size <= columns.size and last_cell <= last_name {
+    expect sheets_in("{top}\n{row}").values() == [sheet([(:jarrah, 300)])]
+  } else {
+    expect faults_in("{top}\n{row}").map(fault => fault.0) == [2]
+  }
+}
+
 test "lines are numbered as in the file, and a stray quote spoils only its own" {
   lines = [
     "{heading},note",
