@@ -82,7 +82,8 @@ These must always hold:
 2. **A row** has a year from 2017 to 2040, and after the seeding if the ground is restored. It has a
    plot on the plan, a species on the list by either name, and a cover from 0.1 to 100 with at most
    one decimal. A sheet has a species once, and totals at most 100. A bare plot has just one row,
-   with no species and a cover of zero.
+   with no species and a cover of zero. A row has no more cells than the heading, even empty ones,
+   and nothing past the heading's last name.
 3. **One faulty line refuses the file.** Each is checked against the good lines above it. The page
    counts them and lists the first twenty. A bad heading, no sheets or another encoding refuses it
    too.
@@ -117,6 +118,8 @@ These are its limits:
 - **Cover can't be layered above 100%,** as it would be if a crew counted both a canopy and the
   ground under it.
 - **A note can't span lines,** even in quotes.
+- **A row that fits the heading is read as it stands.** If a note column follows the cover,
+  `2027,GP1,Jarrah,30,9` is a cover of 30.0 with a note of 9, though the crew may have meant 30.9.
 
 ## Using it
 
@@ -286,8 +289,8 @@ The brief leaves these open, and a real team would want to set its own.
 
 The owner has accepted these, about loading sheets.
 
-- **A cover is digits with at most one decimal,** so .5 is read, and 5.50, 5% and 5,5 are faulty. So
-  is a row with anything past the heading's last column. A line is listed with its first fault.
+- **A cover is digits with at most one decimal,** so .5 is read, and 5.50, 5% and "5,5" are faulty.
+  A line is listed with its first fault.
 - **Lines are numbered as a text editor would,** with the empty ones. Empty rows above the heading
   are skipped.
 - **Sheets that the browser can't save are still loaded,** until a reload, and the page warns of

@@ -17,7 +17,7 @@ pub type Refusal =
 
 pub data FaultyLine { key number: Int, fault: Fault }
 
-pub type Fault = bad_quotes | extra_cells | bad_cell(column: Column, written: Text) | misfit(Misfit)
+pub type Fault = bad_quotes | extra_cells | past_last_name | bad_cell(column: Column, written: Text) | misfit(Misfit)
 
 // A row is one line of the file. It has no cells if it isn't valid CSV.
 data Row { number: Int, cells: List<Text>? }
@@ -99,9 +99,8 @@ fn read_entry(row: Row, heading: [Text]) -> Entry fails Fault {
   cells = row.cells else fail :bad_quotes
 
   // A cover that's written as 5,5 mustn't be taken for 5.
-  if cells.size > heading.size and cells[heading.size..].any(cell => not cell.is_empty()) {
-    fail :extra_cells
-  }
+  if cells.size > heading.size { fail :extra_cells }
+  if last_filled(cells) > last_filled(heading) { fail :past_last_name }
 
   [year_cell, plot_cell, species_cell, cover_cell] = Column.all.map(column => {
     position = heading.find(column.name) else panic("the heading has every column")
@@ -117,6 +116,10 @@ fn read_entry(row: Row, heading: [Text]) -> Entry fails Fault {
   cover = (if tenths is some(number) { Cover.of(number) } else { none })
     else fail :bad_cell(:cover_percent, cover_cell)
   Entry { year, plot, plant: Plant { species, cover } }
+}
+
+fn last_filled(cells: [Text]) -> Size {
+  cells.find_last_where(cell => not cell.is_empty()) else panic("empty rows are skipped")
 }
 
 fn read_year(cell: Str) -> Year? { Year.of(try cell.parse_digits(10)) }

@@ -43,7 +43,7 @@ test "case, spaces, quotes, line endings, other columns and empty rows don't mat
     ` op1 ,native,100,"CAPEWEED",2025`,
     ",,,,",
     "",
-    "\u{a0}OP2\t,a 5\" pipe, \" 7.5 \" ,\"briza MAXIMA\",\"2025\",\"a, \"\"b\"\"\",,",
+    "\u{a0}OP2\t,a 5\" pipe, \" 7.5 \" ,\"briza MAXIMA\",\"2025\",\"a, \"\"b\"\"\"",
   ]
   ending = each("\n", "\r\n", "\r")
   found = sheets_in(each("", "\u{feff}", ",,\n") + lines.join(ending) + each("", "\n", "\r\n"))

@@ -42,6 +42,7 @@ fn describe(fault: Fault) -> Text {
   match fault {
     :bad_quotes => "A quotation mark is out of place, or isn't closed."
     :extra_cells => "It has more cells than line 1 has columns."
+    :past_last_name => "It has something past the last column that line 1 names."
     :bad_cell(:species, "") => "It has no species. Only a bare plot has none, with a cover of 0."
     :bad_cell(column, "") => "It has no {column.name}."
     :bad_cell(:year, written) => year_rule(quoted(written))

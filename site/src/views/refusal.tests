@@ -38,6 +38,15 @@ test "each faulty line is listed until it's dismissed, and nothing is loaded" {
   expect tab.screen() == before
 }
 
+test "a row that runs past the heading is told how" {
+  tab = open_tab("/")
+  choose(tab, "{heading},\n2027,GP1,Jarrah,30,9\n2027,GP2,Jarrah,30,,\n2027,GP3,Jarrah,30,")
+  expect tab.texts(css("#faulty-lines li")) == [
+    "Line 2: It has something past the last column that line 1 names.",
+    "Line 3: It has more cells than line 1 has columns.",
+  ]
+}
+
 test "all the faulty lines are counted, and the first twenty are listed" {
   tab = open_tab("/")
   choose(tab, heading + "\n2027,XX1,Jarrah,5".repeat(25))
