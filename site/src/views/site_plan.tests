@@ -1,4 +1,4 @@
-import test_tabs { BrowserTab, css, open_tab }
+import test_tabs { BrowserTab, css, open_tab, role, wait }
 import ../map/bushes
 import ../rules/flora { Origin }
 
@@ -40,4 +40,17 @@ test "natives green the plan, and weeds don't" {
       ".bush-{origin.name}[cx='{bush.position.x.to_fixed(0)}'][cy='{bush.position.y.to_fixed(0)}']"
     expect (number(tab, drawn, "r") / bush.size).to_fixed(3) == scale
   }
+}
+
+test "a plot's tooltip doesn't keep 2017's cover during Play" {
+  set_time_limit(120s)
+  tab = open_tab("/")
+  tab.click("Play the years")
+  tab.hover(css(".plot[data-tip^='WP1:']"))
+  wait(500ms)
+  expect tab.texts(role(:tooltip)) == ["WP1: 15.7% natives, 19.9% weeds"]
+  wait(7s)
+  expect tab.texts(role(:tooltip)).all(tip => tip == "WP1: not surveyed in 2024")
+  wait(2s)
+  expect tab.texts(role(:tooltip)).all(tip => tip == "WP1: 68.7% natives, 5.4% weeds")
 }
