@@ -1,4 +1,5 @@
-import test_tabs { css, open_tab, role }
+import test_tabs { css, open_tab, role, wait }
+import ./views/load_sheets { heading, load }
 
 with test_tabs
 
@@ -73,4 +74,36 @@ test "an Escape that closes or clears something keeps the selection, even held o
     tab.key_up("escape")
     expect tab.texts(css("#selected")) == ["Compost"]
   }
+}
+
+type Upset = play | other_tab_loads | other_tab_sets_a_target
+
+// A press or a key closes a tooltip, so these are the ways for the page to change under one.
+test "a tooltip never says other than what's under the pointer does now" {
+  set_time_limit(300s)
+  (plot, mark) = (".plot[data-tip^='GP1:']", ".year-mark[aria-label^='Gravel pit in 2026']")
+  (target, upset): (Text, Upset) = each(
+    (plot, :play),
+    (plot, :other_tab_loads),
+    ("#tile-weed_cover [data-tip*='in 2026']", :other_tab_loads),
+    (mark, :other_tab_loads),
+    (mark, :other_tab_sets_a_target),
+  )
+  (other, tab) = (open_tab("/"), open_tab("/"))
+  if upset == :play { tab.click("Play the years") }
+  tab.hover(css(target))
+  wait(500ms)
+  before = tab.attribute(css(target), "data-tip") else panic("it has a tip")
+  expect tab.texts(role(:tooltip)) == [before]
+  match upset {
+    :play => wait(1s)
+    :other_tab_loads => load(other, "{heading}\n2026,GP1,Capeweed,100")
+    :other_tab_sets_a_target => {
+      other.click("Targets")
+      other.type("Native cover target", "90")
+    }
+  }
+
+  now = tab.attribute(css(target), "data-tip")
+  expect now != before and tab.texts(role(:tooltip)).all(tip => tip == now)
 }
