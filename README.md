@@ -127,7 +127,8 @@ These are its limits:
   species curve, likeness, native cover and weed cover follow as you draw. Shift adds plots, or
   removes them if they're all selected already. Escape drops a lasso, and then the selection. A loop
   can't begin on an area's label, which is a button.
-- **Pick a year,** or press Play. Each area's label shows its verdict for that year.
+- **Pick a year,** or press Play. Each area's label shows its verdict for that year, and a plot's
+  tooltip follows it.
 - **The tables** give every verdict by year, compare the treatments, and list the selection's
   species. Click a species to find it on the plan.
 - **Targets** tries other targets, which the browser remembers. **Field sheets** downloads the data

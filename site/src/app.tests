@@ -1,5 +1,8 @@
+import json
 import test_tabs { css, open_tab, role, wait }
-import ./views/load_sheets { heading, load }
+import ./rules/sheet_file
+import ./rules/targets { Targets }
+import ./views/load_sheets { heading }
 
 with test_tabs
 
@@ -76,12 +79,14 @@ test "an Escape that closes or clears something keeps the selection, even held o
   }
 }
 
+fn saved(rows: Str) -> Text { json.encode(sheet_file.read("{heading}\n{rows}")) }
+
 type Upset = play | other_tab_loads | other_tab_sets_a_target
 
 // A press or a key closes a tooltip, so these are the ways for the page to change under one.
 test "a tooltip never says other than what's under the pointer does now" {
   set_time_limit(300s)
-  (plot, mark) = (".plot[data-tip^='GP1:']", ".year-mark[aria-label^='Gravel pit in 2026']")
+  (plot, mark) = (".plot[data-tip^='WP1:']", ".year-mark[aria-label^='Gravel pit in 2025']")
   (target, upset): (Text, Upset) = each(
     (plot, :play),
     (plot, :other_tab_loads),
@@ -89,7 +94,12 @@ test "a tooltip never says other than what's under the pointer does now" {
     (mark, :other_tab_loads),
     (mark, :other_tab_sets_a_target),
   )
-  (other, tab) = (open_tab("/"), open_tab("/"))
+
+  // Nothing may scroll or move from under the pointer, so the window is tall, the note about loaded
+  // sheets is there already, and the headline keeps to one line.
+  tab = open_tab("/")
+  tab.resize(1600, 1800)
+  tab.store(:local, "sheets", saved("2017,RF1,,0"))
   if upset == :play { tab.click("Play the years") }
   tab.hover(css(target))
   wait(500ms)
@@ -97,13 +107,14 @@ test "a tooltip never says other than what's under the pointer does now" {
   expect tab.texts(role(:tooltip)) == [before]
   match upset {
     :play => wait(1s)
-    :other_tab_loads => load(other, "{heading}\n2026,GP1,Capeweed,100")
-    :other_tab_sets_a_target => {
-      other.click("Targets")
-      other.type("Native cover target", "90")
-    }
+    :other_tab_loads => tab.store(:local, "sheets", saved("2025,GP1,,0\n2026,WP1,,0"))
+    :other_tab_sets_a_target =>
+      tab.store(:local, "targets", json.encode(Targets { native_cover: 90 }))
   }
 
+  // The browser takes a frame to notice what's under the pointer.
+  wait(250ms)
   now = tab.attribute(css(target), "data-tip")
+  expect tab.count(css("{target}:hover")) == 1
   expect now != before and tab.texts(role(:tooltip)).all(tip => tip == now)
 }

@@ -8,14 +8,17 @@ import ./words { percent }
 
 pub view PlotRing(plot: Plot, position: Point) {
   live sheet = state.surveys.sheet(plot, state.year)
+  live tip = "{plot.code()}: {reading(@sheet)}"
 
+  // An open tooltip never rereads its data-tip, so a new tip gets a new element.
   <g
+    key={@tip}
     class="plot"
     class.unseen={@sheet is none}
     class.selected={state.selected.plots.has(plot)}
     class.aside={state.spotlight is none and not is_compared(plot)}
     transform="translate({position.x} {position.y}) rotate(-90)"
-    data-tip="{plot.code()}: {reading(@sheet)}"
+    data-tip={@tip}
   >
     <circle class="disc" r="13.5"/>
     if @sheet is some(sheet) {

@@ -55,7 +55,9 @@ view YearMark(area: Area, year: Year) {
   }
 
   if year > area.seeded {
+    // As with a plot's ring, the key keeps an open tooltip from going stale.
     <button
+      key={@verdict}
       class="plain year-mark"
       class.this-year={year == state.year}
       aria-label="{area.label} in {year}: {@verdict.label}"

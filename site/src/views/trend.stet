@@ -49,7 +49,9 @@ pub view Trend(measure: Measure) {
       />
     }
     for reading in state.history key reading.year {
+      // As with a plot's ring, the key keeps an open tooltip from going stale.
       <circle
+        key={describe(reading, measure)}
         class.partial={reading.is_partial}
         cx={place(reading).x}
         cy={place(reading).y}
