@@ -47,6 +47,16 @@ test "a row that runs past the heading is told how" {
   ]
 }
 
+test "a curly apostrophe names the same species as a straight one" {
+  tab = open_tab("/")
+  curly = "{heading}\n2027,WP3,Paterson’s curse,5"
+  choose(tab, curly)
+  expect tab.texts(css("#sheet-counts li")) == ["2027: 1 new, 0 replaced and 0 unchanged"]
+  tab.click("Cancel")
+  choose(tab, "{curly}\n2027,WP3,Paterson's curse,5")
+  expect tab.texts(css("#faulty-lines li")) == ["Line 3: Paterson's curse is on this sheet twice."]
+}
+
 test "all the faulty lines are counted, and the first twenty are listed" {
   tab = open_tab("/")
   choose(tab, heading + "\n2027,XX1,Jarrah,5".repeat(25))
