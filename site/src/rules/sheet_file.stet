@@ -17,7 +17,12 @@ pub type Refusal =
 
 pub data FaultyLine { key number: Int, fault: Fault }
 
-pub type Fault = bad_quotes | extra_cells | past_last_name | bad_cell(column: Column, written: Text) | misfit(Misfit)
+pub type Fault =
+  | bad_quotes
+  | extra_cells
+  | past_last_name
+  | bad_cell(column: Column, written: Text)
+  | misfit(Misfit)
 
 // A row is one line of the file. It has no cells if it isn't valid CSV.
 data Row { number: Int, cells: List<Text>? }

@@ -51,10 +51,12 @@ test "case, spaces, quotes, line endings, other columns and empty rows don't mat
   expect found.values() == [sheet([(:capeweed, 1000)]), sheet([(:blowfly_grass, 75)])]
 }
 
-test "every species can be named either way" {
+test "every species can be named either way, and with any apostrophe" {
+  apostrophe = each("'", "’", "‘")
   for species in Species.all {
     for name in [species.label, species.latin] {
-      expect sheets_in("{heading}\n2027,WP1,{name},1").values() == [sheet([(species, 10)])]
+      typed = name.replace("'", apostrophe)
+      expect sheets_in("{heading}\n2027,WP1,{typed},1").values() == [sheet([(species, 10)])]
     }
   }
 }
