@@ -83,7 +83,7 @@ These must always hold:
    plot on the plan, a species on the list by either name, and a cover from 0.1 to 100 with at most
    one decimal. A sheet has a species once, and totals at most 100. A bare plot has just one row,
    with no species and a cover of zero. A row has no more cells than the heading, even empty ones,
-   and nothing past the heading's last name.
+   and nothing past the heading's last name. In a species' name, ’ and ‘ are read as '.
 3. **One faulty line refuses the file.** Each is checked against the good lines above it. The page
    counts them and lists the first twenty. A bad heading, no sheets or another encoding refuses it
    too.

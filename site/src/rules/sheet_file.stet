@@ -116,8 +116,7 @@ fn read_entry(row: Row, heading: [Text]) -> Entry fails Fault {
   plot = plots_by_code.get(plot_cell.lower_ascii()) else fail :bad_cell(:plot, plot_cell)
   tenths = read_tenths(cover_cell)
   if species_cell.is_empty() and tenths == 0 { return Entry { year, plot, plant: none } }
-  species =
-    species_by_name.get(species_cell.lower_ascii()) else fail :bad_cell(:species, species_cell)
+  species = read_species(species_cell) else fail :bad_cell(:species, species_cell)
   cover = (if tenths is some(number) { Cover.of(number) } else { none })
     else fail :bad_cell(:cover_percent, cover_cell)
   Entry { year, plot, plant: Plant { species, cover } }
@@ -128,6 +127,10 @@ fn last_filled(cells: [Text]) -> Size {
 }
 
 fn read_year(cell: Str) -> Year? { Year.of(try cell.parse_digits(10)) }
+
+fn read_species(cell: Str) -> Species? {
+  species_by_name.get(cell.lower_ascii().replace("’", "'").replace("‘", "'"))
+}
 
 // Reads digits with at most one decimal, as in 12, 12.5 or .5.
 fn read_tenths(cell: Str) -> Int? {
