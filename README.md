@@ -225,8 +225,10 @@ These are proved for any surveys and any targets, not just the ones on the page.
   plot is on the plan, and its sheet has room: no species twice, at most 100% in all, and one row
   if it's bare. A row that's refused leaves them as they were, for the next to be checked against.
 - **A file is all or nothing.** If it's accepted, its sheets have every row that was read from it,
-  and no other. Reading the rows from the file's text is only tested, and REVIEWS.md has cases where
-  a row or a decimal is lost there without a warning.
+  and no other.
+- **No line of a file is lost.** If it's accepted, its sheets have as many rows as it has lines below
+  the heading, not counting those whose cells are all empty. Splitting the text into lines and a
+  line into cells, and what those cells say, are only tested.
 - **After a load, each of the file's sheets is as written, and every other is as before.**
 - **The preview has a mark just when the load changes its verdict,** for any area and any year, with
   the old verdict and the new. For each year that it lists, its counts of new, replaced and
@@ -262,7 +264,7 @@ These are only tested:
   every choice of plots.
 - That the Field sheets download reads back as the sheets behind the figures, so that **loading a
   fresh one changes no sheet.** That's tried on every built-in year, and on generated sheets.
-- Reading a file's heading and cells, that a good file isn't refused, and which lines are listed as
+- Reading a file's lines, heading and cells, that a good file isn't refused, and which lines are listed as
   faulty.
 - That the page loads the file that it previewed, changes nothing on a refusal or on Cancel, saves
   what it loads, and scrolls to the year on show.

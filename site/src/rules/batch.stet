@@ -43,6 +43,9 @@ pub spec fn Batch.holds(self, entry: Entry) -> Bool {
   }
 }
 
+// A bare plot's sheet has one row, and any other has one for each species.
+pub spec fn Batch.row_count(self) -> Int { @sheets.values().sum(sheet => max(1, sheet.cover.size)) }
+
 spec fn Batch.has_room_for(self, entry: Entry) -> Bool {
   sheet = @sheets.get((entry.year, entry.plot)) else return true
   entry.plant is some(plant)
@@ -57,6 +60,8 @@ pub fn Batch.add(edit self, entry: Entry) {
   claim if succeeds {
     every other: Entry { @holds(other) == (other == entry or (old self).holds(other)) }
   }
+
+  claim if succeeds { @row_count() == (old self).row_count() + 1 }
 
   if not (first_year <= entry.year <= final_year) { fail Misfit.year_out_of_range(entry.year) }
   if not entry.plot.exists() { fail Misfit.no_such_plot }

@@ -38,8 +38,14 @@ const species_by_name = Map.of_pairs(Species.all.flat_map(one => [
 ]))
 
 pub fn read(bytes: [u8]) -> Batch {
+  // No line is lost: the sheets have a row for each that has anything in it, but for the heading.
+  claim if succeeds {
+    bytes.utf8() is some(text)
+      and result.row_count() == lines_in(text).count(line => not is_empty(cells_in(line))) - 1
+  }
+
   text = bytes.utf8() else fail Refusal.not_utf8
-  rows = filled_rows(text)
+  rows = filled_rows(lines_in(text))
   heading = (rows.first()?.cells else []).map(name => name.lower_ascii())
   missing = Column.all.filter(column => not heading.has(column.name))
   repeated = Column.all.filter(column => heading.count(name => name == column.name) > 1)
@@ -66,6 +72,8 @@ fn gather(lines: [Line]) -> Batch {
     }
   }
 
+  claim if succeeds { result.row_count() == lines.size }
+
   if lines.is_empty() { fail Refusal.no_sheets }
   var batch = Batch(), faulty = List<FaultyLine>()
   for line in lines {
@@ -81,16 +89,24 @@ fn gather(lines: [Line]) -> Batch {
   batch
 }
 
-// The rows that have anything in them.
-fn filled_rows(text: Str) -> List<Row> {
-  plain = text.replace("\r\n", "\n").replace("\r", "\n")
-  lines = plain.lines()
-  List
-    .filled_by(lines.size, i => Row { number: i + 1, cells: cells_in(lines[i]) })
-    .filter(row => not row.is_empty())
+fn lines_in(text: Str) -> List<Text> {
+  text.replace("\r\n", "\n").replace("\r", "\n").lines().map(line => Text(line))
 }
 
-fn Row.is_empty(self) -> Bool { @cells is some(cells) and cells.all(cell => cell.is_empty()) }
+// The rows that have anything in them.
+fn filled_rows(lines: [Text]) -> List<Row> {
+  claim result.size == lines.count(line => not is_empty(cells_in(line)))
+
+  var rows = List<Row>()
+  for i, line in lines {
+    cells = cells_in(line)
+    if not is_empty(cells) { rows.push(Row { number: i + 1, cells }) }
+  }
+
+  rows
+}
+
+fn is_empty(row: List<Text>?) -> Bool { row is some(cells) and cells.all(cell => cell.is_empty()) }
 
 // Each line is read by itself, so that a quote that's left open can't take in the rows below it.
 fn cells_in(line: Str) -> List<Text>? {
