@@ -9,7 +9,7 @@ It's a web page with no server, written in Stet. Stet's pages are experimental, 
 been tried only in Chromium.
 
     stet run --watch    # serves it, and needs Node 22.15 or later
-    stet test           # runs the tests, the page's in Chromium
+    stet test           # runs the tests, the page's in Chromium, and with --scripts prints it too
     stet prove          # proves the claims
     stet release        # writes the site to site/dist
 
@@ -19,7 +19,8 @@ A team reports these marks to a regulator, so the owner has set these rules.
 
 1. **A verdict needs most of the area.** An area is judged only in a year when more than half of its
    plots were surveyed, as well as five on each side. A stand needs only five. Otherwise, if any
-   were surveyed, it has Too few plots, its tiles say so, and no other year is compared with that one.
+   were surveyed, it has Too few plots, its tiles say so, and no other year's verdict is measured
+   from that one. That's about verdicts alone, so it can still be the Species tab's previous survey.
 2. **Only a whole area is held to a target.** Its tiles read "on target", "short" or "over". For
    exactly two or more whole areas, each tile reads like "1 of 2 areas on target", counting those
    that can be judged that year and whose own figure meets it. Other selections get none of these
@@ -41,8 +42,8 @@ These must always hold:
 The owner has accepted that small losses never add up to Slipping, that a zero gap can't be halved,
 that every trend shades its target, and that a treatment needs only five plots. Two limits remain:
 
-- **Two years that are compared may have different plots.** Species are counted at equal numbers,
-  but visiting other plots can still look like progress, or like a slip.
+- **Two years that a verdict compares may have different plots.** Species are counted at equal
+  numbers, but visiting other plots can still look like progress, or like a slip.
 - **The Treatments table pools its areas.** Pooling different ground raises richness, so a treatment
   can look better there than any of its areas does.
 
@@ -120,6 +121,13 @@ These are its limits:
 - **A note can't span lines,** even in quotes.
 - **A row that fits the heading is read as it stands.** If a note column follows the cover,
   `2027,GP1,Jarrah,30,9` is a cover of 30.0 with a note of 9, though the crew may have meant 30.9.
+- **A preview doesn't say when it goes by changed targets.** So "No mark changes." can hide a change
+  by the team's own.
+- **One loaded sheet can't be removed by itself.** If it's under a mistyped year, remove them all
+  and load the rest again.
+- **Undisturbed sheets that are handed in first can't be downloaded** until a plot that's held
+  against their stand has a sheet that year too. So downloading each year before Remove loaded
+  sheets can miss them.
 
 ## Using it
 
@@ -259,6 +267,9 @@ These are only tested:
   year.
 - When Field sheets is offered, what's said in place of a curve, and the sentences that name the
   stands.
+- That a printout has every mark and color, which is read back from a PDF, and that the scorecard
+  fits A4 with up to 24 years.
+- That a tooltip keeps up with Play and with another tab's changes.
 - That the species trend joins two years only if they were counted at the same number of plots.
 - Turning the proved counts into the curve's points. They're compared with a slow model that tries
   every choice of plots.
@@ -309,6 +320,7 @@ sheet_file.stet reads a file into a `Batch`, and preview.stet says what that wou
 last_time.stet compares a selection's natives with its previous survey.
 invented/ makes the built-in surveys from a fixed seed, and the page gets them through archive.stet.
 map/ has the plan's geometry, state.stet and lasso.stet have the state, and views/ draws it.
+test/print.mjs prints the built page.
 
 It uses Stet's look, data table, tabs, dialog, toasts, tooltips and icons, and the file button from
 uploads, though not its queue, since nothing is sent. A preview and a refusal are lists to read from

@@ -1,5 +1,8 @@
 # Reviews
 
+Nothing in these two reviews is still open. Their bugs are fixed, and the owner has answered their
+questions. README.md gives the rules and limits that came of them.
+
 ## 2027-01-08, at 221f4cd
 
 I found two small bugs, and no wrong verdict on sheets that were read as written. The first question
