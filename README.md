@@ -102,7 +102,7 @@ These must always hold:
    have dashes, and the page says "There's no curve until the undisturbed plots are surveyed too."
 9. **A selection is "against" only the stands that have a sheet that year.** Any others that it's
    held against are named next, as in "Creek forest wasn't surveyed." A trend's dot is hollow if any
-   plot was missed, in the selection or in one of those stands.
+   plot was missed, in the selection or in any stand that it's held against that year.
 
 These must always hold:
 
@@ -234,9 +234,9 @@ These are proved for any surveys and any targets, not just the ones on the page.
   if it's bare. A row that's refused leaves them as they were, for the next to be checked against.
 - **A file is all or nothing.** If it's accepted, its sheets have every row that was read from it,
   and no other.
-- **No line of a file is lost.** If it's accepted, its sheets have as many rows as it has lines below
-  the heading, not counting those whose cells are all empty. Splitting the text into lines and a
-  line into cells, and what those cells say, are only tested.
+- **No line of a file is lost.** If it's accepted, its sheets have as many rows as it has lines
+  below the heading, not counting those whose cells are all empty. Splitting the text into lines and
+  a line into cells, and what those cells say, are only tested.
 - **After a load, each of the file's sheets is as written, and every other is as before.**
 - **The preview has a mark just when the load changes its verdict,** for any area and any year, with
   the old verdict and the new. For each year that it lists, its counts of new, replaced and
@@ -275,8 +275,8 @@ These are only tested:
   every choice of plots.
 - That the Field sheets download reads back as the sheets behind the figures, so that **loading a
   fresh one changes no sheet.** That's tried on every built-in year, and on generated sheets.
-- Reading a file's lines, heading and cells, that a good file isn't refused, and which lines are listed as
-  faulty.
+- Reading a file's lines, heading and cells, that a good file isn't refused, and which lines are
+  listed as faulty.
 - That the page loads the file that it previewed, changes nothing on a refusal or on Cancel, saves
   what it loads, and scrolls to the year on show.
 - Which plots a lasso or a click catches, and that each area's reference is its nearest stand.

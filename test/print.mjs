@@ -14,6 +14,8 @@ const expected = {
   ".legend .swatch": { [natives]: 1, [weeds]: 1, [bare]: 1, [undisturbed]: 1 },
 };
 
+const countColored = (fills) => fills.filter((fill) => fill !== "#ffffff").length;
+
 await withPrinter(async (page) => {
   for (const scheme of ["light", "dark"]) {
     await page.open(scheme);
@@ -30,8 +32,8 @@ await withPrinter(async (page) => {
   await page.click("[aria-label='Ore pad in 2023: Slipping']");
   for (const tab of [1, 2, 3, 4]) {
     await page.click(`[role=tab]:nth-of-type(${tab})`);
-    const [usual, complete] = [await page.print("*"), await page.print("*", { printBackground: true })];
-    const colored = (fills) => fills.filter((fill) => fill !== "#ffffff");
-    assert.equal(colored(usual).length, colored(complete).length, `shapes, with tab ${tab} open`);
+    const usual = await page.print("*");
+    const complete = await page.print("*", { printBackground: true });
+    assert.equal(countColored(usual), countColored(complete), `shapes, with tab ${tab} open`);
   }
 });
