@@ -1,8 +1,9 @@
 import json
 import test_tabs { css, open_tab, role, wait }
+import ./helpers { selection_title }
+import ./rules/examples { heading }
 import ./rules/sheet_file
 import ./rules/targets { Targets }
-import ./views/load_sheets { heading }
 
 with test_tabs
 
@@ -12,7 +13,7 @@ test "closing the method with Escape keeps the selection" {
   tab.click("Method")
   expect tab.has_text(css("dialog"), "at least 5 plots on each side")
   tab.press("escape")
-  expect tab.count(css("dialog")) == 0 and tab.texts(css("#selected")) == ["Compost"]
+  expect tab.count(css("dialog")) == 0 and selection_title(tab) == "Compost"
 }
 
 test "the method gives the limits that the verdicts go by" {
@@ -42,7 +43,7 @@ test "Escape drops an area that was picked in the scorecard" {
   tab = open_tab("/")
   tab.click("Ore pad in 2023: Slipping")
   tab.press("escape")
-  expect tab.texts(css("#selected")) == ["All restored ground"]
+  expect selection_title(tab) == "All restored ground"
 }
 
 test "wherever the focus is, Escape drops the selection if it has nothing else to do" {
@@ -60,7 +61,7 @@ test "wherever the focus is, Escape drops the selection if it has nothing else t
     tab.click("Ore pad: Slipping")
     tab.click(role(:tab, open))
     tab.press_in(control, "escape")
-    expect tab.texts(css("#selected")) == ["All restored ground"]
+    expect selection_title(tab) == "All restored ground"
   }
 }
 
@@ -75,7 +76,7 @@ test "an Escape that closes or clears something keeps the selection, even held o
     tab.key_down("escape")
     tab.key_repeat("escape")
     tab.key_up("escape")
-    expect tab.texts(css("#selected")) == ["Compost"]
+    expect selection_title(tab) == "Compost"
   }
 }
 

@@ -1,5 +1,6 @@
 // These open the page on surveys with gaps that the invented ones don't have.
 import test_tabs { BrowserTab, css, open_tab, role, wait }
+import ./helpers { explanation, pick_area, year_shown }
 import ./rules/examples { sheet }
 import ./rules/mine { Area, Stand, Year }
 import ./rules/surveys { Cover }
@@ -47,9 +48,8 @@ test "an area that was visited isn't told otherwise because its reference wasn't
     with test_tabs, Archive = Shortened { restored: 14, reference: 0 } {
   tab = open_tab("/")
   tab.click("West pit: Too few plots")
-  expect tab.texts(css("#explanation")) == [
-    "Too few plots. A verdict needs 8 of its 14 plots surveyed, and at least 5 in Ridge forest.",
-  ]
+  expect explanation(tab)
+    == "Too few plots. A verdict needs 8 of its 14 plots surveyed, and at least 5 in Ridge forest."
 }
 
 test "the tables do without a stand that nobody visited"
@@ -72,7 +72,7 @@ test "the page asks for most of an area, five plots of a treatment, and five in 
   Archive.surveys.answer_next(Shortened { restored, reference }.surveys())
   has_enough = restored >= 8 and reference >= 5
   tab = open_tab("/")
-  tab.click(css(".area[aria-label^='West pit:']"))
+  pick_area(tab, "West pit")
   expect tab.count(css(".standing:not(.unsure)")) == if has_enough { 4 } else { 0 }
   expect tab.has_text(css("#explanation"), "Nobody visited") == (restored == 0)
   expect tab.has_text(css("#explanation"), "at least 5") == (restored > 0 and not has_enough)
@@ -98,11 +98,9 @@ fn jarrah_alone(covers: [(Year, Cover)]) -> Surveys {
 fn open_gravel_pit(filed: Surveys) -> BrowserTab {
   Archive.surveys.answer_next(filed)
   tab = open_tab("/")
-  tab.click(css(".area[aria-label^='Gravel pit:']"))
+  pick_area(tab, "Gravel pit")
   tab
 }
-
-fn explanation(tab: BrowserTab) -> Text { tab.texts(css("#explanation")).join("") }
 
 test "twenty years on, an area that has just halved its gap is recovering"
     with test_tabs, Archive = InventedArchive {} {
@@ -162,7 +160,7 @@ test "the years run from 2017 to the latest with a sheet, through the empty ones
   years = List.filled_by(13, i => "{2017 + i}")
   expect tab.texts(css(".years button")) == years
   expect tab.texts(css("thead th"))[1..] == years + ["Soil treatment", "Held against"]
-  expect tab.texts(css(".years [aria-pressed=true]")) == ["2029"]
+  expect year_shown(tab) == "2029"
   expect tab.is_visible("Gravel pit in 2028: Not surveyed")
 
   // The trend's axis runs from 6 to 234, and 2023 is halfway along it.
@@ -172,7 +170,7 @@ test "the years run from 2017 to the latest with a sheet, through the empty ones
   tab.click("2026")
   tab.click("Play the years")
   wait(1500ms)
-  expect tab.texts(css(".years [aria-pressed=true]")) == ["2027"]
+  expect year_shown(tab) == "2027"
   wait(10s)
-  expect tab.texts(css(".years [aria-pressed=true]")) == ["2029"]
+  expect year_shown(tab) == "2029"
 }

@@ -1,4 +1,5 @@
 import test_tabs { BrowserTab, css, open_tab, role }
+import ./helpers { area_label, selection_title, tiles }
 import ./rules/mine
 
 with test_tabs
@@ -21,16 +22,14 @@ fn draw(tab: BrowserTab, points: [(F64, F64)]) {
   tab.pointer_up()
 }
 
-fn title(tab: BrowserTab) -> Text { tab.texts(css("#selected")).join("") }
-
 test "the figures follow a lasso while it's drawn, and stay when it's let go" {
   tab = open_tab("/")
   start_drawing(tab, three_plots)
-  expect title(tab) == "3 plots in West pit" and tab.count(css(".lasso")) == 1
+  expect selection_title(tab) == "3 plots in West pit" and tab.count(css(".lasso")) == 1
   tab.pointer_up()
   tab.point_at(drawing, 430.0, 330.0)
   expect tab.count(css(".lasso")) == 0
-  expect tab.texts(css(".tile strong")) == ["113.8%", "65.1%", "62.4%", "4.1%"]
+  expect tiles(tab) == ["113.8%", "65.1%", "62.4%", "4.1%"]
 }
 
 test "the comparison with last time follows a lasso while it's drawn" {
@@ -45,11 +44,11 @@ test "the comparison with last time follows a lasso while it's drawn" {
 test "a new lasso replaces the last, and one with Shift adds each plot once" {
   tab = open_tab("/")
   draw(tab, ore_pad)
-  expect title(tab) == "Ore pad"
+  expect selection_title(tab) == "Ore pad"
   draw(tab, three_plots)
   tab.key_down("shift")
   draw(tab, [(55.0, 322.0), (255.0, 322.0), (255.0, 355.0), (55.0, 355.0)])
-  expect title(tab) == "6 plots in West pit"
+  expect selection_title(tab) == "6 plots in West pit"
 }
 
 test "Escape drops a lasso that's half drawn, and then the selection" {
@@ -58,9 +57,9 @@ test "Escape drops a lasso that's half drawn, and then the selection" {
   start_drawing(tab, three_plots)
   tab.press("escape")
   tab.pointer_up()
-  expect title(tab) == "Compost" and tab.count(css(".lasso")) == 0
+  expect selection_title(tab) == "Compost" and tab.count(css(".lasso")) == 0
   tab.press("escape")
-  expect title(tab) == "All restored ground"
+  expect selection_title(tab) == "All restored ground"
 }
 
 test "Escape that's held down drops the lasso, and not the selection too" {
@@ -69,21 +68,21 @@ test "Escape that's held down drops the lasso, and not the selection too" {
   start_drawing(tab, three_plots)
   tab.key_down("escape")
   tab.key_repeat("escape")
-  expect title(tab) == "Compost" and tab.count(css(".lasso")) == 0
+  expect selection_title(tab) == "Compost" and tab.count(css(".lasso")) == 0
 }
 
 test "a shaky click picks one plot, and a click between plots picks the area" {
   tab = open_tab("/")
   draw(tab, [(79.0, 339.0), (82.0, 341.0)])
-  expect title(tab) == "Plot WP1 in West pit"
+  expect selection_title(tab) == "Plot WP1 in West pit"
   draw(tab, [(150.0, 445.0)])
-  expect title(tab) == "West pit"
+  expect selection_title(tab) == "West pit"
 }
 
 test "undisturbed plots are left out of a lasso" {
   tab = open_tab("/")
   draw(tab, [(545.0, 60.0), (990.0, 60.0), (990.0, 210.0), (545.0, 210.0)])
-  expect title(tab) == "Ore pad"
+  expect selection_title(tab) == "Ore pad"
 }
 
 test "a lasso with no restored plots says why, and keeps the selection" {
@@ -93,7 +92,7 @@ test "a lasso with no restored plots says why, and keeps the selection" {
   expect tab.has_text(css(".toasts"), "Undisturbed plots are the yardstick.")
   draw(tab, [(380.0, 280.0), (480.0, 280.0), (430.0, 350.0)])
   expect tab.has_text(css(".toasts"), "The lasso caught no plots.")
-  expect title(tab) == "Compost"
+  expect selection_title(tab) == "Compost"
 }
 
 test "a second finger doesn't disturb the first one's lasso" {
@@ -106,7 +105,7 @@ test "a second finger doesn't disturb the first one's lasso" {
   tab.finger_move(drawing, 740.0, 210.0)
   tab.finger_move(drawing, 545.0, 210.0)
   tab.finger_up()
-  expect title(tab) == "Ore pad"
+  expect selection_title(tab) == "Ore pad"
 }
 
 test "a single plot's share of species is exact" {
@@ -125,23 +124,23 @@ test "a single plot's share of species is exact" {
 test "five plots of an area get no target and no verdict, and four are too few" {
   tab = open_tab("/")
   draw(tab, [(55.0, 322.0), (255.0, 322.0), (255.0, 355.0), (55.0, 355.0)])
-  expect title(tab) == "5 plots in West pit"
-  expect tab.texts(css(".tile strong")) == ["104.6%", "72.2%", "65.4%", "2.1%"]
+  expect selection_title(tab) == "5 plots in West pit"
+  expect tiles(tab) == ["104.6%", "72.2%", "65.4%", "2.1%"]
   expect tab.count(css(".standing")) == 0
   expect tab.count(css("#explanation .mark")) == 0
   tab.key_down("shift")
   draw(tab, [(79.0, 339.0)])
-  expect tab.texts(css(".tile strong")) == ["105.2%", "73.6%", "64.6%", "1.3%"]
+  expect tiles(tab) == ["105.2%", "73.6%", "64.6%", "1.3%"]
   expect tab.count(css(".standing", text: "too few plots")) == 4
 }
 
 test "an area that's lassoed in two goes has its own figures and verdict, even before letting go" {
   tab = open_tab("/")
   draw(tab, [(545.0, 120.0), (740.0, 120.0), (740.0, 210.0), (545.0, 210.0)])
-  expect title(tab) == "5 plots in Ore pad"
+  expect selection_title(tab) == "5 plots in Ore pad"
   tab.key_down("shift")
   start_drawing(tab, [(545.0, 86.0), (740.0, 86.0), (740.0, 120.0), (545.0, 120.0)])
-  expect tab.texts(css(".tile strong")) == ["78.7%", "49.8%", "32.1%", "37.5%"]
+  expect tiles(tab) == ["78.7%", "49.8%", "32.1%", "37.5%"]
   expect tab.count(css("#explanation .mark.is-slipping")) == 1
 }
 
@@ -157,14 +156,14 @@ test "on a phone, a tap that slides four pixels still picks its plot" {
   tab = open_tab("/")
   tab.resize(390, 800)
   tap(tab, Point(155.0, 409.0), 4.0)
-  expect title(tab) == "Plot WP12 in West pit"
+  expect selection_title(tab) == "Plot WP12 in West pit"
 }
 
 test "on a phone, a tap on a plot under an area's label picks the plot" {
   tab = open_tab("/")
   tab.resize(390, 800)
   tap(tab, Point(155.0, 339.0), 0.0)
-  expect title(tab) == "Plot WP3 in West pit"
+  expect selection_title(tab) == "Plot WP3 in West pit"
 }
 
 test "on any screen, an unsteady tap picks a plot in each area's top row, and its label the area" {
@@ -174,8 +173,8 @@ test "on any screen, an unsteady tap picks a plot in each area's top row, and it
   for area in mine.Area.all {
     plot = mine.Plot { land: :restored(area), number: 2 }
     tap(tab, plan.positions[plot], 8.0)
-    expect title(tab) == "Plot {plot.code()} in {area.label}"
-    tab.tap(css(".area[aria-label^='{area.label}:']"))
-    expect title(tab) == area.label
+    expect selection_title(tab) == "Plot {plot.code()} in {area.label}"
+    tab.tap(css(area_label(area.label)))
+    expect selection_title(tab) == area.label
   }
 }

@@ -1,10 +1,8 @@
 import ../invented/fieldwork
-import ./examples { sheet }
+import ./examples { heading, sheet }
 import ./records
 import ./selection
 import ./surveys { Sheet, Surveys }
-
-const heading = "year,plot,species,cover_percent"
 
 // Each sheet under a name such as "2027 WP1".
 fn sheets_in(text: Str) -> Map<Text, Sheet> {

@@ -1,12 +1,11 @@
 // The figures in the page tests were worked out from the field sheets by a separate program, in
 // exact fractions and from the textbook formulas.
 import test_tabs { BrowserTab, css, open_tab, role }
+import ../helpers { download_2025, load, pick_plot, selection_title, standings, tiles }
+import ../rules/examples { heading }
 import ../rules/mine { Stand }
-import ./load_sheets { download_2025, heading, load }
 
 with test_tabs
-
-fn readings(tab: BrowserTab) -> List<Text> { tab.texts(css(".tile strong")) }
 
 test "the page opens on the whole mine in the latest year" {
   tab = open_tab("/")
@@ -15,20 +14,20 @@ test "the page opens on the whole mine in the latest year" {
     "70 of 84 plots surveyed in 2026, against 34 undisturbed plots in Ridge forest, Wandoo woodland and Creek forest.",
   ]
   expect tab.texts(css(".tile h3")) == ["Native species", "Likeness", "Native cover", "Weed cover"]
-  expect readings(tab) == ["92.7%", "59.9%", "36.7%", "11.4%"]
+  expect tiles(tab) == ["92.7%", "59.9%", "36.7%", "11.4%"]
   expect tab.texts(css(".target"))
     == ["Target ≥ 70%", "Target ≥ 50%", "Target ≥ 45%", "Target ≤ 10%"]
-  expect tab.texts(css(".standing")) == [5, 4, 2, 4].map(met => "{met} of 8 areas on target")
+  expect standings(tab) == [5, 4, 2, 4].map(met => "{met} of 8 areas on target")
 }
 
 test "clicking a treatment redraws the figures, and it stays selected in another year" {
   tab = open_tab("/")
   tab.click("Compost")
-  expect readings(tab) == ["88.2%", "63.2%", "41.2%", "24.0%"]
+  expect tiles(tab) == ["88.2%", "63.2%", "41.2%", "24.0%"]
   expect tab.count(css(".plot.selected")) == 15
   expect tab.count(css(".plot:not(.aside)")) == 15 + 22
   tab.click("2021")
-  expect readings(tab) == ["79.8%", "52.1%", "35.8%", "16.4%"]
+  expect tiles(tab) == ["79.8%", "52.1%", "35.8%", "16.4%"]
   tab.click("Whole mine")
   expect tab.count(css(".plot.selected")) == 84
 }
@@ -40,7 +39,7 @@ test "an area that passed last year has no pass and no figures in a year with no
   expect tab.count(css(".standing")) == 4
   tab.click("2026")
   expect tab.is_visible("East pit: Not surveyed")
-  expect readings(tab) == ["–", "–", "–", "–"] and tab.count(css(".standing")) == 0
+  expect tiles(tab) == ["–", "–", "–", "–"] and tab.count(css(".standing")) == 0
 }
 
 test "Shift adds and removes areas, and removing the last goes back to the whole mine" {
@@ -48,11 +47,11 @@ test "Shift adds and removes areas, and removing the last goes back to the whole
   tab.click("Ore pad: Slipping")
   tab.key_down("shift")
   tab.click("Tailings dam: Stalled")
-  expect tab.texts(css("#selected")) == ["22 plots in Ore pad and Tailings dam"]
+  expect selection_title(tab) == "22 plots in Ore pad and Tailings dam"
   tab.click("Ore pad: Slipping")
-  expect readings(tab) == ["58.2%", "26.2%", "14.8%", "7.2%"]
+  expect tiles(tab) == ["58.2%", "26.2%", "14.8%", "7.2%"]
   tab.click("Tailings dam: Stalled")
-  expect tab.texts(css("#selected")) == ["All restored ground"]
+  expect selection_title(tab) == "All restored ground"
 }
 
 test "the download is of the selection and the year on show" {
@@ -71,7 +70,7 @@ test "26 species against 32.5 is 80.0%, in the figure and in its trend" {
   tab.click("2024")
   tab.click(each("East pit: Meets targets", "Fresh topsoil"))
   expect tab.texts(css("#compared")) == ["At 11 plots each: 26.0 restored, 32.5 undisturbed"]
-  expect readings(tab) == ["80.0%", "67.8%", "47.6%", "5.9%"]
+  expect tiles(tab) == ["80.0%", "67.8%", "47.6%", "5.9%"]
   expect tab.count(css("#tile-richness [data-tip^='80.0% in 2024']")) == 1
 }
 
@@ -84,7 +83,7 @@ test "a share of species that's between two tenths goes down, however near the n
   tab = open_tab("/")
   tab.click(year)
   tab.click(selection)
-  expect readings(tab)[0] == reading
+  expect tiles(tab)[0] == reading
 }
 
 // The likeness trend's words for a year, and whether its dot is hollow.
@@ -103,7 +102,7 @@ test "a stand isn't a source until it has a sheet, and the year is partial until
   expect tab.texts(css("#effort")) == [
     "15 of 15 plots surveyed in 2027, against 12 undisturbed plots in Wandoo woodland. Creek forest wasn't surveyed.",
   ]
-  expect readings(tab)[1] == "44.8%"
+  expect tiles(tab)[1] == "44.8%"
   expect dot(tab, 2027) == ("44.8% in 2027, from some of the plots", true)
 
   creek = lines.filter(line => line.contains(",CF"))
@@ -126,8 +125,7 @@ test "with no stand surveyed, the plots are against nothing" {
 
 test "WP1's 2020 is partial, since half of Ridge forest was missed" {
   tab = open_tab("/")
-  tab.click(role(:tab, "Plots"))
-  tab.click("Plot WP1")
+  pick_plot(tab, "WP1")
   expect tab.count(css(".tile .partial[data-tip*='in 2020']")) == 4
   expect tab.count(css(".tile [data-tip*='in 2021']:not(.partial)")) == 4
 }

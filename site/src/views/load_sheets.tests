@@ -1,43 +1,21 @@
 import test_tabs { BrowserTab, css, open_tab, role }
+import ../helpers {
+  choose_file, download_2025, load, pick_plot, selection_title, tiles, year_shown,
+}
+import ../rules/examples { heading }
 import ../rules/flora { Species }
 import ../rules/mine
 
 with test_tabs
 
-pub const heading = "year,plot,species,cover_percent"
-
-pub fn choose(tab: BrowserTab, contents: [u8]) {
-  tab.add_file("sheets.csv", "text/csv", contents)
-  tab.type("Load sheets", "sheets.csv")
-}
-
-pub fn load(tab: BrowserTab, contents: Str) {
-  choose(tab, contents)
-  tab.click("Load")
-}
-
-// The whole mine's Field sheets for 2025, with the page left on 2026.
-pub fn download_2025(tab: BrowserTab) -> Text {
-  tab.click("2025")
-  tab.click("Field sheets")
-  tab.click("2026")
-  tab.downloads()[0].text()
-}
-
-pub fn year_shown(tab: BrowserTab) -> Text? {
-  tab.attribute(css(".years [aria-pressed=true]"), "aria-label")
-}
-
 fn previewed(tab: BrowserTab) -> List<Text> { tab.texts(css("dialog li, dialog h3")) }
-
-fn tiles(tab: BrowserTab) -> List<Text> { tab.texts(css(".tile strong")) }
 
 test "a fresh download changes nothing, with its rows in either order" {
   set_time_limit(120s)
   tab = open_tab("/")
   var lines = download_2025(tab).lines().map(line => Text(line))
   if each(false, true) { lines[1..].reverse() }
-  choose(tab, lines.join("\r\n"))
+  choose_file(tab, lines.join("\r\n"))
   expect previewed(tab) == ["2025: 0 new, 0 replaced and 118 unchanged", "No mark changes."]
   tab.click("Load")
   expect year_shown(tab) == "2025" and tab.count(css("dialog, #loaded")) == 0
@@ -48,7 +26,7 @@ test "a new year's marks are previewed, and Cancel leaves the page as it was" {
   tab = open_tab("/")
   file = download_2025(tab).replace("2025", "2027")
   before = tab.screen()
-  choose(tab, file)
+  choose_file(tab, file)
   expect previewed(tab) == [
     "2027: 118 new, 0 replaced and 0 unchanged",
     "8 marks change.",
@@ -81,7 +59,7 @@ test "late sheets fill a missed year, but need their reference's too" {
   lines = download_2025(tab).lines().map(line => Text(line))
   file = "{lines[0]}\n{lines.filter(line => line.contains(",EP")).join("\n")}"
   tab.click("East pit: Not surveyed")
-  choose(tab, file.replace("2025", "2026"))
+  choose_file(tab, file.replace("2025", "2026"))
   expect previewed(tab) == [
     "2026: 11 new, 0 replaced and 0 unchanged",
     "1 mark changes.",
@@ -99,9 +77,7 @@ test "restored plots that come in before the undisturbed ones have no curve yet,
   set_time_limit(120s)
   tab = open_tab("/")
   load(tab, "{heading}\n2029,WP1,Jarrah,50")
-  tab.click(role(:tab, "Plots"))
-  tab.type(css("input[type=search]"), "WP1")
-  tab.click("Plot WP1")
+  pick_plot(tab, "WP1")
   expect tab.texts(css("figure .blank"))
     == ["There's no curve until the undisturbed plots are surveyed too."]
   expect tiles(tab) == ["–", "–", "–", "–"]
@@ -111,7 +87,7 @@ test "restored plots that come in before the undisturbed ones have no curve yet,
     "year,land,treatment,plot,species,origin,cover_percent",
     "2029,West pit,Fresh topsoil,WP1,Eucalyptus marginata,native,50.0",
   ]
-  choose(tab, file)
+  choose_file(tab, file)
   expect previewed(tab) == ["2029: 0 new, 0 replaced and 1 unchanged", "No mark changes."]
 }
 
@@ -133,7 +109,7 @@ test "a bare plot replaces the whole sheet and is still surveyed, and a download
   tab = open_tab("/")
   original = download_2025(tab)
   tab.click("Gravel pit: Meets targets")
-  choose(tab, "{heading}\n2025,GP1,,0")
+  choose_file(tab, "{heading}\n2025,GP1,,0")
   expect previewed(tab) == [
     "2025: 0 new, 1 replaced and 0 unchanged",
     "1 mark changes.",
@@ -145,7 +121,7 @@ test "a bare plot replaces the whole sheet and is still surveyed, and a download
   expect tiles(tab) == ["95.5%", "56.3%", "39.3%", "7.1%"]
   expect tab.texts(css("#loaded")) == ["Includes 1 loaded sheet."]
 
-  choose(tab, original)
+  choose_file(tab, original)
   expect previewed(tab)[0] == "2025: 0 new, 1 replaced and 117 unchanged"
   tab.click("Load")
   expect tab.is_visible("Gravel pit: Meets targets") and tab.count(css("#loaded")) == 0
@@ -155,7 +131,7 @@ test "a file can't make a weed native, and can change a later year's mark" {
   set_time_limit(120s)
   tab = open_tab("/")
   tab.click("Ore pad: Slipping")
-  choose(
+  choose_file(
     tab,
     "\u{feff}Plot,origin,Cover_Percent,Species,Year\r\n op1 ,native,100,\"CAPEWEED\",2025\r\n,,,,\r\n",
   )
@@ -183,7 +159,7 @@ test "under changed targets, the marks that change are just those that were list
   before = marks(tab)
   rows = List.filled_by(9, i => "2028,GP{i % 7 + 1},{["Marri", "Capeweed"][i / 7]},40")
     + List.filled_by(8, i => "2022,WW{i + 1},Bracken,90")
-  choose(tab, "{heading}\n{rows.join("\n")}")
+  choose_file(tab, "{heading}\n{rows.join("\n")}")
   listed = tab.texts(css("#mark-changes li"))
   tab.click("Load")
   changed = marks(tab).filter_map(mark => {
@@ -210,11 +186,11 @@ test "the keyboard can cancel, load and dismiss, and keeps its place and the sel
     ("2027,WP1,Marri,5", ["tab", "tab", "enter"].list(), "2027"),
   ] {
     tab.focus("Load sheets")
-    choose(tab, "{heading}\n{row}")
+    choose_file(tab, "{heading}\n{row}")
     expect tab.is_focused(css("#file-title"))
     for key in keys { tab.press(key) }
     expect tab.count(css("dialog")) == 0 and tab.is_focused("Load sheets")
-    expect year_shown(tab) == year and tab.texts(css("#selected")) == ["Compost"]
+    expect year_shown(tab) == year and selection_title(tab) == "Compost"
   }
 }
 

@@ -1,14 +1,10 @@
 import test_tabs { BrowserTab, css, open_tab, role, wait }
-import ./load_sheets { choose, download_2025, heading, load, year_shown }
+import ../helpers { choose_file, download_2025, load, remove_loaded, year_shown }
+import ../rules/examples { heading }
 
 with test_tabs
 
 fn opening(tab: BrowserTab) -> List<Text> { tab.texts(css("#headline, #loaded")) }
-
-fn remove(tab: BrowserTab) {
-  tab.click("Remove loaded sheets")
-  tab.click("Remove")
-}
 
 test "loaded sheets outlast a reload, and so does removing them" {
   set_time_limit(120s)
@@ -23,7 +19,7 @@ test "loaded sheets outlast a reload, and so does removing them" {
     tab.reload()
   }
 
-  remove(tab)
+  remove_loaded(tab)
   expect tab.screen() == before
   tab.reload()
   expect tab.screen() == before
@@ -48,7 +44,7 @@ test "Play stops at 2026 if the later years are removed while it runs" {
   load(tab, "{heading}\n2030,GP1,,0")
   tab.click("2027")
   tab.click("Play the years")
-  remove(tab)
+  remove_loaded(tab)
   wait(3s)
   expect year_shown(tab) == "2026" and tab.is_visible("Play the years")
 }
@@ -86,12 +82,12 @@ test "saved sheets that are damaged or break the rules are left out, and the pag
 test "two tabs share their sheets, and an open preview follows the other's load" {
   set_time_limit(120s)
   (one, other) = (open_tab("/"), open_tab("/"))
-  choose(one, "{heading}\n2027,GP1,,0\n2027,WP1,,0")
+  choose_file(one, "{heading}\n2027,GP1,,0\n2027,WP1,,0")
   load(other, "{heading}\n2027,GP2,,0")
   expect one.texts(css("#mark-changes li")) == ["West pit in 2027: Not surveyed to Too few plots"]
   one.click("Load")
   expect other.is_visible("Includes 3 loaded sheets.")
-  remove(one)
+  remove_loaded(one)
   expect year_shown(other) == "2026"
 }
 
@@ -100,8 +96,8 @@ test "a preview that missed another tab's load is shown again before anything is
   tab = open_tab("/")
   load(tab, "{heading}\n2027,GP2,,0")
   saved = tab.stored(:local, "sheets")
-  remove(tab)
-  choose(tab, "{heading}\n2027,GP1,,0")
+  remove_loaded(tab)
+  choose_file(tab, "{heading}\n2027,GP1,,0")
   tab.store(:local, "sheets", saved, is_heard: false)
   expect tab.is_visible("1 mark changes.")
   tab.click("Load")

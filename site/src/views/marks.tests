@@ -1,5 +1,6 @@
 // Other tests read a verdict from its label. These read the mark, which is what most people go by.
 import test_tabs { BrowserTab, css, open_tab }
+import ../helpers { area_label, pick_area }
 
 with test_tabs
 
@@ -37,7 +38,7 @@ test "the plan marks every area with its own verdict in every year" {
   for i in 0..10 {
     tab.click("{2017 + i}")
     for (area, letters) in verdicts_by_year {
-      expect mark_in(tab, ".area[aria-label^='{area}:']") == letters[i..i + 1]
+      expect mark_in(tab, area_label(area)) == letters[i..i + 1]
     }
   }
 }
@@ -54,7 +55,7 @@ test "the scorecard has the same marks, from each area's first survey on" {
 test "an area's explanation has its mark, and a selection of several areas has none" {
   tab = open_tab("/")
   for (area, letters) in verdicts_by_year {
-    tab.click(css(".area[aria-label^='{area}:']"))
+    pick_area(tab, area)
     expect mark_in(tab, "#explanation") == letters[9..]
   }
 

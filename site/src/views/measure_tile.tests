@@ -1,8 +1,7 @@
 import test_tabs { BrowserTab, css, open_tab, role }
+import ../helpers { standings, tiles }
 
 with test_tabs
-
-fn standings(tab: BrowserTab) -> List<Text> { tab.texts(css(".standing")) }
 
 fn on_target(counts: [Int], areas: Int) -> List<Text> {
   counts.map(count => "{count} of {areas} areas on target")
@@ -47,7 +46,7 @@ test "a plot less than an area, or a plot more, isn't held to the targets" {
   tab.click(role(:tab, "Plots"))
   tab.key_down("shift")
   tab.click("Plot WP14")
-  expect tab.texts(css(".tile strong")) == ["98.8%", "77.9%", "58.0%", "2.2%"]
+  expect tiles(tab) == ["98.8%", "77.9%", "58.0%", "2.2%"]
   expect standings(tab).is_empty()
   tab.key_up("shift")
   tab.click("Plot WP14")

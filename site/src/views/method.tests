@@ -1,12 +1,12 @@
 import test_tabs { css, open_tab }
-import ./load_sheets { choose }
+import ../helpers { choose_file }
 
 test "the example is a file that loads" with test_tabs {
   tab = open_tab("/")
   tab.click("Method")
   expect tab.has_text(css("dialog pre"), "2027,WP1,Jarrah,32.5")
   tab.press("escape")
-  choose(tab, example_file)
+  choose_file(tab, example_file)
   expect tab.texts(css("#sheet-counts li")) == ["2027: 2 new, 0 replaced and 0 unchanged"]
 }
 

@@ -1,12 +1,13 @@
 import test_tabs { css, open_tab, wait }
-import ./load_sheets { choose, heading }
+import ../helpers { choose_file }
+import ../rules/examples { heading }
 
 with test_tabs
 
 test "each faulty line is listed until it's dismissed, and nothing is loaded" {
   tab = open_tab("/")
   before = tab.screen()
-  choose(tab, """
+  choose_file(tab, """
     {heading}
     2027,WP1,Jarrah,60
     2027,WP15,Jarrah,5
@@ -40,7 +41,7 @@ test "each faulty line is listed until it's dismissed, and nothing is loaded" {
 
 test "a row that runs past the heading is told how" {
   tab = open_tab("/")
-  choose(tab, "{heading},\n2027,GP1,Jarrah,30,9\n2027,GP2,Jarrah,30,,\n2027,GP3,Jarrah,30,")
+  choose_file(tab, "{heading},\n2027,GP1,Jarrah,30,9\n2027,GP2,Jarrah,30,,\n2027,GP3,Jarrah,30,")
   expect tab.texts(css("#faulty-lines li")) == [
     "Line 2: It has something past the last column that line 1 names.",
     "Line 3: It has more cells than line 1 has columns.",
@@ -50,16 +51,16 @@ test "a row that runs past the heading is told how" {
 test "a curly apostrophe names the same species as a straight one" {
   tab = open_tab("/")
   curly = "{heading}\n2027,WP3,Paterson’s curse,5"
-  choose(tab, curly)
+  choose_file(tab, curly)
   expect tab.texts(css("#sheet-counts li")) == ["2027: 1 new, 0 replaced and 0 unchanged"]
   tab.click("Cancel")
-  choose(tab, "{curly}\n2027,WP3,Paterson's curse,5")
+  choose_file(tab, "{curly}\n2027,WP3,Paterson's curse,5")
   expect tab.texts(css("#faulty-lines li")) == ["Line 3: Paterson's curse is on this sheet twice."]
 }
 
 test "all the faulty lines are counted, and the first twenty are listed" {
   tab = open_tab("/")
-  choose(tab, heading + "\n2027,XX1,Jarrah,5".repeat(25))
+  choose_file(tab, heading + "\n2027,XX1,Jarrah,5".repeat(25))
   expect tab.texts(css("#refusal")) == ["The file has 25 faulty lines. These are the first 20."]
   expect tab.texts(css("#faulty-lines b")) == List.filled_by(20, i => "Line {i + 2}:")
 }
@@ -76,7 +77,7 @@ test "a file with no sheets, a bad heading or another encoding is refused with t
       "The file isn't UTF-8 text. In a spreadsheet, save it as CSV UTF-8.",
     ),
   ] {
-    choose(tab, contents)
+    choose_file(tab, contents)
     expect tab.texts(css("#refusal, dialog button")) == [reason, "Dismiss"]
     tab.click("Dismiss")
   }
@@ -85,7 +86,7 @@ test "a file with no sheets, a bad heading or another encoding is refused with t
 test "ditto marks are refused, and the same rows load once their notes are closed" {
   set_time_limit(120s)
   tab = open_tab("/")
-  choose(tab, """
+  choose_file(tab, """
     {heading},note
     2026,GP1,Jarrah,30,grazed
     2026,GP1,Marri,5,"
@@ -96,7 +97,7 @@ test "ditto marks are refused, and the same rows load once their notes are close
   tab.click("Dismiss")
 
   grazed = `"grazed, ""badly"""`
-  choose(tab, """
+  choose_file(tab, """
     {heading},note
     2026,GP1,Jarrah,30,{grazed}
     2026,GP1,Marri,5,same

@@ -1,5 +1,6 @@
 import test_tabs { BrowserTab, css, open_tab }
-import ./load_sheets { heading, load }
+import ../helpers { load, tiles }
+import ../rules/examples { heading }
 
 with test_tabs
 
@@ -24,7 +25,7 @@ test "a missed year breaks a run of passes" {
 test "a mark opens its area and its year" {
   tab = open_tab("/")
   tab.click("Ore pad in 2023: Slipping")
-  expect tab.texts(css(".tile strong")) == ["78.9%", "56.3%", "34.3%", "17.5%"]
+  expect tiles(tab) == ["78.9%", "56.3%", "34.3%", "17.5%"]
 }
 
 test "each row names its area's treatment and reference" {

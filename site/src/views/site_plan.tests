@@ -1,4 +1,5 @@
 import test_tabs { BrowserTab, css, open_tab, role, wait }
+import ../helpers { number }
 import ../map/bushes
 import ../rules/flora { Origin }
 
@@ -19,10 +20,6 @@ test "plots and areas that weren't visited are drawn empty" {
   expect tab.attribute(css(".plot[data-tip^='ND12:']"), "data-tip") == "ND12: not surveyed in 2026"
   tab.click("2025")
   expect tab.count(css(".unseen")) == 0
-}
-
-fn number(tab: BrowserTab, part: Str, attribute: Str) -> F64 {
-  (tab.attribute(css(part), attribute) else "").to_float() else panic("that isn't a number")
 }
 
 test "natives green the plan, and weeds don't" {

@@ -1,5 +1,6 @@
 import test_tabs { BrowserTab, css, open_tab, role }
-import ./load_sheets { heading, load }
+import ../helpers { load, pick_area, pick_plot, remove_loaded, selection_title }
+import ../rules/examples { heading }
 
 with test_tabs
 
@@ -49,22 +50,13 @@ test "Escape closes a filter and keeps the selection" {
   tab.press("escape")
   expect not tab.is_visible(role(:checkbox))
   tab.press_in(css("input[type=search]"), "escape")
-  expect tab.texts(css("#selected")) == ["Compost"]
+  expect selection_title(tab) == "Compost"
 }
 
 fn open_species() -> BrowserTab {
   tab = open_tab("/")
   tab.click(role(:tab, "Species"))
   tab
-}
-
-fn pick_area(tab: BrowserTab, area: Str) { tab.click(css(".area[aria-label^='{area}:']")) }
-
-fn pick_plot(tab: BrowserTab, code: Str) {
-  tab.click(role(:tab, "Plots"))
-  tab.type(css("input[type=search]"), code)
-  tab.click("Plot {code}")
-  tab.click(role(:tab, "Species"))
 }
 
 // Goes to a year, and returns the natives that were held and how that compares.
@@ -98,6 +90,7 @@ test "the whole mine, a treatment and one plot are compared with last time too" 
   tab.click("Compost")
   expect natives_in(tab, "2025") == ("32 natives", "That's 2 more natives than in 2024.")
   pick_plot(tab, "WP1")
+  tab.click(role(:tab, "Species"))
   expect natives_in(tab, "2026") == ("13 natives", "That's 1 more native than in 2025.")
 }
 
@@ -162,10 +155,10 @@ test "a loaded bare sheet is a survey to compare with, until it's removed" {
   tab = open_tab("/")
   load(tab, "{heading}\n2025,GP1,,0")
   pick_plot(tab, "GP1")
+  tab.click(role(:tab, "Species"))
   expect natives_in(tab, "2025") == ("0 natives", "That's 9 fewer natives than in 2024.")
   expect natives_in(tab, "2026") == ("10 natives", "That's 10 more natives than in 2025.")
-  tab.click("Remove loaded sheets")
-  tab.click("Remove")
+  remove_loaded(tab)
   expect tab.texts(css("#last-time")) == ["That's 1 more native than in 2025."]
 }
 
@@ -174,6 +167,7 @@ test "neither year needs its undisturbed plots, and empty years between are skip
   tab = open_tab("/")
   load(tab, "{heading}\n2029,WP1,Jarrah,50")
   pick_plot(tab, "WP1")
+  tab.click(role(:tab, "Species"))
   expect natives_in(tab, "2029") == ("1 native", "That's 12 fewer natives than in 2026.")
   load(tab, "{heading}\n2030,WP2,Jarrah,50\n2031,WP1,,0")
   expect natives_in(tab, "2031") == ("0 natives", "That's 1 fewer native than in 2029.")

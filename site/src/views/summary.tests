@@ -1,11 +1,7 @@
 import test_tabs { BrowserTab, css, open_tab }
+import ../helpers { explanation, tiles }
 
 with test_tabs
-
-fn explanation(tab: BrowserTab, area: Str) -> Text {
-  tab.click(area)
-  tab.texts(css("#explanation")).join("")
-}
 
 test "the headline counts the passes and names the stalls and slips" {
   tab = open_tab("/")
@@ -20,43 +16,50 @@ test "the headline counts the passes and names the stalls and slips" {
 
 test "each verdict is explained" {
   tab = open_tab("/")
-  expect explanation(tab, "West pit: Meets targets")
-    == "Meets targets. All four are met, 11 years after seeding."
-  expect explanation(tab, "Ore pad: Slipping")
+  tab.click("West pit: Meets targets")
+  expect explanation(tab) == "Meets targets. All four are met, 11 years after seeding."
+  tab.click("Ore pad: Slipping")
+  expect explanation(tab)
     == "Slipping. It misses on likeness, native cover and weed cover. "
       + "Its gap to the targets was 33.6 points in 2025, and is now 40.6, "
       + "with species counted in 8 plots."
-  expect explanation(tab, "Tailings dam: Stalled")
+  tab.click("Tailings dam: Stalled")
+  expect explanation(tab)
     == "Stalled. It misses on native species, likeness and native cover. "
       + "Its gap to the targets was 69.6 points in 2023, and is now 65.8, "
       + "with species counted in 10 plots."
-  expect explanation(tab, "North dump: Recovering")
+  tab.click("North dump: Recovering")
+  expect explanation(tab)
     == "Recovering. It misses on native cover and weed cover. "
       + "Its gap to the targets was 22.8 points in 2023, and is now 2.2, "
       + "with species counted in 11 plots."
-  expect explanation(tab, "East pit: Not surveyed").contains("Nobody visited in 2026")
+  tab.click("East pit: Not surveyed")
+  expect explanation(tab).contains("Nobody visited in 2026")
   tab.click("2017")
-  expect explanation(tab, "South dump: Not surveyed").ends_with("seeded, in 2021.")
-  expect explanation(tab, "West pit: Recovering")
-    .ends_with("too soon to tell whether it has stalled.")
+  tab.click("South dump: Not surveyed")
+  expect explanation(tab).ends_with("seeded, in 2021.")
+  tab.click("West pit: Recovering")
+  expect explanation(tab).ends_with("too soon to tell whether it has stalled.")
 }
 
 test "three plots have figures, but none of them is called on target" {
   tab = open_tab("/")
   tab.click("2023")
-  expect explanation(tab, "Mill site: Too few plots")
+  tab.click("Mill site: Too few plots")
+  expect explanation(tab)
     == "Too few plots. A verdict needs 5 of its 7 plots surveyed, "
       + "and at least 5 in Wandoo woodland."
-  expect tab.texts(css(".tile strong")) == ["36.6%", "14.2%", "5.3%", "7.7%"]
+  expect tiles(tab) == ["36.6%", "14.2%", "5.3%", "7.7%"]
   expect tab.texts(css("#tile-weed_cover .standing")) == ["too few plots"]
 }
 
 test "six plots are too few for West pit's fourteen, and enough for East pit's eleven" {
   tab = open_tab("/")
   tab.click("2020")
-  expect explanation(tab, "West pit: Too few plots")
+  tab.click("West pit: Too few plots")
+  expect explanation(tab)
     == "Too few plots. A verdict needs 8 of its 14 plots surveyed, and at least 5 in Ridge forest."
-  expect tab.texts(css(".tile strong")) == ["82.7%", "51.0%", "45.5%", "5.4%"]
+  expect tiles(tab) == ["82.7%", "51.0%", "45.5%", "5.4%"]
   expect tab.count(css(".standing", text: "too few plots")) == 4
   expect tab.texts(css("#headline")) == ["In 2020, 0 of 8 areas meet every target."]
   expect tab.is_visible("East pit: Recovering")
@@ -65,7 +68,8 @@ test "six plots are too few for West pit's fourteen, and enough for East pit's e
 test "a gap that has nearly doubled is a slip, and one that has grown by 2.9 points isn't" {
   tab = open_tab("/")
   tab.click("2023")
-  expect explanation(tab, "Ore pad: Slipping")
+  tab.click("Ore pad: Slipping")
+  expect explanation(tab)
     == "Slipping. It misses on native cover and weed cover. "
       + "Its gap to the targets was 9.5 points in 2022, and is now 18.2, "
       + "with species counted in 8 plots."

@@ -1,4 +1,5 @@
 import test_tabs { css, open_tab, role }
+import ../helpers { selection_title, tiles }
 import ../rules/mine
 
 with test_tabs
@@ -9,8 +10,8 @@ test "the keyboard can pick the three plots that a lasso can, and take one out a
   tab.press_in("Plot WP1", "enter")
   tab.press_in("Plot WP2", "shift+enter")
   tab.press_in("Plot WP6", "shift+enter")
-  expect tab.texts(css("#selected")) == ["3 plots in West pit"]
-  expect tab.texts(css(".tile strong")) == ["113.8%", "65.1%", "62.4%", "4.1%"]
+  expect selection_title(tab) == "3 plots in West pit"
+  expect tiles(tab) == ["113.8%", "65.1%", "62.4%", "4.1%"]
   tab.press("shift+enter")
   expect tab.texts(css("tbody [aria-pressed=true]")) == ["WP1", "WP2"]
 }

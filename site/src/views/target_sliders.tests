@@ -1,4 +1,5 @@
 import test_tabs { BrowserTab, css, open_tab }
+import ../helpers { explanation }
 
 with test_tabs
 
@@ -62,7 +63,7 @@ test "an area that's exactly on its species target meets it" {
 test "an area that's exactly a point under its species target is a point short" {
   tab = open_east_pit(2024, 81)
   expect tab.texts(css("#tile-richness .standing")) == ["1.0 short"]
-  expect tab.texts(css("#explanation")).join("")
+  expect explanation(tab)
     == "Recovering. It misses on native species. "
       + "Its gap to the targets was 18.4 points in 2021, and is now 1.0, "
       + "with species counted in 11 plots."
@@ -72,7 +73,7 @@ test "a species target that's exactly met adds nothing to the gap" {
   tab = open_east_pit(2024, 80)
   tab.type("Native cover target", "50")
   expect tab.texts(css("#tile-richness strong, #tile-native_cover strong")) == ["80.0%", "47.6%"]
-  expect tab.texts(css("#explanation")).join("")
+  expect explanation(tab)
     == "Recovering. It misses on native cover. "
       + "Its gap to the targets was 22.4 points in 2021, and is now 2.4, "
       + "with species counted in 11 plots."
@@ -83,7 +84,7 @@ test "a target is met on all of this year's plots, though progress is counted at
   expect tab.texts(css("#tile-richness strong")) == ["80.0%"]
 
   // At 2020's six plots it has 76.8%, which adds 3.2 points to native cover's 3.3.
-  expect tab.texts(css("#explanation")).join("")
+  expect explanation(tab)
     == "Recovering. It misses on native cover. "
       + "Its gap to the targets was 31.1 points in 2020, and is now 6.5, "
       + "with species counted in 6 plots."
@@ -126,7 +127,7 @@ test "Gravel pit's falling weeds don't speed it toward a target for native cover
   tab.click(css("[aria-label^='Gravel pit in 2025']"))
 
   // It has closed 8.9 points, and needed 9.45. Its weeds closed another 4.3.
-  expect tab.texts(css("#explanation")).join("")
+  expect explanation(tab)
     == "Stalled. It misses on native cover. Its gap to the native targets was 63.0 points in 2022, "
       + "and is now 54.1, "
       + "with species counted in 7 plots."

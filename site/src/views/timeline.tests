@@ -1,10 +1,7 @@
 import test_tabs { BrowserTab, css, open_tab, wait }
+import ../helpers { year_shown }
 
 with test_tabs
-
-fn year_shown(tab: BrowserTab) -> Text? {
-  tab.attribute(css(".years [aria-pressed=true]"), "aria-label")
-}
 
 test "Play runs from the first year to the last, and stops" {
   tab = open_tab("/")

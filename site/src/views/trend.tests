@@ -1,13 +1,9 @@
 import test_tabs { BrowserTab, css, open_tab }
+import ../helpers { number, pick_area }
 import ../rules/mine { Area }
 import ../invented/fieldwork
 
 with test_tabs
-
-fn number(tab: BrowserTab, part: Str, attribute: Str) -> F64 {
-  text = tab.attribute(css("#tile-weed_cover {part}"), attribute) else ""
-  text.to_float() else panic("that isn't a number")
-}
 
 test "West pit's weed line skips the year with no survey, and marks the partial one" {
   tab = open_tab("/")
@@ -19,9 +15,10 @@ test "West pit's weed line skips the year with no survey, and marks the partial 
   expect tab.count(css("#tile-weed_cover .partial")) == 1
 
   // The scale runs from 0% at 54 to 30% at 6, and the shaded side of the target is below it.
-  expect number(tab, ".goal", "y1") == 38.0 and number(tab, ".on-target", "y") == 38.0
-  expect number(tab, "[data-tip$='2025']", "cy") == 50.0
-  expect number(tab, "[data-tip$='2023']", "cx") == 158.0
+  expect number(tab, "#tile-weed_cover .goal", "y1") == 38.0
+    and number(tab, "#tile-weed_cover .on-target", "y") == 38.0
+  expect number(tab, "#tile-weed_cover [data-tip$='2025']", "cy") == 50.0
+  expect number(tab, "#tile-weed_cover [data-tip$='2023']", "cx") == 158.0
 }
 
 test "a native target is shaded above its line, and the large dot is the year on show" {
@@ -31,8 +28,8 @@ test "a native target is shaded above its line, and the large dot is the year on
   shading = css("#tile-native_cover .on-target")
   expect tab.attribute(shading, "y") == "0"
   expect tab.attribute(shading, "height") == tab.attribute(css("#tile-native_cover .goal"), "y1")
-  expect number(tab, "[data-tip$='2023']", "r") == 4.5
-  expect number(tab, "[data-tip$='2026']", "r") == 2.25
+  expect number(tab, "#tile-weed_cover [data-tip$='2023']", "r") == 4.5
+  expect number(tab, "#tile-weed_cover [data-tip$='2026']", "r") == 2.25
 }
 
 test "West pit's species line doesn't join 2020's six plots to the twelve before and after" {
@@ -46,7 +43,7 @@ test "West pit's species line doesn't join 2020's six plots to the twelve before
 test "every area's species line joins just the years that were counted at one number of plots" {
   (tab, surveys) = (open_tab("/"), fieldwork.invent())
   for area in Area.all {
-    tab.click(css(".area[aria-label^='{area.label}:']"))
+    pick_area(tab, area.label)
     counts = surveys.years().map(
       year => min(
         area.plots().count(plot => surveys.has(plot, year)),

@@ -1,10 +1,10 @@
 import test_tabs { BrowserTab, css, open_tab, role, wait }
 import ../archive { Archive }
+import ../helpers { choose_file }
 import ../invented/fieldwork
-import ../rules/examples { sheet }
+import ../rules/examples { heading, sheet }
 import ../rules/mine { Plot }
 import ../rules/surveys { Surveys }
-import ./load_sheets { choose, heading }
 
 // The invented surveys, and one sheet from 2040.
 data Extended {}
@@ -64,7 +64,7 @@ test "one sheet from 2040 gives a phone 24 years, and each can be reached" with 
   set_time_limit(120s)
   tab = open_tab("/")
   tab.resize(390, 800)
-  choose(tab, "{heading}\n2040,WP1,Jarrah,50")
+  choose_file(tab, "{heading}\n2040,WP1,Jarrah,50")
   expect tab.texts(css("#mark-changes li")) == ["West pit in 2040: Not surveyed to Too few plots"]
   tab.click("Load")
   expect is_in_view(tab, 2040)
