@@ -1,8 +1,7 @@
 import json
 import test_tabs { css, open_tab, role, wait }
 import ./helpers { selection_title }
-import ./rules/examples { heading }
-import ./rules/sheet_file
+import ./rules/examples { batch_of }
 import ./rules/targets { Targets }
 
 with test_tabs
@@ -80,7 +79,7 @@ test "an Escape that closes or clears something keeps the selection, even held o
   }
 }
 
-fn saved(rows: Str) -> Text { json.encode(sheet_file.read("{heading}\n{rows}")) }
+fn saved(rows: Str) -> Text { json.encode(batch_of(rows)) }
 
 type Upset = play | other_tab_loads | other_tab_sets_a_target
 

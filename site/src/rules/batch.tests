@@ -1,6 +1,6 @@
-import ./examples { sheet }
+import ./examples { ridge_plot, sheet, west_pit_plot }
 
-const wp1 = Plot { land: :restored(:west_pit), number: 1 }
+const wp1 = west_pit_plot(1)
 
 fn found(species: Species, cover: Cover) -> Entry {
   Entry { year: 2027, plot: wp1, plant: Plant { species, cover } }
@@ -30,13 +30,13 @@ test "a bare plot has just one row" {
 }
 
 test "a visit is to a plot on the plan, from 2017 to 2040, and after any seeding" {
-  rf1 = Plot { land: :undisturbed(:ridge), number: 1 }
+  rf1 = ridge_plot(1)
   sd1 = Plot { land: :restored(:south_dump), number: 1 }
   var batch = Batch()
   expect batch.add(bare(2016, rf1)) fails Misfit.year_out_of_range(2016)
   expect batch.add(bare(2041, rf1)) fails Misfit.year_out_of_range(2041)
   expect batch.add(bare(2020, sd1)) fails Misfit.before_seeding(:south_dump)
-  expect batch.add(bare(2027, Plot { ..wp1, number: 15 })) fails Misfit.no_such_plot
+  expect batch.add(bare(2027, west_pit_plot(15))) fails Misfit.no_such_plot
   for entry in [bare(2017, rf1), bare(2040, rf1), bare(2021, sd1)] { batch.add(entry) }
   expect batch.sheets.size == 3
 }

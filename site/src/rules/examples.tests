@@ -1,6 +1,9 @@
-// Short ways to write field sheets in the rules' tests.
+// Short ways for tests to write field sheets, surveys and files.
+import ./batch { Batch }
 import ./flora { Species }
-import ./surveys { Cover, Sheet }
+import ./mine { Plot, Year }
+import ./sheet_file
+import ./surveys { Cover, Sheet, Surveys }
 
 pub fn sheet(covers: [(Species, Cover)]) -> Sheet {
   Sheet { cover: Map.of(covers, entry => entry) }
@@ -9,5 +12,34 @@ pub fn sheet(covers: [(Species, Cover)]) -> Sheet {
 // A sheet on which each species covers 1% of the ground.
 pub fn holding(species: [Species]) -> Sheet { sheet(species.map(one => (one, 10))) }
 
+pub fn west_pit_plot(number: Int) -> Plot { Plot { land: :restored(:west_pit), number } }
+
+// Ridge forest is West pit's reference.
+pub fn ridge_plot(number: Int) -> Plot { Plot { land: :undisturbed(:ridge), number } }
+
+// Each visit is a year, the number of a plot in West pit, and what it held.
+pub fn west_pit_visits(visits: [(Year, Int, List<Species>)]) -> Surveys {
+  Surveys {
+    sheets: Map.of(
+      visits,
+      ((year, number, held)) => ((year, west_pit_plot(number)), holding(held)),
+    ),
+  }
+}
+
+// Each entry has a year, West pit's sheets and Ridge forest's, from their first plots on.
+pub fn west_pit_and_ridge(years: [(Year, List<Sheet>, List<Sheet>)]) -> Surveys {
+  var surveys = Surveys { sheets: Map() }
+  for (year, own, reference) in years {
+    for i, found in own { surveys.sheets[(year, west_pit_plot(i + 1))] = found }
+    for i, found in reference { surveys.sheets[(year, ridge_plot(i + 1))] = found }
+  }
+
+  surveys
+}
+
 // The first line of a file of sheets.
 pub const heading = "year,plot,species,cover_percent"
+
+// The sheets of a file that has these rows under that heading.
+pub fn batch_of(rows: Str) -> Batch { sheet_file.read("{heading}\n{rows}") }

@@ -1,12 +1,10 @@
 import ../invented/fieldwork
-import ./sheet_file
-
-fn file_of(rows: Str) -> Batch { sheet_file.read("year,plot,species,cover_percent\n{rows}") }
+import ./examples { batch_of }
 
 test "sheets are counted by year, and the order of a sheet's rows doesn't change it" {
-  surveys = file_of("2025,WP1,Jarrah,5\n2025,WP1,Marri,6\n2025,WP2,,0\n2025,WP3,Marri,1")
+  surveys = batch_of("2025,WP1,Jarrah,5\n2025,WP1,Marri,6\n2025,WP2,,0\n2025,WP3,Marri,1")
     .over(Surveys { sheets: Map() })
-  file = file_of("2030,WP1,,0\n2025,WP1,Marri,6\n2025,WP1,Jarrah,5\n2025,WP2,Marri,1\n2025,WP3,,0")
+  file = batch_of("2030,WP1,,0\n2025,WP1,Marri,6\n2025,WP1,Jarrah,5\n2025,WP2,Marri,1\n2025,WP3,,0")
   expect count_sheets(file, surveys) == [
     YearCount { year: 2025, new: 0, replaced: 2, unchanged: 1 },
     YearCount { year: 2030, new: 1, replaced: 0, unchanged: 0 },
@@ -14,17 +12,17 @@ test "sheets are counted by year, and the order of a sheet's rows doesn't change
 }
 
 test "a sheet can change a later year's mark, and is previewed against what's loaded already" {
-  (built_in, file) = (fieldwork.invent(), file_of("2025,OP1,Capeweed,100"))
+  (built_in, file) = (fieldwork.invent(), batch_of("2025,OP1,Capeweed,100"))
   expect changed_marks(Batch(), file, built_in, Targets {})
     == [MarkChange { area: :ore_pad, year: 2026, before: :slipping, after: :stalled }]
   expect changed_marks(file, file, built_in, Targets {}).is_empty()
 }
 
 test "later files add to the loaded sheets, and one that's built in isn't kept" {
-  built_in = file_of("2025,WP1,Jarrah,5\n2025,WP1,Marri,6").over(Surveys { sheets: Map() })
-  first = Batch().followed_by(file_of("2025,WP1,Marri,7\n2026,WP2,,0"), built_in)
-  expect first.over(built_in).sheets == file_of("2025,WP1,Marri,7\n2026,WP2,,0").sheets
+  built_in = batch_of("2025,WP1,Jarrah,5\n2025,WP1,Marri,6").over(Surveys { sheets: Map() })
+  first = Batch().followed_by(batch_of("2025,WP1,Marri,7\n2026,WP2,,0"), built_in)
+  expect first.over(built_in).sheets == batch_of("2025,WP1,Marri,7\n2026,WP2,,0").sheets
   expect first.count_differing(built_in) == 2
-  second = first.followed_by(file_of("2025,WP1,Marri,6\n2025,WP1,Jarrah,5\n2027,WP3,,0"), built_in)
-  expect second == file_of("2026,WP2,,0\n2027,WP3,,0")
+  second = first.followed_by(batch_of("2025,WP1,Marri,6\n2025,WP1,Jarrah,5\n2027,WP3,,0"), built_in)
+  expect second == batch_of("2026,WP2,,0\n2027,WP3,,0")
 }

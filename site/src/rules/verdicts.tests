@@ -1,6 +1,5 @@
-import ./examples { holding, sheet }
+import ./examples { holding, ridge_plot, sheet, west_pit_and_ridge }
 import ./flora { Species }
-import ./mine { Plot }
 import ./surveys { Cover, Sheet }
 
 // Only native cover is asked for here, so the gap is how far that is below 50%.
@@ -103,7 +102,7 @@ test "one bare plot is a survey, though too small a one, and a visit to the refe
 
 test "progress isn't measured from a year when only the reference was too small" {
   var surveys = history([(2019, 100), (2020, 400), (2023, 400)])
-  _ = surveys.sheets.swap_remove((2020, Plot { land: :undisturbed(:ridge), number: 5 }))
+  _ = surveys.sheets.swap_remove((2020, ridge_plot(5)))
   expect verdict(surveys, 2023) == :recovering
 }
 
@@ -122,22 +121,6 @@ test "from ten years after its baseline on, an area has to have halved its gap" 
 
 const species_only = Targets { richness: 100, likeness: 0, native_cover: 0, weed_cover: 100 }
 
-// Each entry has a year, West pit's sheets and its reference's.
-fn filed(years: [(Year, List<Sheet>, List<Sheet>)]) -> Surveys {
-  var surveys = Surveys { sheets: Map() }
-  for (year, own, reference) in years {
-    for i, found in own {
-      surveys.sheets[(year, Area.west_pit.plots().keys()[i])] = found
-    }
-
-    for i, found in reference {
-      surveys.sheets[(year, mine.Stand.ridge.plots().keys()[i])] = found
-    }
-  }
-
-  surveys
-}
-
 // Plots that have no species in common, so that the count keeps rising with every plot.
 fn patchy(plots: Size, species_each: Size) -> List<Sheet> {
   List.filled_by(plots, i => holding(Species.all[i * species_each..(i + 1) * species_each]))
@@ -147,18 +130,20 @@ fn patchy(plots: Size, species_each: Size) -> List<Sheet> {
 fn forest(plots: Size) -> List<Sheet> { List.filled(plots, holding(Species.all)) }
 
 test "surveying more of the forest doesn't make unchanged ground recover" {
-  surveys = filed([(2020, patchy(12, 2), forest(5)), (2023, patchy(12, 2), forest(12))])
+  surveys =
+    west_pit_and_ridge([(2020, patchy(12, 2), forest(5)), (2023, patchy(12, 2), forest(12))])
   expect judge(surveys, :west_pit, 2023, species_only) == :stalled
 }
 
 test "surveying less of the forest doesn't stall ground whose species have doubled" {
-  surveys = filed([(2020, patchy(12, 1), forest(12)), (2023, patchy(12, 2), forest(5))])
+  surveys =
+    west_pit_and_ridge([(2020, patchy(12, 1), forest(12)), (2023, patchy(12, 2), forest(5))])
   expect judge(surveys, :west_pit, 2023, species_only) == :recovering
 }
 
 test "unchanged ground that passed at five plots, and misses at twelve, has stalled" {
   five_species = holding(Species.all[..5])
-  surveys = filed([
+  surveys = west_pit_and_ridge([
     (2020, List.filled(12, five_species), patchy(5, 1)),
     (2023, List.filled(12, five_species), patchy(12, 1)),
   ])
@@ -183,8 +168,8 @@ test "ground that hasn't changed is never recovering, however many plots are vis
   (first, second) = (List.filled(before, same), List.filled(after, same))
   (own_first, own_second) = (List.filled(own_before, same), List.filled(own_after, same))
   for surveys in [
-    filed([(2020, varied.list(), first), (2023, varied.list(), second)]),
-    filed([(2020, own_first, varied.list()), (2023, own_second, varied.list())]),
+    west_pit_and_ridge([(2020, varied.list(), first), (2023, varied.list(), second)]),
+    west_pit_and_ridge([(2020, own_first, varied.list()), (2023, own_second, varied.list())]),
   ] {
     expect judge(surveys, :west_pit, 2023, goals) is :stalled | :meets
   }
@@ -196,7 +181,8 @@ test "spraying the weeds doesn't make ground recover whose natives have halved, 
     (sheet([(:capeweed, 600)]), sheet([]), Verdict.stalled),
   )
   bush = List.filled(5, sheet([(:jarrah, 600)]))
-  surveys = filed([(2020, List.filled(8, before), bush), (2023, List.filled(8, after), bush)])
+  surveys =
+    west_pit_and_ridge([(2020, List.filled(8, before), bush), (2023, List.filled(8, after), bush)])
   expect judge(surveys, :west_pit, 2023, Targets {}) == expected
 }
 
@@ -204,7 +190,7 @@ test "ground that misses only on weeds is recovering while they fall, and stalle
   bush = List.filled(5, sheet([(:jarrah, 600)]))
   weedy = List.filled(8, sheet([(:jarrah, 600), (:capeweed, 400)]))
   sprayed = List.filled(8, sheet([(:jarrah, 600), (:capeweed, 200)]))
-  surveys = filed([(2020, weedy, bush), (2023, sprayed, bush), (2026, sprayed, bush)])
+  surveys = west_pit_and_ridge([(2020, weedy, bush), (2023, sprayed, bush), (2026, sprayed, bush)])
   expect judge(surveys, :west_pit, 2023, Targets {}) == :recovering
   expect judge(surveys, :west_pit, 2026, Targets {}) == :stalled
 }
@@ -232,11 +218,12 @@ test "a survey of half the area neither hides a slip nor makes one" {
 test "weeds alone can make an area slip" {
   bush = List.filled(8, sheet([(:jarrah, 600)]))
   weedy = List.filled(8, sheet([(:jarrah, 600), (:capeweed, 150)]))
-  surveys = filed([(2020, bush, bush), (2021, weedy, bush)])
+  surveys = west_pit_and_ridge([(2020, bush, bush), (2021, weedy, bush)])
   expect judge(surveys, :west_pit, 2021, Targets {}) == :slipping
 }
 
 test "surveying less of the forest doesn't make unchanged ground slip" {
-  surveys = filed([(2020, patchy(12, 2), forest(12)), (2021, patchy(12, 2), forest(5))])
+  surveys =
+    west_pit_and_ridge([(2020, patchy(12, 2), forest(12)), (2021, patchy(12, 2), forest(5))])
   expect judge(surveys, :west_pit, 2021, species_only) == :recovering
 }

@@ -1,6 +1,7 @@
 import test_tabs { BrowserTab, css, open_tab, role, wait }
 import ../helpers { number }
 import ../map/bushes
+import ../rules/examples { west_pit_plot }
 import ../rules/flora { Origin }
 
 with test_tabs
@@ -30,7 +31,7 @@ test "natives green the plan, and weeds don't" {
   expect number(tab, ".greening[points='{edge}']", "opacity") == 0.321
 
   // WP1 has 68.7% natives and 5.4% weeds, and a bush's size goes by cover to the power of 0.8.
-  nearby = bushes.by_plot[mine.Plot { land: :restored(:west_pit), number: 1 }]
+  nearby = bushes.by_plot[west_pit_plot(1)]
   for (origin, scale) in [(Origin.native, "0.741"), (Origin.weed, "0.097")] {
     bush = nearby.first_where(one => one.origin == origin) else panic("WP1 has both kinds")
     drawn =

@@ -2,8 +2,7 @@ import test_tabs { BrowserTab, css, open_tab, role, wait }
 import ../archive { Archive }
 import ../helpers { choose_file }
 import ../invented/fieldwork
-import ../rules/examples { heading, sheet }
-import ../rules/mine { Plot }
+import ../rules/examples { heading, sheet, west_pit_plot }
 import ../rules/surveys { Surveys }
 
 // The invented surveys, and one sheet from 2040.
@@ -12,7 +11,7 @@ data Extended {}
 Extended is Archive {
   fn surveys(self) -> Surveys {
     var filed = fieldwork.invent()
-    filed.sheets[(2040, Plot { land: :restored(:west_pit), number: 1 })] = sheet([(:jarrah, 500)])
+    filed.sheets[(2040, west_pit_plot(1))] = sheet([(:jarrah, 500)])
     filed
   }
 }
