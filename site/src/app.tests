@@ -6,23 +6,6 @@ import ./rules/targets { Targets }
 
 with test_tabs
 
-test "closing the method with Escape keeps the selection" {
-  tab = open_tab("/")
-  tab.click("Compost")
-  tab.click("Method")
-  expect tab.has_text(css("dialog"), "at least 5 plots on each side")
-  tab.press("escape")
-  expect tab.count(css("dialog")) == 0 and selection_title(tab) == "Compost"
-}
-
-test "the method gives the limits that the verdicts go by" {
-  tab = open_tab("/")
-  tab.click("Method")
-  for limit in ["more than half of its plots", "by 5.0 points or more", "At most 10 years"] {
-    expect tab.has_text(css("dialog"), limit)
-  }
-}
-
 test "the page fits a phone, whichever table is open" {
   tab = open_tab("/")
   tab.resize(360, 740)

@@ -1,4 +1,4 @@
-import ./examples { ridge_plot, sheet, west_pit_plot }
+import ./examples { batch_of, ridge_plot, sheet, west_pit_plot }
 
 const wp1 = west_pit_plot(1)
 
@@ -39,4 +39,13 @@ test "a visit is to a plot on the plan, from 2017 to 2040, and after any seeding
   expect batch.add(bare(2027, west_pit_plot(15))) fails Misfit.no_such_plot
   for entry in [bare(2017, rf1), bare(2040, rf1), bare(2021, sd1)] { batch.add(entry) }
   expect batch.sheets.size == 3
+}
+
+test "later files add to the loaded sheets, and one that's built in isn't kept" {
+  built_in = batch_of("2025,WP1,Jarrah,5\n2025,WP1,Marri,6").over(Surveys { sheets: Map() })
+  first = Batch().followed_by(batch_of("2025,WP1,Marri,7\n2026,WP2,,0"), built_in)
+  expect first.over(built_in).sheets == batch_of("2025,WP1,Marri,7\n2026,WP2,,0").sheets
+  expect first.count_differing(built_in) == 2
+  second = first.followed_by(batch_of("2025,WP1,Marri,6\n2025,WP1,Jarrah,5\n2027,WP3,,0"), built_in)
+  expect second == batch_of("2026,WP2,,0\n2027,WP3,,0")
 }

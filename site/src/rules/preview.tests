@@ -17,12 +17,3 @@ test "a sheet can change a later year's mark, and is previewed against what's lo
     == [MarkChange { area: :ore_pad, year: 2026, before: :slipping, after: :stalled }]
   expect changed_marks(file, file, built_in, Targets {}).is_empty()
 }
-
-test "later files add to the loaded sheets, and one that's built in isn't kept" {
-  built_in = batch_of("2025,WP1,Jarrah,5\n2025,WP1,Marri,6").over(Surveys { sheets: Map() })
-  first = Batch().followed_by(batch_of("2025,WP1,Marri,7\n2026,WP2,,0"), built_in)
-  expect first.over(built_in).sheets == batch_of("2025,WP1,Marri,7\n2026,WP2,,0").sheets
-  expect first.count_differing(built_in) == 2
-  second = first.followed_by(batch_of("2025,WP1,Marri,6\n2025,WP1,Jarrah,5\n2027,WP3,,0"), built_in)
-  expect second == batch_of("2026,WP2,,0\n2027,WP3,,0")
-}

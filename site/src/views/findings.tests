@@ -1,7 +1,7 @@
 // The figures in the page tests were worked out from the field sheets by a separate program, in
 // exact fractions and from the textbook formulas.
-import test_tabs { BrowserTab, css, open_tab, role }
-import ../helpers { download_2025, load, pick_plot, selection_title, standings, tiles }
+import test_tabs { BrowserTab, css, open_tab }
+import ../helpers { download_2025, load, selection_title, standings, tiles }
 import ../rules/examples { heading }
 import ../rules/mine { Stand }
 
@@ -121,13 +121,6 @@ test "with no stand surveyed, the plots are against nothing" {
   load(tab, "{heading}\n2027,WP1,Jarrah,50\n2027,GP1,Jarrah,50")
   expect tab.texts(css("#effort"))
     == ["2 of 84 plots surveyed in 2027. Ridge forest and Creek forest weren't surveyed."]
-}
-
-test "WP1's 2020 is partial, since half of Ridge forest was missed" {
-  tab = open_tab("/")
-  pick_plot(tab, "WP1")
-  expect tab.count(css(".tile .partial[data-tip*='in 2020']")) == 4
-  expect tab.count(css(".tile [data-tip*='in 2021']:not(.partial)")) == 4
 }
 
 test "whichever stands have a sheet, the plots are against just those, and the rest are named next" {

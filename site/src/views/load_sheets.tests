@@ -144,6 +144,31 @@ test "a file can't make a weed native, and can change a later year's mark" {
   expect tiles(tab) == ["75.6%", "47.3%", "29.2%", "40.2%"]
 }
 
+test "a species can be named with a curly apostrophe" {
+  tab = open_tab("/")
+  choose_file(tab, "{heading}\n2027,WP3,Paterson’s curse,5")
+  expect tab.texts(css("#sheet-counts li")) == ["2027: 1 new, 0 replaced and 0 unchanged"]
+}
+
+test "rows with notes load, even after a file that was refused for leaving one open" {
+  set_time_limit(120s)
+  tab = open_tab("/")
+  choose_file(tab, "{heading},note\n2026,GP1,Marri,5,\"")
+  tab.click("Dismiss")
+
+  grazed = `"grazed, ""badly"""`
+  choose_file(tab, """
+    {heading},note
+    2026,GP1,Jarrah,30,{grazed}
+    2026,GP1,Marri,5,same
+    2026,GP1,Capeweed,60,same
+    """)
+  expect tab.texts(css("#mark-changes li")) == ["Gravel pit in 2026: Meets targets to Slipping"]
+  tab.click("Load")
+  tab.click("Gravel pit: Slipping")
+  expect tab.texts(css("#tile-weed_cover strong")) == ["15.4%"]
+}
+
 fn marks(tab: BrowserTab) -> List<Text> {
   tab.screen().split('[').list().filter_map(part => {
     label = part.cut(']').0

@@ -48,16 +48,6 @@ test "a row that runs past the heading is told how" {
   ]
 }
 
-test "a curly apostrophe names the same species as a straight one" {
-  tab = open_tab("/")
-  curly = "{heading}\n2027,WP3,Paterson’s curse,5"
-  choose_file(tab, curly)
-  expect tab.texts(css("#sheet-counts li")) == ["2027: 1 new, 0 replaced and 0 unchanged"]
-  tab.click("Cancel")
-  choose_file(tab, "{curly}\n2027,WP3,Paterson's curse,5")
-  expect tab.texts(css("#faulty-lines li")) == ["Line 3: Paterson's curse is on this sheet twice."]
-}
-
 test "all the faulty lines are counted, and the first twenty are listed" {
   tab = open_tab("/")
   choose_file(tab, heading + "\n2027,XX1,Jarrah,5".repeat(25))
@@ -83,8 +73,13 @@ test "a file with no sheets, a bad heading or another encoding is refused with t
   }
 }
 
-test "ditto marks are refused, and the same rows load once their notes are closed" {
-  set_time_limit(120s)
+test "a curly apostrophe and a straight one list a species twice" {
+  tab = open_tab("/")
+  choose_file(tab, "{heading}\n2027,WP3,Paterson’s curse,5\n2027,WP3,Paterson's curse,5")
+  expect tab.texts(css("#faulty-lines li")) == ["Line 3: Paterson's curse is on this sheet twice."]
+}
+
+test "ditto marks are refused, and don't swallow the rows between them" {
   tab = open_tab("/")
   choose_file(tab, """
     {heading},note
@@ -94,17 +89,4 @@ test "ditto marks are refused, and the same rows load once their notes are close
     """)
   expect tab.texts(css("#refusal, #faulty-lines b"))
     == ["The file has 2 faulty lines.", "Line 3:", "Line 4:"]
-  tab.click("Dismiss")
-
-  grazed = `"grazed, ""badly"""`
-  choose_file(tab, """
-    {heading},note
-    2026,GP1,Jarrah,30,{grazed}
-    2026,GP1,Marri,5,same
-    2026,GP1,Capeweed,60,same
-    """)
-  expect tab.texts(css("#mark-changes li")) == ["Gravel pit in 2026: Meets targets to Slipping"]
-  tab.click("Load")
-  tab.click("Gravel pit: Slipping")
-  expect tab.texts(css("#tile-weed_cover strong")) == ["15.4%"]
 }

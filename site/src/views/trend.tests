@@ -1,5 +1,5 @@
-import test_tabs { BrowserTab, css, open_tab }
-import ../helpers { number, pick_area }
+import test_tabs { css, open_tab }
+import ../helpers { number, pick_area, pick_plot }
 import ../rules/mine { Area }
 import ../invented/fieldwork
 
@@ -58,4 +58,11 @@ test "every area's species line joins just the years that were counted at one nu
       expect is_joined == (counts[i - 1] == counts[i])
     }
   }
+}
+
+test "WP1's 2020 is partial, since half of Ridge forest was missed" {
+  tab = open_tab("/")
+  pick_plot(tab, "WP1")
+  expect tab.count(css(".tile .partial[data-tip*='in 2020']")) == 4
+  expect tab.count(css(".tile [data-tip*='in 2021']:not(.partial)")) == 4
 }
