@@ -39,6 +39,13 @@ pub fn download_2025(tab: BrowserTab) -> Text {
   tab.downloads()[0].text()
 }
 
+// A download's heading, and its rows for the plots whose codes begin in these ways.
+pub fn just_plots(download: Str, codes: [Str]) -> Text {
+  lines = download.lines()
+  rows = lines[1..].filter(row => codes.any(code => row.contains(",{code}")))
+  "{lines[0]}\n{rows.join("\n")}"
+}
+
 // These read it back, and change nothing.
 
 pub fn year_shown(tab: BrowserTab) -> Text? {

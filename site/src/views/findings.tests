@@ -1,7 +1,9 @@
 // The figures in the page tests were worked out from the field sheets by a separate program, in
 // exact fractions and from the textbook formulas.
-import test_tabs { BrowserTab, css, open_tab }
-import ../helpers { download_2025, load, selection_title, standings, tiles }
+import test_tabs { BrowserTab, css, open_tab, role }
+import ../helpers {
+  download_2025, just_plots, load, pick_area, pick_plot, selection_title, standings, tiles,
+}
 import ../rules/examples { heading }
 import ../rules/mine { Stand }
 
@@ -54,6 +56,32 @@ test "Shift adds and removes areas, and removing the last goes back to the whole
   expect selection_title(tab) == "All restored ground"
 }
 
+test "one plot is held against its whole stand, and compared at one plot" {
+  tab = open_tab("/")
+  pick_plot(tab, "WP1")
+  expect tab.texts(css("#effort, #compared")) == [
+    "1 of 1 plot surveyed in 2026, against 12 undisturbed plots in Ridge forest.",
+    "At 1 plot each: 13.0 restored, 11.8 undisturbed",
+  ]
+  expect tab.is_disabled("Plots to compare at")
+}
+
+test "an area that wasn't surveyed adds to a selection's size, and not to its figures" {
+  tab = open_tab("/")
+  tab.click("Compost")
+  tab.key_down("shift")
+  pick_area(tab, "East pit")
+  expect tab.texts(css("#selected, #effort")) == [
+    "26 plots in 3 areas",
+    "15 of 26 plots surveyed in 2026, against 22 undisturbed plots in Wandoo woodland and Creek forest.",
+  ]
+  expect tiles(tab) == ["88.2%", "63.2%", "41.2%", "24.0%"]
+  expect standings(tab) == [2, 1, 1, 1].map(met => "{met} of 3 areas on target")
+  tab.key_up("shift")
+  pick_area(tab, "East pit")
+  expect tab.texts(css("#effort")) == ["No plots here were surveyed in 2026."]
+}
+
 test "the download is of the selection and the year on show" {
   tab = open_tab("/")
   tab.click("East pit: Not surveyed")
@@ -95,9 +123,8 @@ fn dot(tab: BrowserTab, year: Int) -> (Text?, Bool) {
 test "a stand isn't a source until it has a sheet, and the year is partial until it has them all" {
   set_time_limit(120s)
   tab = open_tab("/")
-  lines = download_2025(tab).replace("2025", "2027").lines().map(line => Text(line))
-  early = lines.filter(line => [",GP", ",OP", ",WW"].any(code => line.contains(code)))
-  load(tab, "{lines[0]}\n{early.join("\n")}")
+  file = download_2025(tab).replace("2025", "2027")
+  load(tab, just_plots(file, ["GP", "OP", "WW"]))
   tab.click("Compost")
   expect tab.texts(css("#effort")) == [
     "15 of 15 plots surveyed in 2027, against 12 undisturbed plots in Wandoo woodland. Creek forest wasn't surveyed.",
@@ -105,14 +132,43 @@ test "a stand isn't a source until it has a sheet, and the year is partial until
   expect tiles(tab)[1] == "44.8%"
   expect dot(tab, 2027) == ("44.8% in 2027, from some of the plots", true)
 
-  creek = lines.filter(line => line.contains(",CF"))
-  load(tab, "{lines[0]}\n{creek.filter(line => not line.contains(",CF10,")).join("\n")}")
+  creek = just_plots(file, ["CF"])
+  load(tab, creek.lines().filter(line => not line.contains(",CF10,")).join("\n"))
   expect tab.texts(css("#effort")) == [
     "15 of 15 plots surveyed in 2027, against 21 undisturbed plots in Wandoo woodland and Creek forest.",
   ]
   expect dot(tab, 2027) == ("59.4% in 2027, from some of the plots", true)
-  load(tab, "{lines[0]}\n{creek.join("\n")}")
+  load(tab, creek)
   expect dot(tab, 2027) == ("59.4% in 2027", false)
+}
+
+test "without Creek forest, whatever is held against it has too few plots" {
+  set_time_limit(120s)
+  tab = open_tab("/")
+  lines = download_2025(tab).replace("2025", "2027").lines().map(line => Text(line))
+  load(tab, lines.filter(line => not line.contains(",CF")).join("\n"))
+  expect tab.texts(css("#effort")) == [
+    "84 of 84 plots surveyed in 2027, against 24 undisturbed plots in Ridge forest and Wandoo woodland. Creek forest wasn't surveyed.",
+  ]
+  expect tiles(tab) == ["88.8%", "55.0%", "36.5%", "10.2%"]
+  expect standings(tab) == List<Text>.filled(4, "too few plots")
+  expect tab.texts(css(".area[aria-label$=': Too few plots']"))
+    == ["South dump", "Gravel pit", "Tailings dam"]
+  tab.click(role(:tab, "Treatments"))
+  expect tab.has_text(css("thead"), "Native species in 24 plots")
+  expect tab.texts(css("tbody tr > :is(:first-child, :nth-child(3), :nth-child(4), :nth-child(5))"))
+    == ["Fresh topsoil", "25", "34.9", "36.0"]
+}
+
+test "without any of the three stands, all are named, and no treatment is compared" {
+  set_time_limit(120s)
+  tab = open_tab("/")
+  load(tab, just_plots(download_2025(tab).replace("2025", "2027"), ["WP", "EP", "GP"]))
+  expect tab.texts(css("#effort")) == [
+    "32 of 84 plots surveyed in 2027. Ridge forest, Wandoo woodland and Creek forest weren't surveyed.",
+  ]
+  tab.click(role(:tab, "Treatments"))
+  expect tab.count(css("tbody tr")) == 0 and tab.is_visible("Too few plots were surveyed in 2027.")
 }
 
 test "with no stand surveyed, the plots are against nothing" {

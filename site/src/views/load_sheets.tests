@@ -1,6 +1,6 @@
 import test_tabs { BrowserTab, css, open_tab, role }
 import ../helpers {
-  choose_file, download_2025, load, pick_plot, selection_title, tiles, year_shown,
+  choose_file, download_2025, just_plots, load, pick_plot, selection_title, tiles, year_shown,
 }
 import ../rules/examples { heading }
 import ../rules/flora { Species }
@@ -56,8 +56,7 @@ test "a new year's marks are previewed, and Cancel leaves the page as it was" {
 test "late sheets fill a missed year, but need their reference's too" {
   set_time_limit(120s)
   tab = open_tab("/")
-  lines = download_2025(tab).lines().map(line => Text(line))
-  file = "{lines[0]}\n{lines.filter(line => line.contains(",EP")).join("\n")}"
+  file = just_plots(download_2025(tab), ["EP"])
   tab.click("East pit: Not surveyed")
   choose_file(tab, file.replace("2025", "2026"))
   expect previewed(tab) == [

@@ -39,6 +39,29 @@ test "each faulty line is listed until it's dismissed, and nothing is loaded" {
   expect tab.screen() == before
 }
 
+test "empty lines above the heading are counted, and a long cell is quoted by its start" {
+  tab = open_tab("/")
+  choose_file(tab, """
+
+    ,,,
+    {heading}
+    ,WP1,Jarrah,5
+    2027,WP1,,5
+    2027,WP2,,0
+    2027,WP2,Marri,5
+    2027,WP3,"Marri,5
+    2027,WP3,{"a".repeat(70)},5
+    """)
+  expect tab.texts(css("#refusal, #faulty-lines li")) == [
+    "The file has 5 faulty lines.",
+    "Line 4: It has no year.",
+    "Line 5: It has no species. Only a bare plot has none, with a cover of 0.",
+    "Line 7: This plot is already marked bare that year, and a bare plot has just one row.",
+    "Line 8: A quotation mark is out of place, or isn't closed.",
+    "Line 9: “{"a".repeat(60)}…” isn't on the list of species.",
+  ]
+}
+
 test "a row that runs past the heading is told how" {
   tab = open_tab("/")
   choose_file(tab, "{heading},\n2027,GP1,Jarrah,30,9\n2027,GP2,Jarrah,30,,\n2027,GP3,Jarrah,30,")

@@ -22,6 +22,17 @@ test "even targets that ask for nothing don't pass an area that wasn't surveyed"
   expect tab.is_visible("East pit: Not surveyed")
 }
 
+test "targets that ask for nothing pass an area in the year after its seeding" {
+  tab = open_tab("/")
+  tab.click("2018")
+  tab.click("Targets")
+  for name in ["Native species", "Likeness", "Native cover"] { tab.type("{name} target", "0") }
+  tab.type("Weed cover target", "100")
+  expect tab.texts(css("#headline")) == ["In 2018, 6 of 8 areas meet every target."]
+  tab.click("East pit: Meets targets")
+  expect explanation(tab) == "Meets targets. All four are met, 1 year after seeding."
+}
+
 test "changed targets outlast a reload, say so, and can be put back" {
   tab = open_tab("/")
   tab.click("Targets")
