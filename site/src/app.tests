@@ -1,6 +1,6 @@
 import json
 import test_tabs { css, open_tab, role, wait }
-import ./helpers { selection_title }
+import ./helpers { selection_title, tiles }
 import ./rules/examples { batch_of }
 import ./rules/targets { Targets }
 
@@ -60,6 +60,20 @@ test "an Escape that closes or clears something keeps the selection, even held o
     tab.key_up("escape")
     expect selection_title(tab) == "Compost"
   }
+}
+
+// The text is what the page wrote at an earlier commit, so it mustn't be made afresh.
+test "sheets and targets that a browser has already saved still open" {
+  gp1 = `[[2027,{"land":{"restored":"gravel_pit"},"number":1}],{"cover":[["jarrah",600],["capeweed",45]]}]`
+  cf1 = `[[2027,{"land":{"undisturbed":"creek"},"number":1}],{"cover":[]}]`
+  tab = open_tab("/")
+  tab.store(:local, "sheets", `{"sheets":[` + "{gp1},{cf1}]\}")
+  tab.store(:local, "targets", `{"richness":71,"likeness":70,"native_cover":46,"weed_cover":9}`)
+  tab.reload()
+  expect tab.is_visible("Includes 2 loaded sheets.")
+  expect tiles(tab) == ["0.0%", "0.0%", "60.0%", "4.5%"]
+  expect tab.texts(css(".target"))
+    == ["Target ≥ 71%", "Target ≥ 70%", "Target ≥ 46%", "Target ≤ 9%"]
 }
 
 fn saved(rows: Str) -> Text { json.encode(batch_of(rows)) }
