@@ -1,4 +1,5 @@
 // The restored plots that someone has picked, and the undisturbed plots that they're held against.
+import ./area_survey { area_figures, fewest_plots, has_five_sheets, own_sheets, reference_sheets }
 import ./figures { Figures }
 import ./mine { Area, Plot, Stand, Treatment, Year }
 import ./surveys { Sheet, Surveys, the_same_plots_have_the_same_sheets }
@@ -131,6 +132,20 @@ pub fn Selection.sample(self, surveys: Surveys, year: Year) -> Sample {
   }
 }
 
+// Whether a selection's figures are worth comparing. Each stand needs its own five plots, or some
+// of the ground would be held against bush that isn't near it.
+pub fn has_enough_plots(surveys: Surveys, selected: Selection, year: Year) -> Bool {
+  spec has_references = every stand in selected.sample(surveys, year).stands {
+    has_five_sheets(surveys, stand.plots(), year)
+  }
+
+  claim result == (has_five_sheets(surveys, selected.plots, year) and has_references)
+
+  stands = selected.sample(surveys, year).stands
+  surveys.of(selected.plots, year).size >= fewest_plots
+    and stands.all(stand => surveys.of(stand.plots(), year).size >= fewest_plots)
+}
+
 pub fn Sample.figures(self) -> Figures? { figures.of(@restored, @reference) }
 
 pub fn Sample.plots_in_both(self) -> Size { min(@restored.size, @reference.size) }
@@ -205,9 +220,9 @@ pub proof fn a_whole_area_has_its_own_figures(
   require selected.is_all_of(area)
 
   spec sample = selected.sample(surveys, year)
-  spec own = surveys.of(area.plots(), year)
-  spec reference = surveys.of(area.reference.plots(), year)
-  claim sample.figures() == figures.of(own, reference)
+  spec own = own_sheets(surveys, area, year)
+  spec reference = reference_sheets(surveys, area, year)
+  claim sample.figures() == area_figures(surveys, area, year, none)
 
   the_same_plots_have_the_same_sheets(surveys, selected.plots, area.plots(), year)
   if own.size > 0 {

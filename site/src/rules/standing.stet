@@ -1,18 +1,18 @@
 // Which figures a selection is held to the targets by. Pooling ground raises its richness, and part
 // of an area may be its best part, so only a whole area's own figures will do.
+import ./area_survey { area_figures, can_judge, unvisited }
 import ./figures { Figures, Measure }
 import ./mine { Area, Year }
-import ./selection { Selection }
+import ./selection { Selection, has_enough_plots }
 import ./surveys { Surveys }
 import ./targets { Targets }
-import ./verdicts { can_judge, has_enough_plots, unvisited }
 
 // Among several areas, one that can't be judged that year has no figures.
 pub type Standing = too_few_plots | not_whole_areas | one_area(Figures) | areas(List<Figures?>)
 
 spec fn own_figures(surveys: Surveys, area: Area, year: Year) -> Figures? {
   if not can_judge(surveys, area, year) { return none }
-  figures.of(surveys.of(area.plots(), year), surveys.of(area.reference.plots(), year))
+  area_figures(surveys, area, year, none)
 }
 
 pub fn of(surveys: Surveys, selected: Selection, year: Year) -> Standing {
@@ -55,8 +55,7 @@ fn judged_figures(surveys: Surveys, area: Area, year: Year) -> Figures? {
   claim result == own_figures(surveys, area, year)
   claim result is none or 2 * unvisited(surveys, area, year) < area.plots().size
 
-  if not verdicts.is_judged(surveys, area, year) { return none }
-  verdicts.figures_in(surveys, area, year)
+  area_survey.to_judge(surveys, area, year)?.figures()
 }
 
 spec fn is_on_target(own: Figures, targets: Targets, measure: Measure) -> Bool {

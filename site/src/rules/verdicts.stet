@@ -1,16 +1,15 @@
 // Decides which areas meet the targets in a year, and which have stalled or are slipping.
+import ./area_survey {
+  AreaSurvey, area_figures, can_judge, own_sheets, reference_sheets, unvisited,
+}
 import ./cover { likeness_reaches }
 import ./figures { Figures }
-import ./mine { Area, Plot, Year }
+import ./mine { Area, Year }
 import ./picks { share_reaches }
-import ./selection { Selection }
 import ./surveys { Surveys }
 import ./targets {
   Targets, rounding_never_decides_the_other_targets, rounding_never_decides_the_species_target,
 }
-
-// An area isn't judged on fewer plots than this, of its own or of its reference.
-pub const fewest_plots = 5
 
 // One dry year shouldn't look like a stall, so progress is measured over at least this many.
 pub const stall_years = 3
@@ -52,20 +51,7 @@ pub fn Gaps.has_slipped(self) -> Bool {
 // The gaps to all four targets and to the three native ones, with species counted at `plots`.
 pub data Progress { since: Year, plots: Size, overall: Gaps, natives: Gaps }
 
-// An area also needs more than half of its own plots, so that its best few can't pass it.
-pub fn plots_needed(area: Area) -> Int {
-  claim every count: Int {
-    (count >= result) == (count >= 5 and 2 * count > area.plot_count)
-  }
-
-  max(fewest_plots, Int(area.plot_count) / 2 + 1)
-}
-
 // The claims spell out their numbers, so that changing a constant above can't go unnoticed.
-spec fn has_five_sheets(surveys: Surveys, plots: Set<Plot>, year: Year) -> Bool {
-  plots.count(plot => surveys.sheets.has((year, plot))) >= 5
-}
-
 spec fn keeps_pace(gaps: Gaps, years: Int) -> Bool {
   gaps.now < gaps.then and 20 * (gaps.then - gaps.now) >= min(years, 10) * gaps.then
 }
@@ -74,24 +60,8 @@ spec fn grew_five_points(gaps: Gaps) -> Bool { gaps.now >= gaps.then + 50 }
 
 spec fn has_halved(gaps: Gaps) -> Bool { gaps.then > 0 and 2 * gaps.now <= gaps.then }
 
-spec fn is_mostly_surveyed(surveys: Surveys, area: Area, year: Year) -> Bool {
-  2 * area.plots().count(plot => surveys.sheets.has((year, plot))) > area.plot_count
-}
-
-pub spec fn can_judge(surveys: Surveys, area: Area, year: Year) -> Bool {
-  is_mostly_surveyed(surveys, area, year)
-    and has_five_sheets(surveys, area.plots(), year)
-    and has_five_sheets(surveys, area.reference.plots(), year)
-}
-
-pub spec fn unvisited(surveys: Surveys, area: Area, year: Year) -> Int {
-  area.plots().count(plot => not surveys.sheets.has((year, plot)))
-}
-
 spec fn gap_in(surveys: Surveys, area: Area, year: Year, targets: Targets, limit: Size?) -> Int? {
-  own = surveys.of(area.plots(), year)
-  reference = surveys.of(area.reference.plots(), year)
-  targets.missed_by(try figures.of(own, reference, limit: limit))
+  targets.missed_by(try area_figures(surveys, area, year, limit))
 }
 
 spec fn native_gap_in(
@@ -101,9 +71,7 @@ spec fn native_gap_in(
   targets: Targets,
   limit: Size?,
 ) -> Int? {
-  own = surveys.of(area.plots(), year)
-  reference = surveys.of(area.reference.plots(), year)
-  targets.natives_missed_by(try figures.of(own, reference, limit: limit))
+  targets.natives_missed_by(try area_figures(surveys, area, year, limit))
 }
 
 // Its gaps are those of the two years' sheets, with species counted at the smallest side of either.
@@ -114,10 +82,10 @@ spec fn is_at_equal_plots(
   year: Year,
   targets: Targets,
 ) -> Bool {
-  own = min(surveys.of(area.plots(), made.since).size, surveys.of(area.plots(), year).size)
+  own = min(own_sheets(surveys, area, made.since).size, own_sheets(surveys, area, year).size)
   reference = min(
-    surveys.of(area.reference.plots(), made.since).size,
-    surveys.of(area.reference.plots(), year).size,
+    reference_sheets(surveys, area, made.since).size,
+    reference_sheets(surveys, area, year).size,
   )
   made.plots == min(own, reference)
     and gap_in(surveys, area, made.since, targets, made.plots) == made.overall.then
@@ -127,8 +95,8 @@ spec fn is_at_equal_plots(
 }
 
 pub fn judge(surveys: Surveys, area: Area, year: Year, targets: Targets) -> Verdict {
-  spec own = surveys.of(area.plots(), year)
-  spec reference = surveys.of(area.reference.plots(), year)
+  spec own = own_sheets(surveys, area, year)
+  spec reference = reference_sheets(surveys, area, year)
   spec has_enough = own.size >= 5 and 2 * own.size > area.plot_count and reference.size >= 5
   claim (result == :meets)
     == (has_enough and figures.of(own, reference) is some(found) and targets.are_met_by(found))
@@ -190,16 +158,16 @@ pub fn judge(surveys: Surveys, area: Area, year: Year, targets: Targets) -> Verd
     result != :stalled
   }
 
-  if surveys.of(area.plots(), year).is_empty() { return :not_surveyed }
-  if not is_judged(surveys, area, year) { return :too_few_plots }
-  found = figures_in(surveys, area, year)
+  if not area.plots().any(plot => surveys.has(plot, year)) { return :not_surveyed }
+  survey = area_survey.to_judge(surveys, area, year) else return :too_few_plots
+  found = survey.figures()
   if targets.gap(found) == 0 { return :meets }
-  if change_over(surveys, area, year, targets, found, min_years: 1) is some(change) {
+  if change_over(survey, found, surveys, targets, min_years: 1) is some(change) {
     if change.overall.has_slipped() or change.natives.has_slipped() { return :slipping }
   }
 
   made =
-    change_over(surveys, area, year, targets, found, min_years: stall_years) else return :recovering
+    change_over(survey, found, surveys, targets, min_years: stall_years) else return :recovering
   years = Int(year) - Int(made.since)
 
   // Weeds never count toward native targets, so clearing them can't make up for the natives.
@@ -207,72 +175,53 @@ pub fn judge(surveys: Surveys, area: Area, year: Year, targets: Targets) -> Verd
   if made.overall.is_closing(years) and natives_keep_up { :recovering } else { :stalled }
 }
 
-pub fn is_judged(surveys: Surveys, area: Area, year: Year) -> Bool {
-  claim result == can_judge(surveys, area, year)
-
-  surveys.of(area.plots(), year).size >= plots_needed(area)
-    and surveys.of(area.reference.plots(), year).size >= fewest_plots
-}
-
-// How many plots were surveyed on the side that has fewer.
-fn plots_in_both(surveys: Surveys, area: Area, year: Year) -> Size {
-  min(surveys.of(area.plots(), year).size, surveys.of(area.reference.plots(), year).size)
-}
-
-pub fn figures_in(surveys: Surveys, area: Area, year: Year, limit: Size? = none) -> Figures {
-  own = surveys.of(area.plots(), year)
-  reference = surveys.of(area.reference.plots(), year)
-  figures.of(own, reference, limit: limit) else panic("both sides were surveyed")
-}
-
 // Measures an area against its baseline.
 pub fn progress(surveys: Surveys, area: Area, year: Year, targets: Targets) -> Progress? {
   claim result?.since
-    == if can_judge(surveys, area, year) { last_judged(surveys, area, year, 3) } else { none }
+    == if can_judge(surveys, area, year) { last_judged(surveys, area, year, 3)?.year } else { none }
 
   claim if result is some(made) { is_at_equal_plots(made, surveys, area, year, targets) }
 
-  if not is_judged(surveys, area, year) { return none }
-  change_over(surveys, area, year, targets, figures_in(surveys, area, year), min_years: stall_years)
+  survey = try area_survey.to_judge(surveys, area, year)
+  change_over(survey, survey.figures(), surveys, targets, min_years: stall_years)
 }
 
 // Measures an area against the last year in which it was judged, however near or far that is.
 pub fn latest_change(surveys: Surveys, area: Area, year: Year, targets: Targets) -> Progress? {
   claim result?.since
-    == if can_judge(surveys, area, year) { last_judged(surveys, area, year, 1) } else { none }
+    == if can_judge(surveys, area, year) { last_judged(surveys, area, year, 1)?.year } else { none }
 
   claim if result is some(change) { is_at_equal_plots(change, surveys, area, year, targets) }
 
-  if not is_judged(surveys, area, year) { return none }
-  change_over(surveys, area, year, targets, figures_in(surveys, area, year), min_years: 1)
+  survey = try area_survey.to_judge(surveys, area, year)
+  change_over(survey, survey.figures(), surveys, targets, min_years: 1)
 }
 
 // Measures an area against a survey that's at least `min_years` old. A share of species moves with
 // the number of plots, so both years are counted at the smallest side of either.
 fn change_over(
-  surveys: Surveys,
-  area: Area,
-  year: Year,
-  targets: Targets,
+  survey: AreaSurvey,
   found: Figures,
+  surveys: Surveys,
+  targets: Targets,
   min_years: Size,
 ) -> Progress? {
-  spec own = surveys.of(area.plots(), year)
-  spec reference = surveys.of(area.reference.plots(), year)
-  proved require can_judge(surveys, area, year) and figures.of(own, reference) == found
-  claim result?.since == last_judged(surveys, area, year, min_years)
+  spec area = survey.area
+  spec year = survey.year
+  proved require survey.is_from(surveys, area, year)
+  proved require area_figures(surveys, area, year, none) == found
+  claim result?.since == last_judged(surveys, area, year, min_years)?.year
   claim if result is some(made) { is_at_equal_plots(made, surveys, area, year, targets) }
 
-  since = try last_judged(surveys, area, year, min_years)
-  plots = min(plots_in_both(surveys, area, since), plots_in_both(surveys, area, year))
-  then = figures_in(surveys, area, since, limit: plots)
+  earlier = try last_judged(surveys, survey.area, survey.year, min_years)
+  plots = min(earlier.smaller_side(), survey.smaller_side())
+  then = earlier.figures(limit: plots)
 
   // A slider judges the whole scorecard as it moves, so this year is only recounted if it must be.
-  is_cut_down = plots < plots_in_both(surveys, area, year)
-  proof figures.a_limit_of_every_plot_changes_nothing(own, reference, plots)
-  now = if is_cut_down { figures_in(surveys, area, year, limit: plots) } else { found }
+  proof figures.a_limit_of_every_plot_changes_nothing(survey.own, survey.reference, plots)
+  now = if plots < survey.smaller_side() { survey.figures(limit: plots) } else { found }
   Progress {
-    since,
+    since: earlier.year,
     plots,
     overall: Gaps { then: targets.gap(then), now: targets.gap(now) },
     natives: Gaps { then: targets.native_gap(then), now: targets.native_gap(now) },
@@ -280,13 +229,17 @@ fn change_over(
 }
 
 // Finds the latest survey that's old enough, and large enough, to measure a change from.
-fn last_judged(surveys: Surveys, area: Area, year: Year, min_years: Size) -> Year? {
-  claim if result is some(then) { then + min_years <= year and can_judge(surveys, area, then) }
+fn last_judged(surveys: Surveys, area: Area, year: Year, min_years: Size) -> AreaSurvey? {
+  claim if result is some(then) {
+    then.year + min_years <= year
+      and can_judge(surveys, area, then.year)
+      and then.is_from(surveys, area, then.year)
+  }
 
   // No such survey is passed over, whether for an older one or for none.
   claim every other: Year {
     if other + min_years <= year and can_judge(surveys, area, other) {
-      result is some(then) and other <= then
+      result is some(then) and other <= then.year
     }
   }
 
@@ -297,24 +250,11 @@ fn last_judged(surveys: Surveys, area: Area, year: Year, min_years: Size) -> Yea
 
   for earlier in reverse years {
     if Int(earlier) + min_years > year { continue }
-    if is_judged(surveys, area, earlier) { return earlier }
+    found = area_survey.to_judge(surveys, area, earlier)
+    if found is not none { return found }
   }
 
   none
-}
-
-// Whether a selection's figures are worth comparing. Each stand needs its own five plots, or some
-// of the ground would be held against bush that isn't near it.
-pub fn has_enough_plots(surveys: Surveys, selected: Selection, year: Year) -> Bool {
-  spec has_references = every stand in selected.sample(surveys, year).stands {
-    has_five_sheets(surveys, stand.plots(), year)
-  }
-
-  claim result == (has_five_sheets(surveys, selected.plots, year) and has_references)
-
-  stands = selected.sample(surveys, year).stands
-  surveys.of(selected.plots, year).size >= fewest_plots
-    and stands.all(stand => surveys.of(stand.plots(), year).size >= fewest_plots)
 }
 
 // From the field sheets to the verdict, with no figure in between: an area passes just when that
@@ -336,8 +276,8 @@ pub proof fn a_pass_is_earned_on_the_sheets(
     and cover.on_sheets(own, :weed) <= 10 * targets.weed_cover * own.size
   claim if judge(surveys, area, year, targets) returns verdict { (verdict == :meets) == is_earned }
 
-  spec ours = surveys.of(area.plots(), year)
-  spec theirs = surveys.of(area.reference.plots(), year)
+  spec ours = own_sheets(surveys, area, year)
+  spec theirs = reference_sheets(surveys, area, year)
   rounding_never_decides_the_species_target(ours, theirs, targets)
   rounding_never_decides_the_other_targets(ours, theirs, targets)
 }

@@ -1,5 +1,6 @@
 import ./examples { holding, ridge_plot, sheet, west_pit_and_ridge }
 import ./flora { Species }
+import ./mine { Plot }
 import ./surveys { Cover, Sheet }
 
 // Only native cover is asked for here, so the gap is how far that is below 50%.

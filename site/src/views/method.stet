@@ -1,8 +1,9 @@
 import icons { Icon }
 import widgets/dialog
+import ../rules/area_survey { fewest_plots }
 import ../rules/batch { final_year }
 import ../rules/mine { first_year }
-import ../rules/verdicts { fewest_plots, most_pace_years, slowest_pace, smallest_slip, stall_years }
+import ../rules/verdicts { most_pace_years, slowest_pace, smallest_slip, stall_years }
 import ./words
 
 const example_file = """

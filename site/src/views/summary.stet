@@ -1,4 +1,5 @@
 // Says in sentences how the mine is doing, and why an area has the verdict that it has.
+import ../rules/area_survey
 import ../rules/figures { Measure }
 import ../rules/mine { Area }
 import ../rules/verdicts { Progress, Verdict }
@@ -70,8 +71,8 @@ fn reason(area: Area, verdict: Verdict) -> Text {
     :recovering | :stalled => "It misses on {words.listed(missed())}. {progress(area, verdict)}"
     :slipping => "It misses on {words.listed(missed())}. {slip(area)}"
     :too_few_plots =>
-      "A verdict needs {verdicts.plots_needed(area)} of its {area.plot_count} plots surveyed, "
-        + "and at least {verdicts.fewest_plots} in {area.reference.label}."
+      "A verdict needs {area_survey.plots_needed(area)} of its {area.plot_count} plots surveyed, "
+        + "and at least {area_survey.fewest_plots} in {area.reference.label}."
     :not_surveyed => without_survey(area)
   }
 }

@@ -6,7 +6,6 @@ import ../rules/mine { Area, Treatment }
 import ../rules/pool { Pool }
 import ../rules/richness
 import ../rules/selection
-import ../rules/verdicts
 import ../state
 import ./bar { Bar }
 import ./words { percent }
@@ -33,7 +32,7 @@ fn seeding_years(treatment: Treatment) -> Text {
 pub view TreatmentTable() {
   live samples = Treatment.all.filter_map(treatment => {
     selected = selection.of_treatment(treatment)
-    if not verdicts.has_enough_plots(state.surveys, selected, state.year) { return none }
+    if not selection.has_enough_plots(state.surveys, selected, state.year) { return none }
     some((treatment, selected.sample(state.surveys, state.year)))
   })
 
