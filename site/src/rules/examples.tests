@@ -4,6 +4,7 @@ import ./flora { Species }
 import ./mine { Plot, Year }
 import ./sheet_file
 import ./surveys { Cover, Sheet, Surveys }
+import ./targets { Targets }
 
 pub fn sheet(covers: [(Species, Cover)]) -> Sheet {
   Sheet { cover: Map.of(covers, entry => entry) }
@@ -37,6 +38,22 @@ pub fn west_pit_and_ridge(years: [(Year, List<Sheet>, List<Sheet>)]) -> Surveys 
 
   surveys
 }
+
+// Surveys eight plots of West pit and five of its reference in each year, with this much jarrah.
+pub fn jarrah_by_year(covers: [(Year, Cover)]) -> Surveys {
+  west_pit_and_ridge(
+    covers.map(
+      ((year, cover)) => (
+        year,
+        List.filled(8, sheet([(:jarrah, cover)])),
+        List.filled(5, sheet([(:jarrah, 600)])),
+      )
+    )
+  )
+}
+
+// Only native cover is asked for here, so the gap is how far that is below 50%.
+pub const cover_only = Targets { richness: 0, likeness: 0, native_cover: 50, weed_cover: 100 }
 
 // The first line of a file of sheets.
 pub const heading = "year,plot,species,cover_percent"

@@ -1,35 +1,21 @@
-import ./examples { holding, ridge_plot, sheet, west_pit_and_ridge }
+import ./examples { cover_only, holding, jarrah_by_year, ridge_plot, sheet, west_pit_and_ridge }
 import ./flora { Species }
 import ./mine { Plot }
-import ./surveys { Cover, Sheet }
-
-// Only native cover is asked for here, so the gap is how far that is below 50%.
-const cover_only = Targets { richness: 0, likeness: 0, native_cover: 50, weed_cover: 100 }
+import ./surveys { Sheet }
 
 fn visit(edit surveys: Surveys, plots: Set<Plot>, count: Int, year: Year, found: Sheet) {
   for plot in plots.keys().first_items(count) { surveys.sheets[(year, plot)] = found }
 }
 
-// Surveys eight plots of West pit and five of its reference in each year, with this much jarrah.
-fn history(covers: [(Year, Cover)]) -> Surveys {
-  var surveys = Surveys { sheets: Map() }
-  for (year, cover) in covers {
-    visit(edit surveys, Area.west_pit.plots(), 8, year, sheet([(:jarrah, cover)]))
-    visit(edit surveys, Area.west_pit.reference.plots(), 5, year, sheet([(:jarrah, 600)]))
-  }
-
-  surveys
-}
-
 fn verdict(surveys: Surveys, year: Year) -> Verdict { judge(surveys, :west_pit, year, cover_only) }
 
 test "an area passes exactly on its target, and not a tenth of a point under" {
-  expect verdict(history([(2020, 500)]), 2020) == :meets
-  expect verdict(history([(2020, 499)]), 2020) == :recovering
+  expect verdict(jarrah_by_year([(2020, 500)]), 2020) == :meets
+  expect verdict(jarrah_by_year([(2020, 499)]), 2020) == :recovering
 }
 
 test "a pass isn't carried into a year with no survey, or over to a neighbor" {
-  surveys = history([(2020, 600), (2022, 600)])
+  surveys = jarrah_by_year([(2020, 600), (2022, 600)])
   expect verdict(surveys, each(2019, 2021, 2023, 9999)) == :not_surveyed
   expect judge(surveys, :north_dump, 2020, cover_only) == :not_surveyed
 }
@@ -59,38 +45,30 @@ test "an area needs more than half of its plots and at least five, and its stand
 }
 
 test "weeds don't make up missing native cover" {
-  var surveys = history([(2020, 300)])
+  var surveys = jarrah_by_year([(2020, 300)])
   visit(edit surveys, Area.west_pit.plots(), 8, 2020, sheet([(:jarrah, 300), (:capeweed, 600)]))
   expect verdict(surveys, 2020) == :recovering
 }
 
 test "a gap of 40 points has to close by 6 in three years, and by 10 in five" {
-  expect verdict(history([(2020, 100), (2023, 160)]), 2023) == :recovering
-  expect verdict(history([(2020, 100), (2023, 159)]), 2023) == :stalled
-  expect verdict(history([(2020, 100), (2025, 200)]), 2025) == :recovering
-  expect verdict(history([(2020, 100), (2025, 199)]), 2025) == :stalled
+  expect verdict(jarrah_by_year([(2020, 100), (2023, 160)]), 2023) == :recovering
+  expect verdict(jarrah_by_year([(2020, 100), (2023, 159)]), 2023) == :stalled
+  expect verdict(jarrah_by_year([(2020, 100), (2025, 200)]), 2025) == :recovering
+  expect verdict(jarrah_by_year([(2020, 100), (2025, 199)]), 2025) == :stalled
 }
 
 test "two flat years are too soon to call a stall" {
-  expect verdict(history([(2020, 100), (2022, 100)]), 2022) == :recovering
+  expect verdict(jarrah_by_year([(2020, 100), (2022, 100)]), 2022) == :recovering
 }
 
 test "early growth doesn't hide a later stall, whatever order the surveys were entered in" {
-  expect verdict(history([(2023, 400), (2020, 400), (2017, 10), (2026, 10)]), 2023) == :stalled
+  expect verdict(jarrah_by_year([(2023, 400), (2020, 400), (2017, 10), (2026, 10)]), 2023)
+    == :stalled
 }
 
 test "an area that falls a point short has stalled, and one that holds its targets hasn't" {
-  expect verdict(history([(2020, 600), (2023, 490)]), 2023) == :stalled
-  expect verdict(history([(2020, 600), (2023, 500)]), 2023) == :meets
-}
-
-test "progress isn't measured from a survey that was too small" {
-  var surveys = history([(2019, 100), (2020, 400), (2023, 400)])
-  visited = each(4, 7)
-  surveys.sheets.retain((key, _) => key.0 != 2020 or key.1.number <= visited)
-  gaps = Gaps { then: 400, now: 100 }
-  expect progress(surveys, :west_pit, 2023, cover_only)
-    == Progress { since: 2019, plots: 5, overall: gaps, natives: gaps }
+  expect verdict(jarrah_by_year([(2020, 600), (2023, 490)]), 2023) == :stalled
+  expect verdict(jarrah_by_year([(2020, 600), (2023, 500)]), 2023) == :meets
 }
 
 test "one bare plot is a survey, though too small a one, and a visit to the reference alone isn't" {
@@ -102,22 +80,22 @@ test "one bare plot is a survey, though too small a one, and a visit to the refe
 }
 
 test "progress isn't measured from a year when only the reference was too small" {
-  var surveys = history([(2019, 100), (2020, 400), (2023, 400)])
+  var surveys = jarrah_by_year([(2019, 100), (2020, 400), (2023, 400)])
   _ = surveys.sheets.swap_remove((2020, ridge_plot(5)))
   expect verdict(surveys, 2023) == :recovering
 }
 
 test "the first and last years that there can be are judged like any others" {
-  surveys = history([(0, 100), (3, 100), (65532, 100), (65535, 160)])
+  surveys = jarrah_by_year([(0, 100), (3, 100), (65532, 100), (65535, 160)])
   expect verdict(surveys, 0) == :recovering and verdict(surveys, 3) == :stalled
   expect verdict(surveys, 65532) == :stalled and verdict(surveys, 65535) == :recovering
 }
 
 test "from ten years after its baseline on, an area has to have halved its gap" {
-  expect verdict(history([(2000, 100), (2009, 280)]), 2009) == :recovering
+  expect verdict(jarrah_by_year([(2000, 100), (2009, 280)]), 2009) == :recovering
   year: Year = each(2010, 2011, 2020, 9999)
-  expect verdict(history([(2000, 100), (year, 300)]), year) == :recovering
-  expect verdict(history([(2000, 100), (year, 299)]), year) == :stalled
+  expect verdict(jarrah_by_year([(2000, 100), (year, 300)]), year) == :recovering
+  expect verdict(jarrah_by_year([(2000, 100), (year, 299)]), year) == :stalled
 }
 
 const species_only = Targets { richness: 100, likeness: 0, native_cover: 0, weed_cover: 100 }
@@ -197,21 +175,21 @@ test "ground that misses only on weeds is recovering while they fall, and stalle
 }
 
 test "a slip comes before a stall or a recovery, and needs no baseline" {
-  expect verdict(history([(2020, 400), (2021, 350)]), 2021) == :slipping
-  expect verdict(history([(2020, 10), (2022, 400), (2023, 350)]), 2023) == :slipping
-  expect verdict(history([(2020, 10), (2022, 400), (2023, 351)]), 2023) == :recovering
-  expect verdict(history([(0, 400), (65535, 350)]), 65535) == :slipping
-  expect verdict(history([(0, 400), (65535, 351)]), 65535) == :stalled
+  expect verdict(jarrah_by_year([(2020, 400), (2021, 350)]), 2021) == :slipping
+  expect verdict(jarrah_by_year([(2020, 10), (2022, 400), (2023, 350)]), 2023) == :slipping
+  expect verdict(jarrah_by_year([(2020, 10), (2022, 400), (2023, 351)]), 2023) == :recovering
+  expect verdict(jarrah_by_year([(0, 400), (65535, 350)]), 65535) == :slipping
+  expect verdict(jarrah_by_year([(0, 400), (65535, 351)]), 65535) == :stalled
 }
 
 test "a slip is measured from the survey before, and not from a better or a later one" {
-  surveys = history([(2021, 360), (2023, 490), (2022, 320), (2020, 400)])
+  surveys = jarrah_by_year([(2021, 360), (2023, 490), (2022, 320), (2020, 400)])
   expect verdict(surveys, each(2020, 2021, 2022)) == :recovering
 }
 
 test "a survey of half the area neither hides a slip nor makes one" {
   (before, between, expected) = each((400, 300, Verdict.slipping), (300, 400, Verdict.recovering))
-  var surveys = history([(2020, before), (2021, between), (2022, 300)])
+  var surveys = jarrah_by_year([(2020, before), (2021, between), (2022, 300)])
   surveys.sheets.retain((key, _) => key.0 != 2021 or key.1.number <= 7)
   expect verdict(surveys, 2022) == expected
 }

@@ -2,8 +2,9 @@ import icons { Icon }
 import widgets/dialog
 import ../rules/area_survey { fewest_plots }
 import ../rules/batch { final_year }
+import ../rules/gap_change { baseline_years }
 import ../rules/mine { first_year }
-import ../rules/verdicts { most_pace_years, slowest_pace, smallest_slip, stall_years }
+import ../rules/verdicts { most_pace_years, slowest_pace, smallest_slip }
 import ./words
 
 const example_file = """
@@ -84,7 +85,7 @@ view Method() {
     <dt>"Stalled"</dt>
     <dd>
       "Any other area that misses has stalled if it has closed less than {slowest_pace}% of its "
-      "gap a year, since the latest survey that's at least {stall_years} years old and large "
+      "gap a year, since the latest survey that's at least {baseline_years} years old and large "
       "enough to judge. At most {most_pace_years} years are counted, and the pace doesn't compound. "
       "If it misses a native target, its gap to those three has to close as fast, without the "
       "weeds. Here too, species are counted at one number of plots."

@@ -1,8 +1,9 @@
 // Says in sentences how the mine is doing, and why an area has the verdict that it has.
 import ../rules/area_survey
 import ../rules/figures { Measure }
+import ../rules/gap_change { GapChange }
 import ../rules/mine { Area }
-import ../rules/verdicts { Progress, Verdict }
+import ../rules/verdicts { Verdict, has_slipped, is_closing }
 import ../state
 import ./loaded_note { LoadedNote }
 import ./marks { Mark }
@@ -93,25 +94,25 @@ fn missed() -> List<Text> {
 }
 
 fn progress(area: Area, verdict: Verdict) -> Text {
-  made = verdicts.progress(state.surveys, area, state.year, state.goals)
+  change = gap_change.of(state.surveys, area, state.year, state.goals, :baseline)
     else return "It's too soon to tell whether it has stalled."
-  natives_stalled_it = verdict == :stalled and made.overall.is_closing(state.year - made.since)
-  gaps_then_and_now(made, of_natives: natives_stalled_it)
+  natives_stalled_it = verdict == :stalled and is_closing(change.overall, state.year - change.since)
+  gaps_then_and_now(change, of_natives: natives_stalled_it)
 }
 
 fn slip(area: Area) -> Text {
-  change = verdicts.latest_change(state.surveys, area, state.year, state.goals)
+  change = gap_change.of(state.surveys, area, state.year, state.goals, :last_judged)
     else panic("an area that's slipping was judged before")
-  gaps_then_and_now(change, of_natives: not change.overall.has_slipped())
+  gaps_then_and_now(change, of_natives: not has_slipped(change.overall))
 }
 
-fn gaps_then_and_now(made: Progress, of_natives: Bool) -> Text {
+fn gaps_then_and_now(change: GapChange, of_natives: Bool) -> Text {
   (name, gaps) = if of_natives {
-    ("native targets", made.natives)
+    ("native targets", change.natives)
   } else {
-    ("targets", made.overall)
+    ("targets", change.overall)
   }
 
-  "Its gap to the {name} was {words.points(gaps.then)} points in {made.since}, "
-    + "and is now {words.points(gaps.now)}, with species counted in {made.plots} plots."
+  "Its gap to the {name} was {words.points(gaps.then)} points in {change.since}, "
+    + "and is now {words.points(gaps.now)}, with species counted in {change.plots} plots."
 }
