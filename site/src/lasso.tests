@@ -110,14 +110,14 @@ test "a second finger doesn't disturb the first one's lasso" {
 
 test "a single plot's share of species is exact" {
   tab = open_tab("/")
-  for (year, position, name, reading) in [
+  for (year, position, name, share) in [
     ("2017", (79.0, 339.0), "Plot WP1 in West pit", "50.0%"),   // 6 against 12
     ("2017", (212.0, 374.0), "Plot WP9 in West pit", "75.0%"),  // 9 against 12
     ("2019", (856.0, 390.0), "Plot EP5 in East pit", "40.0%"),  // 5 against 12.5
   ] {
     tab.click(year)
     draw(tab, [position])
-    expect tab.texts(css("#selected, #tile-richness strong")) == [name, reading]
+    expect tab.texts(css("#selected, #tile-richness strong")) == [name, share]
   }
 }
 

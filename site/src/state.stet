@@ -8,7 +8,7 @@ import ./rules/mine { Area, Year, first_year }
 import ./rules/selection { Selection }
 import ./rules/standing
 import ./rules/targets { Percent, Targets }
-import ./rules/verdicts { Verdict }
+import ./rules/verdicts { Verdict, judge }
 
 live saved_sheets =
   storage.slot("sheets", Batch(), shows_notice: false, on.outside_change: stay_on_the_timeline())
@@ -26,20 +26,20 @@ pub var spotlight: Species? = none
 var settled = selection.everything()
 var previewed: Selection? = none
 
-live saved_goals = storage.slot("targets", Targets {})
-pub live goals = @saved_goals.value
-pub live has_own_goals = @goals != Targets {}
+live saved_targets = storage.slot("targets", Targets {})
+pub live targets = @saved_targets.value
+pub live has_own_targets = @targets != Targets {}
 
-pub live judged: Map<Area, Verdict> =
-  Map.of(Area.all, area => (area, verdicts.judge(@surveys, area, @year, @goals)))
+pub live verdicts: Map<Area, Verdict> =
+  Map.of(Area.all, area => (area, judge(@surveys, area, @year, @targets)))
 
 pub live selected = @previewed else @settled
 pub live sample = @selected.sample(@surveys, @year)
-pub live measured = @sample.figures()
-pub live held_to_targets = standing.of(@surveys, @selected, @year)
+pub live figures = @sample.figures()
+pub live standing = standing.of(@surveys, @selected, @year)
 
 // A survey from before the timeline can be a baseline, but the trends have no place to draw it.
-pub live history = @selected.history(@surveys).filter(reading => reading.year >= first_year)
+pub live history = @selected.history(@surveys).filter(point => point.year >= first_year)
 
 pub fn pick(picked: Selection, toggles: Bool = false) { @settled = after_picking(picked, toggles) }
 
@@ -59,11 +59,11 @@ fn after_picking(picked: Selection, toggles: Bool) -> Selection {
   if next.plots.is_empty() { selection.everything() } else { next }
 }
 
-pub fn set_goal(measure: Measure, percent: Percent) {
-  @saved_goals.change(saved => saved.set(measure, percent))
+pub fn set_target(measure: Measure, percent: Percent) {
+  @saved_targets.change(saved => saved.set(measure, percent))
 }
 
-pub fn reset_goals() { @saved_goals.set(Targets {}) }
+pub fn reset_targets() { @saved_targets.set(Targets {}) }
 
 // Returns false, and loads nothing, if another tab has saved sheets that this one hadn't heard of.
 // The preview would have been of other surveys than those that the file went into.

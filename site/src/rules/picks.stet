@@ -27,8 +27,8 @@ pub spec fn share_reaches(
   parts: Int,
   out_of: Int,
 ) -> Bool {
-  in_both = min(restored.size, reference.size)
-  plots = min(in_both, limit else in_both)
+  smaller_side = min(restored.size, reference.size)
+  plots = min(smaller_side, limit else smaller_side)
   (ours, theirs) = (every_pick(restored, plots), every_pick(reference, plots))
   if theirs.sum(natives_in) == 0 { return parts <= 0 }
   ours.sum(natives_in) * theirs.size * out_of >= theirs.sum(natives_in) * ours.size * parts

@@ -94,8 +94,8 @@ pub type Comparison {
 
 // Compares two pools at as many plots as both have, or at `limit` if that's fewer.
 pub fn compare(restored: Pool, reference: Pool, limit: Size? = none) -> Comparison {
-  spec in_both = min(restored.plots, reference.plots)
-  claim result.plots == min(in_both, limit else in_both)
+  spec smaller_side = min(restored.plots, reference.plots)
+  claim result.plots == min(smaller_side, limit else smaller_side)
   claim result.restored == expected(restored, result.plots)
   claim result.reference == expected(reference, result.plots)
 
@@ -130,8 +130,8 @@ pub fn compare_all(pairs: [(Pool, Pool)]) -> List<Comparison> {
 // The restored average as a share of the reference's, rounded down. It's at as many plots as both
 // have, or at `limit` if that's fewer. A reference that has no species earns nothing.
 pub fn share(restored: Pool, reference: Pool, limit: Size? = none) -> Int {
-  spec in_both = min(restored.plots, reference.plots)
-  spec counted = min(in_both, limit else in_both)
+  spec smaller_side = min(restored.plots, reference.plots)
+  spec counted = min(smaller_side, limit else smaller_side)
   spec above = species_in_all(restored, counted) * choose(reference.plots, counted)
   spec below = species_in_all(reference, counted) * choose(restored.plots, counted)
   claim if below == 0 { result == 0 }

@@ -148,7 +148,7 @@ pub fn has_enough_plots(surveys: Surveys, selected: Selection, year: Year) -> Bo
 
 pub fn Sample.figures(self) -> Figures? { figures.of(@restored, @reference) }
 
-pub fn Sample.plots_in_both(self) -> Size { min(@restored.size, @reference.size) }
+pub fn Sample.smaller_side(self) -> Size { min(@restored.size, @reference.size) }
 
 // The claims below use this and not `Sample.figures`, so that they check that too.
 spec fn figures_of(sample: Sample) -> Figures? { figures.of(sample.restored, sample.reference) }
@@ -171,39 +171,36 @@ fn Selection.is_partial(self, stands: [Stand], surveys: Surveys, year: Year) -> 
 
 // `plots` is how many the species were counted at, and `is_partial` says that a plot was missed
 // that year, in the selection or in a stand that it's held against.
-pub data Reading { year: Year, figures: Figures, plots: Size, is_partial: Bool }
+pub data TrendPoint { year: Year, figures: Figures, plots: Size, is_partial: Bool }
 
-// There's a reading for each year in which any of the plots were surveyed.
-pub fn Selection.history(self, surveys: Surveys) -> List<Reading> {
-  claim every reading in result {
-    figures_of(@sample(surveys, reading.year)) == reading.figures
-  }
+// There's a point for each year in which any of the plots were surveyed.
+pub fn Selection.history(self, surveys: Surveys) -> List<TrendPoint> {
+  claim every point in result { figures_of(@sample(surveys, point.year)) == point.figures }
 
   // A year looks complete just when no plot that its figures should rest on was missed.
-  claim every reading in result {
-    reading.is_partial
-      == @lacks_a_sheet(@sample(surveys, reading.year).stands, surveys, reading.year)
+  claim every point in result {
+    point.is_partial == @lacks_a_sheet(@sample(surveys, point.year).stands, surveys, point.year)
   }
 
-  claim every reading in result {
-    reading.plots == min(
-      @sample(surveys, reading.year).restored.size,
-      @sample(surveys, reading.year).reference.size,
+  claim every point in result {
+    point.plots == min(
+      @sample(surveys, point.year).restored.size,
+      @sample(surveys, point.year).reference.size,
     )
   }
 
   claim every year in surveys.years() {
-    figures_of(@sample(surveys, year)) is none or any reading in result { reading.year == year }
+    figures_of(@sample(surveys, year)) is none or any point in result { point.year == year }
   }
 
   claim every i in 1..result.size { result[i - 1].year < result[i].year }
 
   surveys.years().filter_map(year => {
     sample = @sample(surveys, year)
-    some(Reading {
+    some(TrendPoint {
       year,
       figures: try sample.figures(),
-      plots: sample.plots_in_both(),
+      plots: sample.smaller_side(),
       is_partial: @is_partial(sample.stands, surveys, year),
     })
   })

@@ -143,14 +143,15 @@ test "ground that hasn't changed is never recovering, however many plots are vis
   own_after: MostOfWestPit,
   drawn: Targets,
 ) {
-  (same, goals) = (each(alike, holding([:jarrah]), holding(Species.all)), each(drawn, species_only))
+  (same, targets) =
+    (each(alike, holding([:jarrah]), holding(Species.all)), each(drawn, species_only))
   (first, second) = (List.filled(before, same), List.filled(after, same))
   (own_first, own_second) = (List.filled(own_before, same), List.filled(own_after, same))
   for surveys in [
     west_pit_and_ridge([(2020, varied.list(), first), (2023, varied.list(), second)]),
     west_pit_and_ridge([(2020, own_first, varied.list()), (2023, own_second, varied.list())]),
   ] {
-    expect judge(surveys, :west_pit, 2023, goals) is :stalled | :meets
+    expect judge(surveys, :west_pit, 2023, targets) is :stalled | :meets
   }
 }
 

@@ -103,7 +103,7 @@ test "26 species against 32.5 is 80.0%, in the figure and in its trend" {
 }
 
 test "a share of species that's between two tenths goes down, however near the next it is" {
-  (year, selection, reading) = each(
+  (year, selection, share) = each(
     ("2022", "Stored topsoil", "76.3%"),         // 76.3975%
     ("2023", "Tailings dam: Stalled", "57.5%"),  // 57.5969%
     ("2025", "Whole mine", "93.1%"),             // The largest selection, of 84 plots against 34.
@@ -111,7 +111,7 @@ test "a share of species that's between two tenths goes down, however near the n
   tab = open_tab("/")
   tab.click(year)
   tab.click(selection)
-  expect tiles(tab)[0] == reading
+  expect tiles(tab)[0] == share
 }
 
 // The likeness trend's words for a year, and whether its dot is hollow.

@@ -71,7 +71,7 @@ view Title(children: view()) {
 }
 
 view Preview(file: Batch) {
-  live changes = preview.changed_marks(state.loaded, file, state.built_in, state.goals)
+  live changes = preview.changed_marks(state.loaded, file, state.built_in, state.targets)
 
   <ul id="sheet-counts" aria-label="Sheets by year">
     for count in preview.count_sheets(file, state.surveys) {

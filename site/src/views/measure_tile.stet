@@ -15,7 +15,7 @@ pub view MeasureTile(measure: Measure) {
   <article class="tile" id="tile-{measure.name}">
     <h3>{measure.label}</h3>
     <p class="reading">
-      if state.measured is some(found) {
+      if state.figures is some(found) {
         <strong>{words.percent(found.get(measure))}</strong>
         <StandingNote measure={measure}/>
       } else {
@@ -28,15 +28,15 @@ pub view MeasureTile(measure: Measure) {
 }
 
 view StandingNote(measure: Measure) {
-  match state.held_to_targets {
+  match state.standing {
     :too_few_plots => <span class="standing unsure">"too few plots"</span>
     :not_whole_areas => {}
     :one_area(own) => {
-      shortfall = state.goals.shortfall(own, measure)
+      shortfall = state.targets.shortfall(own, measure)
       <span class="standing" class.missed={shortfall > 0}>{describe(measure, shortfall)}</span>
     }
     :areas(by_area) => {
-      on_target = standing.count_on_target(by_area, state.goals, measure)
+      on_target = standing.count_on_target(by_area, state.targets, measure)
       <span class="standing" class.missed={on_target < by_area.size}>
         "{on_target} of {by_area.size} areas on target"
       </span>

@@ -8,7 +8,7 @@ import ./words { percent }
 
 pub view PlotRing(plot: Plot, position: Point) {
   live sheet = state.surveys.sheet(plot, state.year)
-  live tip = "{plot.code()}: {reading(@sheet)}"
+  live tip = "{plot.code()}: {describe_cover(@sheet)}"
 
   // An open tooltip never rereads its data-tip, so a new tip gets a new element.
   <g
@@ -36,7 +36,7 @@ fn is_compared(plot: Plot) -> Bool {
   state.selected.plots.has(plot)
 }
 
-pub fn reading(visit: Sheet?) -> Text {
+pub fn describe_cover(visit: Sheet?) -> Text {
   sheet = visit else return "not surveyed in {state.year}"
   match state.spotlight {
     some(species) if sheet.has(species) => "{percent(sheet.cover_of(species))} {species.label}"

@@ -8,19 +8,19 @@ import ../state
 import ./plot_ring
 import ./toolbar { Toolbar }
 
-data Row { plot: Plot, code: Text, land: Text, reading: Text }
+data Row { plot: Plot, code: Text, land: Text, cover: Text }
 Row is fields.Fields
 
 fn row_for(plot: Plot) -> Row {
-  reading = plot_ring.reading(state.surveys.sheet(plot, state.year))
-  Row { plot, code: plot.code(), land: plot.land.label(), reading }
+  cover = plot_ring.describe_cover(state.surveys.sheet(plot, state.year))
+  Row { plot, code: plot.code(), land: plot.land.label(), cover }
 }
 
 pub view PlotTable() {
   live columns = [
     data_table.column("code", "Plot"),
     data_table.column("land", "Land", filter: true),
-    data_table.column("reading", "Cover in {state.year}", sortable: false, searchable: false),
+    data_table.column("cover", "Cover in {state.year}", sortable: false, searchable: false),
   ]
   live table =
     data_table.table(mine.all_plots().map(plot => row_for(plot)), row => row.code, @columns)

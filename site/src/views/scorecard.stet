@@ -46,7 +46,7 @@ pub view Scorecard() {
 }
 
 view YearMark(area: Area, year: Year) {
-  live verdict = verdicts.judge(state.surveys, area, year, state.goals)
+  live verdict = verdicts.judge(state.surveys, area, year, state.targets)
 
   fn show() {
     state.pick(selection.of_area(area))

@@ -88,7 +88,7 @@ view Label(land: Land) {
 }
 
 view AreaButton(area: Area) {
-  live verdict = state.judged[area]
+  live verdict = state.verdicts[area]
 
   <button
     class="plain area"

@@ -14,7 +14,7 @@ pub view SpeciesCurve() {
 
   live restored = Pool(state.sample.restored, :native)
   live reference = Pool(state.sample.reference, :native)
-  live in_both = state.sample.plots_in_both()
+  live smaller_side = state.sample.smaller_side()
   live compared = richness.compare(@restored, @reference, limit: @limit)
 
   <figure>
@@ -31,10 +31,10 @@ pub view SpeciesCurve() {
           aria-label="Plots to compare at"
           data-tip="Drag to compare at fewer plots"
           min="1"
-          max={@in_both}
-          disabled={@in_both == 1}
+          max={@smaller_side}
+          disabled={@smaller_side == 1}
           value={@compared.plots}
-          on.input={@limit = if value < @in_both { value } else { none }}
+          on.input={@limit = if value < @smaller_side { value } else { none }}
         />
         <p id="compared">
           "At {@compared.plots.with_noun("plot", "plots")} each: "

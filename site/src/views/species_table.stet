@@ -15,7 +15,7 @@ data Row {
   name: Text,
   latin: Text,
   form: Text,
-  standing: Text,
+  presence: Text,
   here: Int,
   nearby: Int,
 }
@@ -32,14 +32,14 @@ fn rows_for(sample: Sample, origin: Origin) -> List<Row> {
       name: species.label,
       latin: species.latin,
       form: species.form.name,
-      standing: standing(origin, here > 0),
+      presence: presence(origin, here > 0),
       here,
       nearby: reference.tally(species).plots,
     }
   })
 }
 
-table standing(origin: Origin, is_here: Bool) -> Str {
+table presence(origin: Origin, is_here: Bool) -> Str {
   :weed   | _     => "Weed"
   :native | true  => "Returned"
   :native | false => "Not found"
@@ -70,7 +70,7 @@ pub view SpeciesTable() {
     data_table.column("name", "Species"),
     data_table.column("latin", "Botanical name"),
     data_table.column("form", "Form", filter: true),
-    data_table.column("standing", "Standing", filter: true),
+    data_table.column("presence", "Standing", filter: true),
     data_table.column("here", "Selected plots", searchable: false),
     data_table.column("nearby", "Undisturbed plots", searchable: false),
   ]

@@ -15,9 +15,9 @@ pub view Headline() {
     <LoadedNote/>
     <p class="muted">
       // Changed targets outlast a reload, so the page has to say that they aren't the team's.
-      if state.has_own_goals {
+      if state.has_own_targets {
         "That's by targets that you've changed. "
-        <button class="link" on.click={state.reset_goals()}>"Use the team's targets"</button>
+        <button class="link" on.click={state.reset_targets()}>"Use the team's targets"</button>
       } else {
         "Karrak Hill is an invented mine, now closed. "
         "Is its restored ground becoming like the bush next door?"
@@ -27,7 +27,7 @@ pub view Headline() {
 }
 
 fn areas_that(verdict: Verdict) -> List<Text> {
-  Area.all.filter(area => state.judged[area] == verdict).map(area => "{area.label}")
+  Area.all.filter(area => state.verdicts[area] == verdict).map(area => "{area.label}")
 }
 
 fn headline() -> Text {
@@ -53,7 +53,7 @@ fn mention(areas: [Text], singular: Str, plural: Str) -> Text {
 pub view Explanation() {
   <p id="explanation">
     if state.selected.area() is some(area) {
-      verdict = state.judged[area]
+      verdict = state.verdicts[area]
       <Mark verdict={verdict}/>
       <span><b>"{verdict.label}."</b>" {reason(area, verdict)}"</span>
     } else {
@@ -87,21 +87,21 @@ fn without_survey(area: Area) -> Text {
 }
 
 fn missed() -> List<Text> {
-  found = state.measured else panic("an area that was judged has figures")
+  found = state.figures else panic("an area that was judged has figures")
   Measure.all
-    .filter(measure => state.goals.shortfall(found, measure) > 0)
+    .filter(measure => state.targets.shortfall(found, measure) > 0)
     .map(measure => measure.label.lower_ascii())
 }
 
 fn progress(area: Area, verdict: Verdict) -> Text {
-  change = gap_change.of(state.surveys, area, state.year, state.goals, :baseline)
+  change = gap_change.of(state.surveys, area, state.year, state.targets, :baseline)
     else return "It's too soon to tell whether it has stalled."
   natives_stalled_it = verdict == :stalled and is_closing(change.overall, state.year - change.since)
   gaps_then_and_now(change, of_natives: natives_stalled_it)
 }
 
 fn slip(area: Area) -> Text {
-  change = gap_change.of(state.surveys, area, state.year, state.goals, :last_judged)
+  change = gap_change.of(state.surveys, area, state.year, state.targets, :last_judged)
     else panic("an area that's slipping was judged before")
   gaps_then_and_now(change, of_natives: not has_slipped(change.overall))
 }

@@ -8,14 +8,14 @@ pub view TargetSliders() {
   <section class="panel sliders" aria-label="The targets">
     for measure in Measure.all {
       <label>
-        <span>"{measure.label} "<b>{words.target(measure, state.goals)}</b></span>
+        <span>"{measure.label} "<b>{words.target(measure, state.targets)}</b></span>
         <input
           type="range"
           aria-label="{measure.label} target"
           min="0"
           max="100"
-          value={state.goals.get(measure)}
-          on.input={state.set_goal(measure, value)}
+          value={state.targets.get(measure)}
+          on.input={state.set_target(measure, value)}
         />
       </label>
     }

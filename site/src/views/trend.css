@@ -8,7 +8,7 @@ footer {
 .target { font-weight: 600; }
 
 .on-target { fill: var(--meets); opacity: 0.1; }
-.goal { stroke: var(--meets); stroke-dasharray: 2 3; }
+.target-line { stroke: var(--meets); stroke-dasharray: 2 3; }
 .floor { stroke: var(--input); opacity: 0.5; }
 .step, circle { stroke: var(--line); stroke-width: 1.75; }
 circle { fill: var(--line); }

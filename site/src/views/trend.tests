@@ -15,7 +15,7 @@ test "West pit's weed line skips the year with no survey, and marks the partial 
   expect tab.count(css("#tile-weed_cover .partial")) == 1
 
   // The scale runs from 0% at 54 to 30% at 6, and the shaded side of the target is below it.
-  expect number(tab, "#tile-weed_cover .goal", "y1") == 38.0
+  expect number(tab, "#tile-weed_cover .target-line", "y1") == 38.0
     and number(tab, "#tile-weed_cover .on-target", "y") == 38.0
   expect number(tab, "#tile-weed_cover [data-tip$='2025']", "cy") == 50.0
   expect number(tab, "#tile-weed_cover [data-tip$='2023']", "cx") == 158.0
@@ -27,7 +27,8 @@ test "a native target is shaded above its line, and the large dot is the year on
   tab.click("2023")
   shading = css("#tile-native_cover .on-target")
   expect tab.attribute(shading, "y") == "0"
-  expect tab.attribute(shading, "height") == tab.attribute(css("#tile-native_cover .goal"), "y1")
+  expect tab.attribute(shading, "height")
+    == tab.attribute(css("#tile-native_cover .target-line"), "y1")
   expect number(tab, "#tile-weed_cover [data-tip$='2023']", "r") == 4.5
   expect number(tab, "#tile-weed_cover [data-tip$='2026']", "r") == 2.25
 }

@@ -9,9 +9,9 @@ pub fn points(tenths: Int) -> Text { (F64(tenths) / 10.0).to_fixed(1) }
 
 pub fn species(billionths: Int) -> Text { richness.as_species(billionths).to_fixed(1) }
 
-pub fn target(measure: Measure, goals: Targets) -> Text {
+pub fn target(measure: Measure, targets: Targets) -> Text {
   sign = if measure.is_ceiling { "≤" } else { "≥" }
-  "{sign} {goals.get(measure)}%"
+  "{sign} {targets.get(measure)}%"
 }
 
 pub fn listed(names: [Text]) -> Text {
