@@ -3,7 +3,7 @@ import csv
 import unicode
 import ./batch { Batch, Entry, Misfit, Plant }
 import ./flora { Species }
-import ./mine { Plot, Year }
+import ./mine { Year }
 import ./surveys { Cover }
 
 pub type Column = year | plot | species | cover_percent
@@ -24,11 +24,22 @@ pub type Fault =
   | bad_cell(column: Column, written: Text)
   | misfit(Misfit)
 
-// A row is one line of the file. It has no cells if it isn't valid CSV.
-data Row { number: Int, cells: List<Text>? }
+// A line of the file that has anything in it. `number` counts the empty ones too.
+data Line { number: Int, cells: Cells }
 
-data Line { number: Int, says: Reading }
-type Reading = entry(Entry) | fault(Fault)
+// What splitting a line at its commas gives.
+type Cells = split(List<Text>) | bad_quotes
+
+// Where each column is. `width` counts all of the heading's cells, and `named_width` stops at the
+// last that has a name.
+data Heading {
+  year: Size,
+  plot: Size,
+  species: Size,
+  cover_percent: Size,
+  width: Size,
+  named_width: Size,
+}
 
 const plots_by_code = Map.of(mine.all_plots(), plot => (plot.code().lower_ascii(), plot))
 
@@ -41,34 +52,29 @@ pub fn read(bytes: [u8]) -> Batch {
   // No line is lost: the sheets have a row for each that has anything in it, but for the heading.
   claim if succeeds {
     bytes.utf8() is some(text)
-      and result.row_count() == lines_in(text).count(line => not is_empty(cells_in(line))) - 1
+      and result.row_count()
+        == split_lines(text).count(line => not split_cells(line).are_empty()) - 1
   }
 
   text = bytes.utf8() else fail Refusal.not_utf8
-  rows = filled_rows(lines_in(text))
-  heading = (rows.first()?.cells else []).map(name => name.lower_ascii())
-  missing = Column.all.filter(column => not heading.has(column.name))
-  repeated = Column.all.filter(column => heading.count(name => name == column.name) > 1)
-  if not missing.is_empty() or not repeated.is_empty() {
-    fail Refusal.bad_heading(missing, repeated)
-  }
+  lines = filled_lines(text)
 
-  gather(rows[1..].map(row => {
-    says = Reading.entry(read_entry(row, heading)) catch fault { Reading.fault(fault) }
-    Line { number: row.number, says }
-  }))
+  // With no first line, or one that can't be split, no column is named.
+  heading = read_heading(if lines.first()?.cells is some(:split(names)) { names } else { [] })
+  gather(lines[1..], heading)
 }
 
 // Checks each line against the good lines above it.
-fn gather(lines: [Line]) -> Batch {
+fn gather(lines: [Line], heading: Heading) -> Batch {
   // All or nothing: the sheets have every row of the file, and no other.
   claim if succeeds {
-    every line in lines { line.says is :entry(_) }
+    every line in lines { read_entry(line, heading) succeeds }
   }
 
   claim if succeeds {
     every entry: Entry {
-      result.holds(entry) == any line in lines { line.says == :entry(entry) }
+      result.holds(entry)
+        == any line in lines { read_entry(line, heading) returns found and found == entry }
     }
   }
 
@@ -77,11 +83,13 @@ fn gather(lines: [Line]) -> Batch {
   if lines.is_empty() { fail Refusal.no_sheets }
   var batch = Batch(), faulty = List<FaultyLine>()
   for line in lines {
-    match line.says {
-      :entry(entry) => batch.add(entry) catch misfit {
-        faulty.push(FaultyLine { number: line.number, fault: :misfit(misfit) })
-      }
-      :fault(fault) => faulty.push(FaultyLine { number: line.number, fault })
+    entry = read_entry(line, heading) catch fault {
+      faulty.push(FaultyLine { number: line.number, fault })
+      continue
+    }
+
+    batch.add(entry) catch misfit {
+      faulty.push(FaultyLine { number: line.number, fault: :misfit(misfit) })
     }
   }
 
@@ -89,44 +97,68 @@ fn gather(lines: [Line]) -> Batch {
   batch
 }
 
-fn lines_in(text: Str) -> List<Text> {
+fn filled_lines(text: Str) -> List<Line> {
+  claim result.size == split_lines(text).count(line => not split_cells(line).are_empty())
+
+  var filled = List<Line>()
+  for i, line in split_lines(text) {
+    cells = split_cells(line)
+    if not cells.are_empty() { filled.push(Line { number: i + 1, cells }) }
+  }
+
+  filled
+}
+
+// `lines` also drops a byte-order mark, but doesn't end a line at a lone carriage return.
+fn split_lines(text: Str) -> List<Text> {
   text.replace("\r\n", "\n").replace("\r", "\n").lines().map(line => Text(line))
 }
 
-// The rows that have anything in them.
-fn filled_rows(lines: [Text]) -> List<Row> {
-  claim result.size == lines.count(line => not is_empty(cells_in(line)))
-
-  var rows = List<Row>()
-  for i, line in lines {
-    cells = cells_in(line)
-    if not is_empty(cells) { rows.push(Row { number: i + 1, cells }) }
-  }
-
-  rows
-}
-
-fn is_empty(row: List<Text>?) -> Bool { row is some(cells) and cells.all(cell => cell.is_empty()) }
-
-// Each line is read by itself, so that a quote that's left open can't take in the rows below it.
-fn cells_in(line: Str) -> List<Text>? {
+// Each line is split by itself, so that a quote that's left open can't take in the rows below it.
+fn split_cells(line: Str) -> Cells {
+  // The reader takes only strict CSV, but people type notes such as `a 5" pipe`, and put spaces
+  // around a quoted cell. Repairing makes those strict, and leaves an open quote to be refused.
   repaired = csv.repair(line, ',', csv.Leniency { quotes: :allow_stray, trim_around_quotes: true })
   var reader = csv.reader_with_blank_lines(repaired, ',')
-  _ = reader.next() catch _ { return none }
-  reader.row.map(cell => Text(unicode.trim(cell)))
+  _ = reader.next() catch _ { return :bad_quotes }
+  :split(reader.row.map(cell => Text(unicode.trim(cell))))
 }
 
-fn read_entry(row: Row, heading: [Text]) -> Entry fails Fault {
-  cells = row.cells else fail :bad_quotes
+fn Cells.are_empty(self) -> Bool { self is :split(cells) and cells.all(cell => cell.is_empty()) }
+
+// How many cells there are, up to the last that has anything in it.
+fn filled_width(cells: [Text]) -> Size {
+  if cells.find_last_where(cell => not cell.is_empty()) is some(last) { last + 1 } else { 0 }
+}
+
+fn read_heading(cells: [Text]) -> Heading {
+  names = cells.map(cell => cell.lower_ascii())
+  missing = Column.all.filter(column => not names.has(column.name))
+  repeated = Column.all.filter(column => names.count(name => name == column.name) > 1)
+  match Column.all.map(column => names.find(column.name)) {
+    [some(year), some(plot), some(species), some(cover_percent)] if repeated.is_empty() => Heading {
+      year,
+      plot,
+      species,
+      cover_percent,
+      width: names.size,
+      named_width: filled_width(names),
+    }
+    else => fail Refusal.bad_heading(missing, repeated)
+  }
+}
+
+fn read_entry(line: Line, heading: Heading) -> Entry fails Fault {
+  :split(cells) = line.cells else fail :bad_quotes
 
   // A cover that's written as 5,5 mustn't be taken for 5.
-  if cells.size > heading.size { fail :extra_cells }
-  if last_filled(cells) > last_filled(heading) { fail :past_last_name }
+  if cells.size > heading.width { fail :extra_cells }
+  if filled_width(cells) > heading.named_width { fail :past_last_name }
 
-  [year_cell, plot_cell, species_cell, cover_cell] = Column.all.map(column => {
-    position = heading.find(column.name) else panic("the heading has every column")
-    Text(cells.get(position) else "")
-  }) else panic("there are four columns")
+  year_cell = cell_at(cells, heading.year)
+  plot_cell = cell_at(cells, heading.plot)
+  species_cell = cell_at(cells, heading.species)
+  cover_cell = cell_at(cells, heading.cover_percent)
 
   year = read_year(year_cell) else fail :bad_cell(:year, year_cell)
   plot = plots_by_code.get(plot_cell.lower_ascii()) else fail :bad_cell(:plot, plot_cell)
@@ -138,12 +170,12 @@ fn read_entry(row: Row, heading: [Text]) -> Entry fails Fault {
   Entry { year, plot, plant: Plant { species, cover } }
 }
 
-fn last_filled(cells: [Text]) -> Size {
-  cells.find_last_where(cell => not cell.is_empty()) else panic("empty rows are skipped")
-}
+// A line may stop short of the heading, and the cells that it leaves off are empty.
+fn cell_at(cells: [Text], position: Size) -> Str { cells.get(position) else "" }
 
 fn read_year(cell: Str) -> Year? { Year.of(try cell.parse_digits(10)) }
 
+// The list has Paterson's curse with a straight apostrophe, which phones and word processors curl.
 fn read_species(cell: Str) -> Species? {
   species_by_name.get(cell.lower_ascii().replace("’", "'").replace("‘", "'"))
 }
