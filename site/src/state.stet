@@ -4,7 +4,9 @@ import ./archive { Archive }
 import ./rules/batch { Batch }
 import ./rules/figures { Measure }
 import ./rules/flora { Species }
+import ./rules/history
 import ./rules/mine { Area, Year, first_year }
+import ./rules/sample { Sample }
 import ./rules/selection { Selection }
 import ./rules/standing
 import ./rules/targets { Percent, Targets }
@@ -34,12 +36,12 @@ pub live verdicts: Map<Area, Verdict> =
   Map.of(Area.all, area => (area, judge(@surveys, area, @year, @targets)))
 
 pub live selected = @previewed else @settled
-pub live sample = @selected.sample(@surveys, @year)
+pub live sample = Sample(@surveys, @selected, @year)
 pub live figures = @sample.figures()
 pub live standing = standing.of(@surveys, @selected, @year)
 
 // A survey from before the timeline can be a baseline, but the trends have no place to draw it.
-pub live history = @selected.history(@surveys).filter(point => point.year >= first_year)
+pub live history = history.of(@surveys, @selected).filter(point => point.year >= first_year)
 
 pub fn pick(picked: Selection, toggles: Bool = false) { @settled = after_picking(picked, toggles) }
 

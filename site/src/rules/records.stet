@@ -1,12 +1,13 @@
 // The field sheets behind a selection's figures, for someone who wants to check them.
 import csv
 import ./mine { Plot, Year }
+import ./sample { Sample }
 import ./selection { Selection }
 import ./surveys { Sheet, Surveys }
 
 // Writes a row for each species in each plot that was surveyed, with the reference plots last.
 pub fn as_csv(surveys: Surveys, selected: Selection, year: Year) -> Text {
-  reference = selected.sample(surveys, year).stands.flat_map(stand => stand.plots().into_list())
+  reference = Sample(surveys, selected, year).stands.flat_map(stand => stand.plots().into_list())
   var out = csv.Writer.for_people(',')
   out.write_row(["year", "land", "treatment", "plot", "species", "origin", "cover_percent"])
   for plot in selected.plots.keys() + reference {

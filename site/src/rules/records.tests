@@ -39,7 +39,7 @@ test "the records read back as the very sheets that the figures come from" {
   for year in invented.years() {
     for selected in mine.Treatment.all.map(selection.of_treatment) + [selection.everything()] {
       text = as_csv(invented, selected, year)
-      sample = selected.sample(invented, year)
+      sample = Sample(invented, selected, year)
       expect read_back(text, year, false) == sample.restored
       expect read_back(text, year, true) == sample.reference
     }

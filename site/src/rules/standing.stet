@@ -3,7 +3,8 @@
 import ./area_survey { area_figures, can_judge, unvisited }
 import ./figures { Figures, Measure }
 import ./mine { Area, Year }
-import ./selection { Selection, has_enough_plots }
+import ./sample { has_enough_plots }
+import ./selection { Selection }
 import ./surveys { Surveys }
 import ./targets { Targets }
 

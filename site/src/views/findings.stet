@@ -66,14 +66,9 @@ fn effort() -> Text {
   if sample.restored.is_empty() { return "No plots here were surveyed in {state.year}." }
   plots = state.selected.plots.size.with_noun("plot", "plots")
   undisturbed = sample.reference.size.with_noun("undisturbed plot", "undisturbed plots")
-  against = if sample.sources.is_empty() {
-    ""
-  } else {
-    ", against {undisturbed} in {names(sample.sources)}"
-  }
-
+  (surveyed, missed) = (sample.surveyed_stands(), sample.missed_stands())
+  against = if surveyed.is_empty() { "" } else { ", against {undisturbed} in {names(surveyed)}" }
   opening = "{sample.restored.size} of {plots} surveyed in {state.year}{against}."
-  missed = sample.stands.filter(stand => not sample.sources.has(stand))
   if missed.is_empty() { return opening }
   "{opening} {names(missed)} {if missed.size == 1 { "wasn't" } else { "weren't" }} surveyed."
 }

@@ -5,7 +5,7 @@ import extra/data_table
 import ../rules/flora { Origin, Species }
 import ../rules/last_time
 import ../rules/pool { Pool }
-import ../rules/selection { Sample }
+import ../rules/sample { Sample }
 import ../state
 import ./bar { Bar }
 import ./toolbar { Toolbar }

@@ -5,6 +5,7 @@ import ../rules/flora
 import ../rules/mine { Area, Treatment }
 import ../rules/pool { Pool }
 import ../rules/richness
+import ../rules/sample { Sample, has_enough_plots }
 import ../rules/selection
 import ../state
 import ./bar { Bar }
@@ -32,8 +33,8 @@ fn seeding_years(treatment: Treatment) -> Text {
 pub view TreatmentTable() {
   live samples = Treatment.all.filter_map(treatment => {
     selected = selection.of_treatment(treatment)
-    if not selection.has_enough_plots(state.surveys, selected, state.year) { return none }
-    some((treatment, selected.sample(state.surveys, state.year)))
+    if not has_enough_plots(state.surveys, selected, state.year) { return none }
+    some((treatment, Sample(state.surveys, selected, state.year)))
   })
 
   live counts = richness.compare_all(

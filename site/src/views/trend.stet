@@ -2,8 +2,8 @@
 // a plot was missed, in the selection or in a stand that it's held against.
 import ../map/shapes { Point }
 import ../rules/figures { Measure }
+import ../rules/history { TrendPoint }
 import ../rules/mine { first_year }
-import ../rules/selection { TrendPoint }
 import ../state
 import ./frame { Frame }
 import ./words
