@@ -1,5 +1,5 @@
 // One year's sheets for a selection, and for the undisturbed plots that it's held against.
-import ./area_survey { area_figures, fewest_plots, has_five_sheets, own_sheets, reference_sheets }
+import ./area_survey { fewest_plots, has_five_sheets, own_sheets, reference_sheets }
 import ./figures { Figures }
 import ./mine { Area, Plot, Stand, Year }
 import ./selection { Selection }
@@ -46,12 +46,11 @@ pub fn Sample.new(surveys: Surveys, selected: Selection, year: Year) -> Sample {
   }
 
   stands = stands_for(surveys, selected, year)
-  due = selected.plots.keys() + stands.flat_map(stand => stand.plots().into_list())
   Sample {
     restored: surveys.of(selected.plots, year),
     reference: stands.flat_map(stand => surveys.of(stand.plots(), year)),
     stands,
-    missed: due.filter(plot => not surveys.has(plot, year)),
+    missed: missed_plots(surveys, selected, stands, year),
   }
 }
 
@@ -61,12 +60,25 @@ fn stands_for(surveys: Surveys, selected: Selection, year: Year) -> List<Stand> 
   )
 }
 
+fn missed_plots(surveys: Surveys, selected: Selection, stands: [Stand], year: Year) -> List<Plot> {
+  claim every plot: Plot {
+    result.has(plot) == lacks_a_sheet(plot, surveys, selected, stands, year)
+  }
+
+  surveys.missed(selected.plots, year)
+    + stands.flat_map(stand => surveys.missed(stand.plots(), year))
+}
+
 pub fn Sample.figures(self) -> Figures? { figures.of(@restored, @reference) }
 
 // How many plots were surveyed on the side that has fewer.
 pub fn Sample.smaller_side(self) -> Size { min(@restored.size, @reference.size) }
 
-pub fn Sample.is_partial(self) -> Bool { not @missed.is_empty() }
+pub fn Sample.is_partial(self) -> Bool {
+  claim result == any plot: Plot { @missed.has(plot) }
+
+  not @missed.is_empty()
+}
 
 pub fn Sample.surveyed_stands(self) -> List<Stand> {
   @stands.filter(stand => not @misses_all_of(stand))
@@ -74,7 +86,13 @@ pub fn Sample.surveyed_stands(self) -> List<Stand> {
 
 pub fn Sample.missed_stands(self) -> List<Stand> { @stands.filter(stand => @misses_all_of(stand)) }
 
-fn Sample.misses_all_of(self, stand: Stand) -> Bool { stand.plots().all(plot => @missed.has(plot)) }
+fn Sample.misses_all_of(self, stand: Stand) -> Bool {
+  claim result == every plot: Plot {
+    if plot.exists() and plot.land == :undisturbed(stand) { @missed.has(plot) }
+  }
+
+  stand.plots().all(plot => @missed.has(plot))
+}
 
 // Whether a selection's figures are worth comparing. Each stand needs its own five plots, or some
 // of the ground would be held against bush that isn't near it.
@@ -122,7 +140,9 @@ pub proof fn a_whole_area_has_its_own_figures(
   spec sample = Sample(surveys, selected, year)
   spec own = own_sheets(surveys, area, year)
   spec reference = reference_sheets(surveys, area, year)
-  claim sample.figures() == area_figures(surveys, area, year, none)
+  claim if sample.figures() returns shown and figures.of(own, reference) returns judged {
+    shown == judged
+  }
 
   the_same_plots_have_the_same_sheets(surveys, selected.plots, area.plots(), year)
   if own.size > 0 {

@@ -54,6 +54,15 @@ pub fn Surveys.of(self, plots: Set<Plot>, year: Year) -> List<Sheet> {
   plots.filter_map(plot => @sheet(plot, year))
 }
 
+// Returns those of the plots that have no sheet for the year.
+pub fn Surveys.missed(self, plots: Set<Plot>, year: Year) -> List<Plot> {
+  claim every plot: Plot {
+    result.has(plot) == (plots.has(plot) and not @sheets.has((year, plot)))
+  }
+
+  plots.keys().filter(plot => not @has(plot, year))
+}
+
 // The years in which anything was surveyed, earliest first.
 pub fn Surveys.years(self) -> List<Year> {
   claim every visit, _ in @sheets { result.has(visit.0) }

@@ -97,6 +97,7 @@ pub fn judge(surveys: Surveys, area: Area, year: Year, targets: Targets) -> Verd
     result != :stalled
   }
 
+  prove has_enough == can_judge(surveys, area, year)
   if not area.plots().any(plot => surveys.has(plot, year)) { return :not_surveyed }
   survey = area_survey.to_judge(surveys, area, year) else return :too_few_plots
   found = survey.figures()
