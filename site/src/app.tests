@@ -1,10 +1,37 @@
 import json
 import test_tabs { css, open_tab, role, wait }
-import ./helpers { selection_title, tiles }
+import ./helpers { choose_file, explanation, remove_loaded, selection_title, tiles }
 import ./rules/examples { batch_of }
 import ./rules/targets { Targets }
 
 with test_tabs
+
+test "the README's example runs as shown" {
+  set_time_limit(120s)
+  tab = open_tab("/")
+  tab.click("Gravel pit: Meets targets")
+  before = tab.screen()
+  expect explanation(tab) == "Meets targets. All four are met, 10 years after seeding."
+  expect tiles(tab)[3] == "8.5%"
+  choose_file(tab, """
+    year,plot,species,cover_percent
+    2026,GP1,Jarrah,30
+    2026,GP1,Marri,5
+    2026,GP1,Capeweed,60
+    """)
+  expect tab.texts(css("dialog li, dialog h3")) == [
+    "2026: 0 new, 1 replaced and 0 unchanged",
+    "1 mark changes.",
+    "Gravel pit in 2026: Meets targets to Slipping",
+  ]
+  tab.click("Load")
+  expect explanation(tab)
+    == "Slipping. It misses on weed cover. Its gap to the targets was 0.0 points in 2025, "
+      + "and is now 5.4, with species counted in 7 plots."
+  expect tiles(tab)[3] == "15.4%"
+  remove_loaded(tab)
+  expect tab.screen() == before
+}
 
 test "the page fits a phone, whichever table is open" {
   tab = open_tab("/")
@@ -62,7 +89,7 @@ test "an Escape that closes or clears something keeps the selection, even held o
   }
 }
 
-// The text is what the page wrote at an earlier commit, so it mustn't be made afresh.
+// These are written out as browsers already hold them, so that a change of format can't hide.
 test "sheets and targets that a browser has already saved still open" {
   gp1 = `[[2027,{"land":{"restored":"gravel_pit"},"number":1}],{"cover":[["jarrah",600],["capeweed",45]]}]`
   cf1 = `[[2027,{"land":{"undisturbed":"creek"},"number":1}],{"cover":[]}]`
